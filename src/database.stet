@@ -21,5 +21,17 @@ pub Migrations is db.Schema {
           has_room boolean not null)
         """,
     ),
+    db.step(
+      "create_member",
+      """
+        create table member (
+          id bigserial primary key,
+          household_id bigint not null references household,
+          name text not null,
+          is_expert boolean not null,
+          token_hash bytea unique);
+        create index member_by_household on member (household_id, id)
+        """,
+    ),
   ]
 }

@@ -1,15 +1,20 @@
 // A household is one balcony, however many members share it.
+import error
 import json { Json }
 import sql { Row }
-import server/db { Tx }
+import server/db { Page, Tx }
 import server/http { Created }
+import server/owned
 import server/row
 import server/verbs { Verbs }
-import ./access { HouseholdId, Organizer }
+import ./access { HouseholdId, Member, Organizer, Reader }
 import ./names { Name }
 
 pub fn add_routes(edit router: http.Router<Text>) {
   router.change("POST /households", add_household)
+  router.read("GET /households", list_households)
+  router.query("GET /households/:id", show_household)
+  router.change("PATCH /households/:id", edit_household)
 }
 
 pub data Household is Json, Row {
@@ -28,4 +33,32 @@ fn add_household(organizer: Organizer, edit tx: Tx, new: Details) -> Created<Hou
     values ({new.name}, {new.neighborhood}, {new.contact}, {new.has_room})
     returning *
     """)))
+}
+
+fn list_households(_: Reader, paging: owned.Wanted<100>) -> Page<Household> {
+  db.page<Household>(access.households(), "id", paging.page())
+}
+
+fn show_household(_: Reader, edit tx: Tx, id: HouseholdId) -> Household {
+  error.found(tx.find<Household>(access.households(), id))
+}
+
+fn edit_household(
+  member: Member,
+  edit tx: Tx,
+  id: HouseholdId,
+  patch: http.Patch<Details>,
+) -> Household {
+  own = access.own_household(member)
+  before = error.found(tx.find<Household>(own, id))
+  Details { name, neighborhood, contact, has_room } = patch.applied_to(Details {
+    name: before.name,
+    neighborhood: before.neighborhood,
+    contact: before.contact,
+    has_room: before.has_room,
+  })
+
+  after = Household { ..before, name, neighborhood, contact, has_room }
+  tx.save(own, before, after)
+  after
 }

@@ -1,0 +1,75 @@
+// The organizer adds members, says who is an expert, and hands out tokens.
+import error
+import json { Json }
+import server/auth
+import server/db { Page, Tx }
+import server/http { Created }
+import server/owned
+import server/row
+import server/verbs { Verbs }
+import ./access { HouseholdId, Member, MemberId, Organizer, Profile, Reader }
+import ./households { Household }
+import ./names { Name }
+
+pub fn add_routes(edit router: http.Router<Text>) {
+  router.change("POST /members", add_member)
+  router.read("GET /members", list_members)
+  router.query("GET /me", show_caller)
+  router.change("PATCH /members/:id", edit_member)
+  router.change("DELETE /members/:id/token", revoke_token)
+
+  // A token is never stored, so a retry can't be sent the same one. It gets a new one.
+  router.change("POST /members/:id/token", replace_token, key: :ignored)
+}
+
+data NewMember is Json { household_id: HouseholdId, name: Name, is_expert: Bool = false }
+
+fn add_member(organizer: Organizer, edit tx: Tx, new: NewMember) -> Created<Profile> {
+  household = error.check_field(
+    "household_id",
+    tx.find<Household>(access.households(), new.household_id),
+    "isn't a household",
+  )
+
+  Created(row.required(tx.execute_one<Profile>("""
+    insert into {access.managed_members(organizer)} (household_id, name, is_expert)
+    values ({household.id}, {new.name}, {new.is_expert})
+    returning id, household_id, name, is_expert
+    """)))
+}
+
+fn list_members(_: Reader, paging: owned.Wanted<100>) -> Page<Profile> {
+  db.page<Profile>(access.profiles(), "id", paging.page())
+}
+
+fn show_caller(member: Member, edit tx: Tx) -> Profile {
+  row.required(tx.find<Profile>(access.profiles(), member.id))
+}
+
+data Details is Json { name: Name, is_expert: Bool }
+
+fn edit_member(
+  organizer: Organizer,
+  edit tx: Tx,
+  id: MemberId,
+  patch: http.Patch<Details>,
+) -> Profile {
+  before = error.found(tx.find<Profile>(access.profiles(), id))
+  details = patch.applied_to(Details { name: before.name, is_expert: before.is_expert })
+  after = Profile { ..before, name: details.name, is_expert: details.is_expert }
+  tx.save(access.managed_members(organizer), before, after)
+  after
+}
+
+// The member's last token stops working.
+fn replace_token(organizer: Organizer, edit tx: Tx, id: MemberId) -> http.Response {
+  token = auth.new_token()
+  tx.must_change(
+    "update {access.managed_members(organizer)} set token_hash = {token.hash} where id = {id}"
+  )
+  http.json_with_token(201, "token", token)
+}
+
+fn revoke_token(organizer: Organizer, edit tx: Tx, id: MemberId) {
+  tx.must_change("update {access.managed_members(organizer)} set token_hash = null where id = {id}")
+}

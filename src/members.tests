@@ -1,0 +1,38 @@
+import keys
+import server/scenarios
+import ./scenes { join, organizer, with_server, with_token }
+
+with scenarios
+with Keys, keys.KeyChecks = scenes.fake_keys()
+
+test "only the organizer hands out tokens, and a replaced or revoked one stops working" {
+  with_server(() => {
+    anna = join("anna")
+    path = "/members/{anna.id}/token"
+    expect anna.client.get("/me").int_at("household_id") == anna.household_id
+    expect anna.client.post(path, "").status() == 403
+
+    renewed = with_token("anna again", organizer().post(path, "").text_at("token"))
+    expect anna.client.get("/me").status() == 401 and renewed.get("/me").status() == 200
+    expect organizer().delete(path).status() == 204
+    expect renewed.get("/me").status() == 401
+  })
+}
+
+test "only the organizer makes someone an expert" {
+  with_server(() => {
+    anna = join("anna")
+    expect anna.client.patch("/members/{anna.id}", `{"is_expert":true}`).status() == 403
+    expect organizer().patch("/members/{anna.id}", `{"is_expert":true}`).status() == 200
+    expect anna.client.get("/members").json_at("items.0")
+      == `{"id":1,"household_id":1,"name":"anna","is_expert":true}`
+  })
+}
+
+test "a member needs a household, and the organizer isn't a member" {
+  with_server(() => {
+    refused = organizer().post("/members", `{"household_id":7,"name":"anna"}`)
+    expect refused.status() == 400 and refused.text_at("field") == "household_id"
+    expect organizer().get("/me").status() == 403
+  })
+}
