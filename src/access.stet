@@ -108,3 +108,25 @@ pub fn profiles() -> sql.Rows<Profile> {
 }
 
 pub fn managed_members(_: Organizer) -> sql.Writable<Members, sql.Everyone> { Members.rows() }
+
+// ## Plants
+// A plant is never deleted, since a dead one still links its relatives.
+
+pub type Plants {}
+pub type PlantId = Id<Plants>
+
+Plants is tables.Shared {
+  name = "plant"
+  fixed = ["household_id"]
+}
+
+pub Plants is row_ids.Table {
+  Key = Int
+  fn column() -> row_ids.Column { Plants.whole().ids_in("id") }
+}
+
+pub fn plants() -> sql.Rows<Plants> { Plants.rows().read_only() }
+
+pub fn own_plants(member: Member) -> sql.Writable<Plants, sql.Everyone> {
+  Plants.rows().restrict_to("household_id = {member.household_id}")
+}

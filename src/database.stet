@@ -33,5 +33,34 @@ pub Migrations is db.Schema {
         create index member_by_household on member (household_id, id)
         """,
     ),
+
+    // A line's id is that of its founder. The constraints give a cutting or a division its
+    // parent's line, and make every other plant a founder, whichever statement writes the row.
+    db.step(
+      "create_plant",
+      """
+        create table plant (
+          id bigserial primary key,
+          household_id bigint not null references household,
+          label text not null,
+          variety text,
+          origin text not null check (origin in ('acquired', 'cutting', 'division', 'sowing')),
+          parent_id bigint references plant check (parent_id <> id),
+          started_on date,
+          can_spare boolean not null,
+          inherited_line_id bigint check (inherited_line_id <> id),
+          line_id bigint not null generated always as (coalesce(inherited_line_id, id)) stored,
+          unique (id, line_id),
+          constraint parent_fits_origin check (
+            origin = 'sowing' or (origin = 'acquired') = (parent_id is null)),
+          constraint only_copies_inherit check (
+            (origin in ('cutting', 'division')) = (inherited_line_id is not null)),
+          constraint line_is_the_parents foreign key (parent_id, inherited_line_id)
+            references plant (id, line_id));
+        create index plant_by_household on plant (household_id, id);
+        create index plant_by_parent on plant (parent_id);
+        create index plant_by_line on plant (line_id, id)
+        """,
+    ),
   ]
 }

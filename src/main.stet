@@ -13,11 +13,13 @@ import server/http
 import ./access
 import ./database
 import ./households
+import ./plants
 import ./members
 
 fn add_routes(edit router: http.Router<Text>) {
   households.add_routes(edit router)
   members.add_routes(edit router)
+  plants.add_routes(edit router)
   router.health("/healthz", () => true)
 }
 

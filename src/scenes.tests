@@ -3,7 +3,7 @@
 import json
 import keys { FakeKeys }
 import server/db { Schema }
-import server/scenarios { TestClient, as_user }
+import server/scenarios { Reply, TestClient, as_user }
 import server/test_db
 import ./database
 import ./main as server
@@ -51,4 +51,22 @@ pub fn join(
 ) -> Person {
   household = organizer().post("/households", household_json(name, neighborhood, has_room))
   join_household(name, household.int_at("id"), is_expert)
+}
+
+// `more` is further members of the JSON body, such as `"can_spare":true`.
+pub fn Person.record(self, origin: Str, parent_id: Int? = none, more: Str = "") -> Reply {
+  var fields: List<Text> = [`"label":"rosemary"`, "\"origin\":\"{origin}\""]
+  if parent_id is some(id) { fields.push("\"parent_id\":{id}") }
+  if not more.is_empty() { fields.push(more) }
+  @client.post("/plants", "\{{fields.join(",")}}")
+}
+
+// Records a plant, and returns its id.
+pub fn Person.grow(self, origin: Str, parent_id: Int? = none, more: Str = "") -> Int {
+  @record(origin, parent_id, more).int_at("id")
+}
+
+// The field `name` of each item of a list in a reply.
+pub fn ints_in(reply: Reply, list: Str, name: Str) -> List<Int> {
+  List.filled_by(reply.int_at("{list}.size"), at => reply.int_at("{list}.{at}.{name}"))
 }
