@@ -62,5 +62,16 @@ pub Migrations is db.Schema {
         create index plant_by_line on plant (line_id, id)
         """,
     ),
+    db.step(
+      "add_deaths",
+      """
+        alter table plant
+          add status text not null default 'alive',
+          add died_on date,
+          add constraint death_has_a_day check ((status = 'dead') = (died_on is not null)),
+          add constraint dies_after_it_starts check (died_on >= started_on),
+          add constraint only_the_living_are_spared check (status = 'alive' or not can_spare)
+        """,
+    ),
   ]
 }

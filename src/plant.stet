@@ -16,6 +16,10 @@ pub table Origin | makes_a_copy: Bool {
 pub Origin is Json
 pub Origin is Row
 
+pub type Status = alive | dead
+pub Status is Json
+pub Status is Row
+
 pub data Plant is Row {
   id: PlantId,
   household_id: HouseholdId,
@@ -25,6 +29,8 @@ pub data Plant is Row {
   parent_id: PlantId?,
   line_id: PlantId,  // The plant that founded its line, which may be itself.
   started_on: Date?,
+  status: Status,
+  died_on: Date?,
   can_spare: Bool,
 }
 

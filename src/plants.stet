@@ -10,12 +10,15 @@ import server/row
 import server/verbs { Verbs }
 import ./access { HouseholdId, Member, PlantId, Reader }
 import ./names { Name }
-import ./plant { Origin, Plant }
+import ./plant { Origin, Plant, Status }
 
 pub fn add_routes(edit router: http.Router<Text>) {
   router.change("POST /plants", add_plant)
   router.query("GET /plants", list_plants)
   router.query("GET /plants/:id", show_plant)
+  router.change("PATCH /plants/:id", edit_plant)
+  router.change("PUT /plants/:id/death", record_death)
+  router.change("DELETE /plants/:id/death", undo_death)
 }
 
 // This includes the dead ones. It's only there to keep one caller from filling the database.
@@ -23,8 +26,10 @@ const max_plants_per_household = 5000
 
 const milan = tzdata.load("Europe/Rome") else panic("tzdata has Italy")
 
+fn today() -> Date { milan.to_local(Clock.now()).date }
+
 fn check_not_future(field: Str, day: Date?) {
-  if day is some(given) and given > milan.to_local(Clock.now()).date {
+  if day is some(given) and given > today() {
     fail error.with_field(error.bad_request("can't be in the future"), field)
   }
 }
@@ -75,6 +80,8 @@ data Filter is http.Query {
   household_id: HouseholdId? = none,
   line_id: PlantId? = none,
   parent_id: PlantId? = none,
+  status: Status? = none,
+  can_spare: Bool? = none,
 }
 
 fn list_plants(_: Reader, edit tx: Tx, filter: Filter, paging: owned.Wanted<100>) -> Page<Plant> {
@@ -82,9 +89,70 @@ fn list_plants(_: Reader, edit tx: Tx, filter: Filter, paging: owned.Wanted<100>
   if filter.household_id is some(id) { rows = rows.where("household_id = {id}") }
   if filter.line_id is some(id) { rows = rows.where("line_id = {id}") }
   if filter.parent_id is some(id) { rows = rows.where("parent_id = {id}") }
+  if filter.status is some(status) { rows = rows.where("status = {status}") }
+  if filter.can_spare is some(can_spare) { rows = rows.where("can_spare = {can_spare}") }
   tx.page<Plant>(rows, "id", paging.page())
 }
 
 fn show_plant(_: Reader, edit tx: Tx, id: PlantId) -> Plant {
   error.found(tx.find<Plant>(access.plants(), id))
+}
+
+// Saves what `change` makes of one of the member's own plants. Another household's gets 404.
+fn change_plant(
+  member: Member,
+  edit tx: Tx,
+  id: PlantId,
+  change: fn(edit Plant) fails error.Error,
+) -> Plant {
+  own = access.own_plants(member)
+  before = error.found(tx.find<Plant>(own, id))
+  var after = copy before
+  change(edit after)
+
+  if after.can_spare and after.status is not :alive {
+    fail error.conflict("Only a living plant can spare a piece.", code: "not_alive")
+  }
+
+  if after.started_on is some(start) and after.died_on is some(death) and death < start {
+    fail error.conflict("A plant can't die before it has started.", code: "dates_out_of_order")
+  }
+
+  tx.save(own, before, after)
+  after
+}
+
+data Details is Json { label: Name, variety: Name?, started_on: Date?, can_spare: Bool }
+
+fn edit_plant(member: Member, edit tx: Tx, id: PlantId, patch: http.Patch<Details>) -> Plant {
+  change_plant(member, edit tx, id, plant => {
+    Details { label, variety, started_on, can_spare } = patch.applied_to(Details {
+      label: plant.label,
+      variety: plant.variety.map(variety => Name(variety)),
+      started_on: plant.started_on,
+      can_spare: plant.can_spare,
+    })
+
+    check_not_future("started_on", started_on)
+    plant = Plant { ..plant, label, variety, started_on, can_spare }
+  })
+}
+
+data Death is Json { died_on: Date? = none }
+
+fn record_death(member: Member, edit tx: Tx, id: PlantId, death: Death) -> Plant {
+  check_not_future("died_on", death.died_on)
+  change_plant(member, edit tx, id, plant => {
+    plant.status = :dead
+    plant.died_on = death.died_on else plant.died_on else today()
+    plant.can_spare = false
+  })
+}
+
+// For a mistake, or a plant that comes back from its roots.
+fn undo_death(member: Member, edit tx: Tx, id: PlantId) -> Plant {
+  change_plant(member, edit tx, id, plant => {
+    plant.status = :alive
+    plant.died_on = none
+  })
 }

@@ -2,7 +2,7 @@ import keys
 import sql
 import server/scenarios { wait }
 import server/test_db
-import ./scenes { ints_in, join, with_server }
+import ./scenes { ints_in, join, join_household, with_server }
 
 with scenarios
 with keys.Keys, KeyChecks = scenes.fake_keys()
@@ -51,6 +51,52 @@ test "a plant can't start after today, in Milan" {
     expect anna.record("acquired", more: tomorrow).text_at("field") == "started_on"
     wait(14h + 30m)  // It's now 23:30 in London.
     expect anna.record("acquired", more: tomorrow).text_at("started_on") == "2027-03-02"
+  })
+}
+
+test "only its own household changes a plant" {
+  with_server(() => {
+    (anna, bruno) = (join("anna"), join("bruno"))
+    partner = join_household("aldo", anna.household_id)
+    path = "/plants/{anna.grow("acquired", more: `"variety":"Arp"`)}"
+    expect bruno.client.patch(path, `{"can_spare":true}`).status() == 404
+    expect bruno.client.put("{path}/death", `{}`).status() == 404
+    expect bruno.client.delete("{path}/death").status() == 404
+
+    expect partner.client.patch(path, `{"can_spare":true}`).text_at("variety") == "Arp"
+    expect partner.client.patch(path, `{"variety":null}`).json_at("variety") == "null"
+    expect bruno.client.get("/plants?can_spare=true").int_at("items.size") == 1
+    expect bruno.client.get("/plants?can_spare=false").int_at("items.size") == 0
+  })
+}
+
+test "a dead plant has nothing to spare, and its death can be undone" {
+  with_server(() => {
+    anna = join("anna")
+    path = "/plants/{anna.grow("acquired", more: `"can_spare":true`)}"
+    dead = anna.client.put("{path}/death", `{}`)
+    expect dead.text_at("died_on") == "2027-03-01" and dead.json_at("can_spare") == "false"
+    expect anna.client.patch(path, `{"can_spare":true}`).text_at("code") == "not_alive"
+    expect anna.client.get("/plants?status=alive").int_at("items.size") == 0
+
+    wait(24h)
+    expect anna.client.put("{path}/death", `{}`).text_at("died_on") == "2027-03-01"
+    expect anna.client.delete("{path}/death").json_at("died_on") == "null"
+    expect anna.client.get("/plants?status=alive").int_at("items.size") == 1
+  })
+}
+
+test "a plant dies between its start and today" {
+  with_server(() => {
+    anna = join("anna")
+    path = "/plants/{anna.grow("acquired", more: `"started_on":"2026-05-10"`)}"
+    expect anna.client.put("{path}/death", `{"died_on":"2027-03-02"}`).status() == 400
+    expect anna.client.put("{path}/death", `{"died_on":"2026-05-09"}`).text_at("code")
+      == "dates_out_of_order"
+    expect anna.client.put("{path}/death", `{"died_on":"2026-05-10"}`).status() == 200
+    expect anna.client.patch(path, `{"started_on":"2026-05-11"}`).text_at("code")
+      == "dates_out_of_order"
+    expect anna.client.patch(path, `{"started_on":"2027-03-02"}`).status() == 400
   })
 }
 

@@ -66,6 +66,10 @@ pub fn Person.grow(self, origin: Str, parent_id: Int? = none, more: Str = "") ->
   @record(origin, parent_id, more).int_at("id")
 }
 
+pub fn Person.lose(self, id: Int) {
+  expect @client.put("/plants/{id}/death", "\{}").status() == 200
+}
+
 // The field `name` of each item of a list in a reply.
 pub fn ints_in(reply: Reply, list: Str, name: Str) -> List<Int> {
   List.filled_by(reply.int_at("{list}.size"), at => reply.int_at("{list}.{at}.{name}"))
