@@ -1,0 +1,196 @@
+// Follows the links up and down from a plant, to find all of its copies.
+import ./access { PlantId }
+import ./plant { Plant }
+
+// ## What it means to be a copy
+
+pub spec fn is_piece_of(child: Plant, parent: Plant) -> Bool {
+  child.parent_id == some(parent.id) and child.origin is :cutting | :division
+}
+
+// It makes no difference whether either is alive.
+pub spec fn are_linked(a: Plant, b: Plant) -> Bool { is_piece_of(a, b) or is_piece_of(b, a) }
+
+// Only cuttings and divisions lie between the first of these plants and the last.
+pub spec fn is_chain(chain: [Plant]) -> Bool {
+  every i in 1..chain.size { are_linked(chain[i - 1], chain[i]) }
+}
+
+pub spec fn has_unique_ids(plants: [Plant]) -> Bool {
+  every a in plants {
+    every b in plants {
+      if a.id == b.id { a == b }
+    }
+  }
+}
+
+// No cutting or division leads from one of `copies` to a plant that they leave out.
+pub spec fn is_closed(copies: [Plant], plants: [Plant]) -> Bool {
+  every found in copies {
+    every other in plants {
+      if are_linked(found, other) { copies.has(other) }
+    }
+  }
+}
+
+// ## Finding the copies
+
+// A plant and its copies, living or dead. The plant comes first, and then the nearest.
+pub type Line { pub readonly copies: List<Plant>, reached_from: List<Size> }
+  claim @copies.size >= 1 and @reached_from.size == @copies.size
+
+  // Each copy is linked to an earlier one, and so by a chain to the first.
+  claim every at in 1..@copies.size {
+    @reached_from[at] < at and are_linked(@copies[@reached_from[at]], @copies[at])
+  }
+
+fn copied_from(plant: Plant) -> PlantId? {
+  if plant.origin.makes_a_copy { plant.parent_id } else { none }
+}
+
+type Index = Map<PlantId?, List<Plant>>
+
+spec fn is_index_by_id(index: Index, plants: [Plant]) -> Bool {
+  every id: PlantId? {
+    (index.get(id) else []) == plants.filter(plant => some(plant.id) == id)
+  }
+}
+
+spec fn is_index_by_source(index: Index, plants: [Plant]) -> Bool {
+  every id: PlantId? {
+    (index.get(id) else []) == plants.filter(plant => copied_from(plant) == id)
+  }
+}
+
+// Finds the plants that are one link away from a plant, without searching them all.
+type Links { plants: ProofOnly<List<Plant>>, by_id: Index, by_source: Index }
+  claim is_index_by_id(@by_id, @plants) and is_index_by_source(@by_source, @plants)
+
+fn Links.among(plants: [Plant]) -> Links {
+  claim result.plants == plants
+
+  Links {
+    plants: proof_only(plants),
+    by_id: plants.group_by(plant => some(plant.id)),
+    by_source: plants.group_by(plant => copied_from(plant)),
+  }
+}
+
+fn Links.next_to(self, plant: Plant) -> List<Plant> {
+  claim every other in result { @plants.has(other) and are_linked(plant, other) }
+  claim every other in @plants {
+    if are_linked(plant, other) { result.has(other) }
+  }
+
+  (@by_id.get(copied_from(plant)) else []) + (@by_source.get(some(plant.id)) else [])
+}
+
+// The line of `start`, which is one of `plants`. The others may be any plants, in any order.
+pub fn Line.around(start: Plant, plants: [Plant]) -> Line {
+  require plants.has(start)
+  claim result.copies[0] == start
+  claim every found in result.copies { plants.has(found) }
+  claim if has_unique_ids(plants) { is_closed(result.copies, plants) }
+
+  links = Links.among(plants)
+  var line = Line { copies: [start], reached_from: [0] }
+  var seen = Set.of([start.id]), at: Size = 0
+  while at < line.copies.size {
+    invariant line.copies[0] == start and at <= line.copies.size
+    invariant every found in line.copies { plants.has(found) }
+    invariant every id in seen {
+      any found in line.copies { found.id == id }
+    }
+
+    invariant every i in 0..at {
+      every other in plants {
+        if are_linked(line.copies[i], other) { seen.has(other.id) }
+      }
+    }
+
+    line.reach(at, links.next_to(line.copies[at]), edit seen)
+    at += 1
+  }
+
+  line
+}
+
+// Adds those neighbors of `copies[from]` that haven't been seen yet.
+fn Line.reach(edit self, from: Size, neighbors: [Plant], edit seen: Set<PlantId>) {
+  proved require from < @copies.size
+  proved require every next in neighbors { are_linked(@copies[from], next) }
+  proved require every id in seen {
+    any found in @copies { found.id == id }
+  }
+
+  claim every id in seen {
+    any found in @copies { found.id == id }
+  }
+
+  claim @copies.size >= (old @copies).size
+  claim every i in 0..(old @copies).size { @copies[i] == (old @copies)[i] }
+  claim every i in (old @copies).size..@copies.size { neighbors.has(@copies[i]) }
+  claim every id in old seen { seen.has(id) }
+  claim every next in neighbors { seen.has(next.id) }
+
+  for next in neighbors {
+    if seen.add(next.id) {
+      @copies.push(next)
+      @reached_from.push(from)
+    }
+  }
+}
+
+// The plants from `copies[at]` back to the line's first, including both.
+pub fn Line.chain_from(self, at: Size) -> List<Plant> {
+  require at < @copies.size
+  claim is_chain(result) and result.first() == @copies[at] and result.last() == @copies[0]
+  claim every link in result { @copies.has(link) }
+
+  var chain: List<Plant> = [@copies[at]], back = at
+  while back > 0 {
+    invariant back < @copies.size and is_chain(chain)
+    invariant chain.first() == @copies[at] and chain.last() == @copies[back]
+    invariant every link in chain { @copies.has(link) }
+
+    back = @reached_from[back]
+    chain.push(@copies[back])
+  }
+
+  chain
+}
+
+// ## What follows from that
+
+// A line has every plant that a chain leads to, however long it is.
+pub proof fn no_copy_is_missed(copies: [Plant], plants: [Plant], chain: [Plant]) {
+  require is_closed(copies, plants) and is_chain(chain), every link in chain { plants.has(link) }
+  require chain.size > 0 and copies.has(chain[0])
+  claim every i in 0..chain.size { copies.has(chain[i]) }
+}
+
+// However a chain winds up and down, it never leads from a seedling to the plant that it was sown
+// from, or to another seedling. `generation` is any numbering that puts each parent before its
+// offspring. There is one as long as no plant is its own ancestor.
+pub proof fn no_sowing_is_crossed(chain: [Plant], generation: Map<PlantId, Int>) {
+  require chain.size > 0
+    and chain[0].origin is :sowing
+    and is_chain(chain)
+    and has_unique_ids(chain)
+  require every child in chain {
+    if child.parent_id is some(parent) {
+      (generation.get(parent) else 0) < (generation.get(child.id) else 0)
+    }
+  }
+
+  claim every link in chain { chain[0].parent_id != some(link.id) }
+  claim every link in chain { link == chain[0] or link.origin is not :sowing }
+
+  prove every i in 0..chain.size {
+    chain[i] == chain[0] or any j in 0..i { is_piece_of(chain[i], chain[j]) }
+  }
+
+  prove every i in 0..chain.size {
+    (generation.get(chain[i].id) else 0) >= (generation.get(chain[0].id) else 0)
+  }
+}
