@@ -13,6 +13,7 @@ import server/http
 import ./access
 import ./database
 import ./households
+import ./replacements
 import ./plants
 import ./members
 
@@ -20,6 +21,7 @@ fn add_routes(edit router: http.Router<Text>) {
   households.add_routes(edit router)
   members.add_routes(edit router)
   plants.add_routes(edit router)
+  replacements.add_routes(edit router)
   router.health("/healthz", () => true)
 }
 

@@ -35,3 +35,5 @@ pub data Plant is Row {
 }
 
 pub Plant is Json { writes_null = true }
+
+pub fn Plant.is_on_offer(self) -> Bool { @status is :alive and @can_spare }

@@ -73,7 +73,7 @@ test "only its own household changes a plant" {
 test "a dead plant has nothing to spare, and its death can be undone" {
   with_server(() => {
     anna = join("anna")
-    path = "/plants/{anna.grow("acquired", more: `"can_spare":true`)}"
+    path = "/plants/{anna.grow("acquired", more: scenes.spare)}"
     dead = anna.client.put("{path}/death", `{}`)
     expect dead.text_at("died_on") == "2027-03-01" and dead.json_at("can_spare") == "false"
     expect anna.client.patch(path, `{"can_spare":true}`).text_at("code") == "not_alive"

@@ -53,7 +53,9 @@ pub fn join(
   join_household(name, household.int_at("id"), is_expert)
 }
 
-// `more` is further members of the JSON body, such as `"can_spare":true`.
+pub const spare: Str = `"can_spare":true`
+
+// `more` is further members of the JSON body, such as `spare`.
 pub fn Person.record(self, origin: Str, parent_id: Int? = none, more: Str = "") -> Reply {
   var fields: List<Text> = [`"label":"rosemary"`, "\"origin\":\"{origin}\""]
   if parent_id is some(id) { fields.push("\"parent_id\":{id}") }

@@ -1,0 +1,77 @@
+// Chooses the copies to offer in place of a lost plant.
+import ./access { PlantId }
+import ./lineage { Line, has_unique_ids, is_chain }
+import ./plant { Plant }
+
+pub const max_offers = 20
+
+// `via` has the plants from this one back to the lost one, including both.
+pub data Offer { plant: Plant, via: List<PlantId>, chain: ProofOnly<List<Plant>> }
+
+spec fn could_replace(candidate: Plant, lost: Plant) -> Bool {
+  candidate.status is :alive and candidate.can_spare and candidate.id != lost.id
+}
+
+spec fn is_offered(offers: [Offer], candidate: Plant) -> Bool {
+  any offer in offers { offer.plant.household_id == candidate.household_id }
+}
+
+// Returns the nearest copy that each household can spare, for the nearest households.
+pub fn offers_for(lost: Plant, plants: [Plant]) -> List<Offer> {
+  require plants.has(lost)
+
+  claim every offer in result {
+    could_replace(offer.plant, lost)
+      and is_chain(offer.chain)
+      and offer.chain.first() == offer.plant
+      and offer.chain.last() == lost
+      and (every link in offer.chain { plants.has(link) })
+      and offer.via == offer.chain.map(link => link.id)
+  }
+
+  // Unless the list is full, no household that could help is left out.
+  claim if has_unique_ids(plants) and result.size < 20 {
+    every chain: List<Plant> {
+      if is_chain(chain)
+          and (every link in chain { plants.has(link) })
+          and chain.first() == lost
+          and chain.last() is some(found)
+          and could_replace(found, lost) {
+        is_offered(result, found)
+      }
+    }
+  }
+
+  line = Line.around(lost, plants)
+  prove every chain: List<Plant> {
+    if has_unique_ids(plants)
+        and is_chain(chain)
+        and (every link in chain { plants.has(link) })
+        and chain.first() == lost {
+      line.copies.has(chain[chain.size - 1])
+    }
+  } by {
+    lineage.no_copy_is_missed(line.copies, plants, chain)
+  }
+
+  var offers = List<Offer>()
+  for at, candidate in line.copies {
+    invariant offers.size <= max_offers
+    invariant every i in 0..at {
+      if could_replace(line.copies[i], lost) { is_offered(offers, line.copies[i]) }
+    }
+
+    if offers.size == max_offers { break }
+    if not candidate.is_on_offer() or candidate.id == lost.id { continue }
+    if offers.any(offer => offer.plant.household_id == candidate.household_id) { continue }
+
+    chain = line.chain_from(at)
+    offers.push(Offer {
+      plant: candidate,
+      via: chain.map(link => link.id),
+      chain: proof_only(chain),
+    })
+  }
+
+  offers
+}

@@ -1,0 +1,33 @@
+// The route that finds a living copy of a lost plant.
+import error
+import json { Json }
+import server/db { Tx }
+import server/http
+import server/row
+import server/verbs { Verbs }
+import ./access { PlantId, Reader }
+import ./households { Household }
+import ./offers { offers_for }
+import ./plant { Plant }
+
+pub fn add_routes(edit router: http.Router<Text>) {
+  router.query("GET /plants/:id/replacements", list_replacements)
+}
+
+data Replacement is Json { plant: Plant, household: Household, via: List<PlantId> }
+data Replacements is Json { items: List<Replacement> }
+
+// The plant needn't be dead yet, since its owner may want a spare while it's ailing.
+fn list_replacements(_: Reader, edit tx: Tx, id: PlantId) -> Replacements {
+  lost = error.found(tx.find<Plant>(access.plants(), id))
+  plants =
+    tx.all<Plant>("select * from {access.plants()} where line_id = {lost.line_id} order by id")
+
+  Replacements {
+    items: offers_for(lost, plants).map(offer => Replacement {
+      plant: offer.plant,
+      household: row.required(tx.find<Household>(access.households(), offer.plant.household_id)),
+      via: offer.via,
+    }),
+  }
+}
