@@ -13,6 +13,7 @@ import server/http
 import ./access
 import ./database
 import ./households
+import ./lines
 import ./replacements
 import ./plants
 import ./members
@@ -22,6 +23,7 @@ fn add_routes(edit router: http.Router<Text>) {
   members.add_routes(edit router)
   plants.add_routes(edit router)
   replacements.add_routes(edit router)
+  lines.add_routes(edit router)
   router.health("/healthz", () => true)
 }
 

@@ -1,0 +1,47 @@
+import keys
+import server/scenarios
+import ./scenes { ints_in, join, join_household, with_server }
+
+with scenarios
+with keys.Keys, KeyChecks = scenes.fake_keys()
+
+test "a line's safety counts households, and not pots or members" {
+  with_server(() => {
+    (anna, bruno) = (join("anna"), join("bruno"))
+    partner = join_household("aldo", anna.household_id)
+    mother = anna.grow("acquired")
+    pots = [mother, anna.grow("cutting", mother), partner.grow("division", mother)]
+    _ = bruno.grow("sowing", mother)
+    path = "/lines/{mother}"
+
+    crowded = anna.client.get(path)
+    expect crowded.text_at("safety") == "at_risk" and crowded.int_at("living_plants") == 3
+    expect crowded.json_at("keepers") == "[{anna.household_id}]"
+
+    cutting = bruno.grow("cutting", mother)
+    expect anna.client.get(path).text_at("safety") == "safe"
+    for pot in pots { anna.lose(pot) }
+    expect anna.client.get(path).json_at("keepers") == "[{bruno.household_id}]"
+    bruno.lose(cutting)
+    expect anna.client.get(path).text_at("safety") == "lost"
+    expect anna.client.get("/lines/{cutting}").status() == 404
+  })
+}
+
+test "lines are listed by their safety, a page at a time" {
+  with_server(() => {
+    (anna, bruno) = (join("anna"), join("bruno"))
+    [rare, common, gone, rarer] = List.filled_by(4, _ => anna.grow("acquired")) else panic("four")
+    _ = anna.grow("cutting", rare)
+    _ = bruno.grow("cutting", common)
+    anna.lose(gone)
+
+    expect ints_in(anna.client.get("/lines"), "items", "id") == [rare, common, gone, rarer]
+    expect ints_in(anna.client.get("/lines?safety=safe"), "items", "id") == [common]
+    expect ints_in(anna.client.get("/lines?safety=lost"), "items", "id") == [gone]
+
+    first = anna.client.get("/lines?safety=at_risk&limit=1")
+    second = anna.client.get("/lines?safety=at_risk&after={first.text_at("next")}")
+    expect ints_in(first, "items", "id") == [rare] and ints_in(second, "items", "id") == [rarer]
+  })
+}
