@@ -7,7 +7,7 @@ import keys
 import sql { Row }
 import server/auth
 import server/db { Tx }
-import server/http { SignedIn, Staff }
+import server/http { MaybeStaff, SignedIn, Staff }
 import server/row_ids { Id }
 import server/tables
 import server/verbs
@@ -129,4 +129,33 @@ pub fn plants() -> sql.Rows<Plants> { Plants.rows().read_only() }
 
 pub fn own_plants(member: Member) -> sql.Writable<Plants, sql.Everyone> {
   Plants.rows().restrict_to("household_id = {member.household_id}")
+}
+
+// ## Identifications
+
+pub type Identifications {}
+pub type IdentificationId = Id<Identifications>
+
+Identifications is tables.Shared {
+  name = "identification"
+  fixed = ["plant_id", "expert_id"]
+}
+
+pub Identifications is row_ids.Table {
+  Key = Int
+  fn column() -> row_ids.Column { Identifications.whole().ids_in("id") }
+}
+
+pub fn identifications() -> sql.Rows<Identifications> { Identifications.rows().read_only() }
+
+pub fn own_identifications(member: Member) -> sql.Writable<Identifications, sql.Everyone> {
+  if not member.is_expert { fail error.forbidden("Only an expert can identify a plant.") }
+  Identifications.rows().restrict_to("expert_id = {member.id}")
+}
+
+// The organizer may withdraw anyone's. Its author may too, even if they're no longer an expert.
+pub fn withdrawal(user: MaybeStaff<Text>, id: IdentificationId) -> sql.Statement {
+  var rows = Identifications.rows()
+  if user.staff is none { rows = rows.where("expert_id::text = {user.caller.id}") }
+  "delete from {rows} where id = {id}"
 }

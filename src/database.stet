@@ -73,5 +73,18 @@ pub Migrations is db.Schema {
           add constraint only_the_living_are_spared check (status = 'alive' or not can_spare)
         """,
     ),
+    db.step(
+      "create_identification",
+      """
+        create table identification (
+          id bigserial primary key,
+          plant_id bigint not null references plant,
+          expert_id bigint not null references member,
+          name text not null,
+          note text,
+          made_at timestamptz not null,
+          unique (plant_id, expert_id))
+        """,
+    ),
   ]
 }

@@ -8,6 +8,7 @@ import server/owned
 import server/verbs { Verbs }
 import ./access { HouseholdId, PlantId, Reader }
 import ./lineage { Line }
+import ./naming { Identification, agreed_name, carried_across }
 import ./plant { Plant }
 import ./safety { Safety, keepers_of, safety_of }
 
@@ -16,41 +17,57 @@ pub fn add_routes(edit router: http.Router<Text>) {
   router.query("GET /lines/:id", show_line)
 }
 
-// Loads these lines, and leaves out any id that isn't a founder's. The stored `line_id` says which
-// rows to read, and the walk then decides which of them are copies.
-fn load(edit tx: Tx, ids: [PlantId]) -> List<Line> {
-  by_line = tx.all<Plant>("select * from {access.plants()} where line_id = any({ids}) order by id")
-    .group_by(plant => plant.line_id)
-
-  ids.filter_map(id => {
-    plants = try by_line.get(id)
-    founder = plants.first_where(plant => plant.id == id) else panic("a line has its founder")
-    Line.around(founder, plants)
-  })
-}
-
-data Report is Json {
+pub data Report {
   id: PlantId,
   label: Text,  // The founder's.
   safety: Safety,
   keepers: List<HouseholdId>,
   living_plants: Int,
+  identified_as: Text?,
+  identifications: List<Identification>,
 }
 
-fn report_on(line: Line) -> Report {
+Report is Json { writes_null = true }
+
+fn report_on(line: Line, made: [Identification]) -> Report {
   founder = line.copies[0]
+  identifications = carried_across(line.copies, made)
   Report {
     id: founder.id,
     label: founder.label,
     safety: safety_of(line.copies),
     keepers: keepers_of(line.copies).keys().sorted_by(id => id.value),
     living_plants: line.copies.count(plant => plant.status is :alive),
+    identified_as: agreed_name(identifications),
+    identifications,
   }
 }
 
+data InLine is Row { line_id: PlantId, identification: Identification }
+
+// Reports on these lines, and leaves out any id that isn't a founder's. The stored `line_id` says
+// which rows to read, and the walk then decides which of them are copies.
+pub fn reports_on(edit tx: Tx, ids: [PlantId]) -> List<Report> {
+  wanted = access.plants().where("line_id = any({ids})")
+  by_line = tx.all<Plant>("select * from {wanted} order by id").group_by(plant => plant.line_id)
+  made = tx.all<InLine>("""
+    select plant.line_id, identification.*
+    from {access.identifications()} join {wanted} on plant.id = identification.plant_id
+    order by identification.id
+    """)
+    .group_by(found => found.line_id)
+
+  ids.filter_map(id => {
+    plants = try by_line.get(id)
+    founder = plants.first_where(plant => plant.id == id) else panic("a line has its founder")
+    identifications = (made.get(id) else []).map(found => found.identification)
+    report_on(Line.around(founder, plants), identifications)
+  })
+}
+
 fn show_line(_: Reader, edit tx: Tx, id: PlantId) -> Report {
-  [line] = load(edit tx, [id]) else fail error.not_found()
-  report_on(line)
+  [report] = reports_on(edit tx, [id]) else fail error.not_found()
+  report
 }
 
 data Filter is http.Query { safety: Safety? = none }
@@ -73,6 +90,5 @@ fn list_lines(_: Reader, edit tx: Tx, filter: Filter, paging: owned.Wanted<100>)
   }
 
   page = tx.page<Tally>(rows, "id", paging.page())
-  lines = load(edit tx, page.items.map(tally => tally.id))
-  Page { items: lines.map(line => report_on(line)), next: page.next }
+  Page { items: reports_on(edit tx, page.items.map(tally => tally.id)), next: page.next }
 }

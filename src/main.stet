@@ -13,6 +13,7 @@ import server/http
 import ./access
 import ./database
 import ./households
+import ./identifications
 import ./lines
 import ./replacements
 import ./plants
@@ -24,6 +25,7 @@ fn add_routes(edit router: http.Router<Text>) {
   plants.add_routes(edit router)
   replacements.add_routes(edit router)
   lines.add_routes(edit router)
+  identifications.add_routes(edit router)
   router.health("/healthz", () => true)
 }
 

@@ -4,3 +4,18 @@ import unicode
 pub type Name = Text
   where it.char_count() <= 200, "must have at most 200 characters",
     not unicode.trim(it).is_empty(), "can't be blank"
+
+// Two names of a variety are the same if their keys are. The key ignores case, spacing, and the
+// quotation marks that some people put around a cultivar.
+pub fn key_of(name: Str) -> Text {
+  var bare = ""
+  for c in name.chars {
+    if c is not '\'' | '‘' | '’' | '"' | '“' | '”' | '«' | '»' { bare.push_char(c) }
+  }
+
+  unicode.name_key(unicode.words(bare).join(" "))
+}
+
+expect key_of(" Salvia  rosmarinus ‘Tuscan Blue’") == key_of("salvia rosmarinus tuscan blue")
+expect key_of("MENTA 'Pepè'") == key_of("Menta Pepe\u{300}")
+expect key_of("Menta Pepè") != key_of("Menta Pepe")

@@ -1,5 +1,6 @@
 // The routes by which a household keeps the record of its plants.
 import error
+import format { Flat }
 import json { Json }
 import time { Date }
 import tzdata
@@ -9,8 +10,10 @@ import server/owned
 import server/row
 import server/verbs { Verbs }
 import ./access { HouseholdId, Member, PlantId, Reader }
+import ./lines
 import ./names { Name }
 import ./plant { Origin, Plant, Status }
+import ./safety { Safety }
 
 pub fn add_routes(edit router: http.Router<Text>) {
   router.change("POST /plants", add_plant)
@@ -76,6 +79,21 @@ fn add_plant(member: Member, edit tx: Tx, new: NewPlant) -> Created<Plant> {
     """)))
 }
 
+// What's true of all of a line's plants. Only reads show it, so that a write needn't load the line.
+data LineSummary { safety: Safety, identified_as: Text? }
+LineSummary is Json { writes_null = true }
+
+data PlantView is Json { plant: Flat<Plant>, line: LineSummary }
+
+fn views_of(edit tx: Tx, plants: [Plant]) -> List<PlantView> {
+  line_ids = Set.of(plants.map(plant => plant.line_id)).keys()
+  summaries = Map.of(lines.reports_on(edit tx, line_ids), report => {
+    (report.id, LineSummary { safety: report.safety, identified_as: report.identified_as })
+  })
+
+  plants.map(plant => PlantView { plant: Flat(plant), line: summaries[plant.line_id] })
+}
+
 data Filter is http.Query {
   household_id: HouseholdId? = none,
   line_id: PlantId? = none,
@@ -84,18 +102,25 @@ data Filter is http.Query {
   can_spare: Bool? = none,
 }
 
-fn list_plants(_: Reader, edit tx: Tx, filter: Filter, paging: owned.Wanted<100>) -> Page<Plant> {
+fn list_plants(
+  _: Reader,
+  edit tx: Tx,
+  filter: Filter,
+  paging: owned.Wanted<100>,
+) -> Page<PlantView> {
   var rows = access.plants()
   if filter.household_id is some(id) { rows = rows.where("household_id = {id}") }
   if filter.line_id is some(id) { rows = rows.where("line_id = {id}") }
   if filter.parent_id is some(id) { rows = rows.where("parent_id = {id}") }
   if filter.status is some(status) { rows = rows.where("status = {status}") }
   if filter.can_spare is some(can_spare) { rows = rows.where("can_spare = {can_spare}") }
-  tx.page<Plant>(rows, "id", paging.page())
+  page = tx.page<Plant>(rows, "id", paging.page())
+  Page { items: views_of(edit tx, page.items), next: page.next }
 }
 
-fn show_plant(_: Reader, edit tx: Tx, id: PlantId) -> Plant {
-  error.found(tx.find<Plant>(access.plants(), id))
+fn show_plant(_: Reader, edit tx: Tx, id: PlantId) -> PlantView {
+  plant = error.found(tx.find<Plant>(access.plants(), id))
+  views_of(edit tx, [plant])[0]
 }
 
 // Saves what `change` makes of one of the member's own plants. Another household's gets 404.

@@ -72,6 +72,10 @@ pub fn Person.lose(self, id: Int) {
   expect @client.put("/plants/{id}/death", "\{}").status() == 200
 }
 
+pub fn Person.identify(self, id: Int, name: Str) -> Reply {
+  @client.put("/plants/{id}/identification", json.object().put("name", name).finish())
+}
+
 // The field `name` of each item of a list in a reply.
 pub fn ints_in(reply: Reply, list: Str, name: Str) -> List<Int> {
   List.filled_by(reply.int_at("{list}.size"), at => reply.int_at("{list}.{at}.{name}"))

@@ -1,0 +1,37 @@
+// The routes by which an expert names a plant, and takes that back.
+import error
+import json { Json }
+import server/db { Tx }
+import server/http { MaybeStaff }
+import server/row
+import server/verbs { Verbs }
+import ./access { IdentificationId, Member, PlantId }
+import ./names { Name }
+import ./naming { Identification }
+import ./plant { Plant }
+
+pub fn add_routes(edit router: http.Router<Text>) {
+  router.change("PUT /plants/:id/identification", identify)
+  router.change("DELETE /identifications/:id", withdraw)
+}
+
+type Note = Text where it.char_count() <= 2000, "must have at most 2000 characters"
+data Opinion is Json { name: Name, note: Note? = none }
+
+// It's stored for this plant alone, and carried across the line whenever that's read. So it also
+// reaches the copies that are recorded later. It replaces the expert's last one of this plant.
+fn identify(member: Member, edit tx: Tx, id: PlantId, opinion: Opinion) -> Identification {
+  own = access.own_identifications(member)
+  plant = error.found(tx.find<Plant>(access.plants(), id))
+  row.required(tx.execute_one<Identification>("""
+    insert into {own} (plant_id, expert_id, name, note, made_at)
+    values ({plant.id}, {member.id}, {opinion.name}, {opinion.note}, now())
+    on conflict (plant_id, expert_id) do update
+      set name = excluded.name, note = excluded.note, made_at = excluded.made_at
+    returning *
+    """))
+}
+
+fn withdraw(caller: MaybeStaff<Text>, edit tx: Tx, id: IdentificationId) {
+  tx.must_change(access.withdrawal(caller, id))
+}

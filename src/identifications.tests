@@ -1,0 +1,66 @@
+import keys
+import server/scenarios
+import ./scenes { Person, join, organizer, with_server }
+
+with scenarios
+with keys.Keys, KeyChecks = scenes.fake_keys()
+
+// The line's identification, as JSON.
+fn Person.name_of(self, plant_id: Int) -> Text {
+  @client.get("/plants/{plant_id}").json_at("line.identified_as")
+}
+
+test "an identification reaches every copy, past or future, and crosses no sowing" {
+  with_server(() => {
+    (anna, elena) = (join("anna"), join("elena", is_expert: true))
+    grandmother = anna.grow("acquired")
+    mother = anna.grow("sowing", grandmother)
+    (examined, sister) = (anna.grow("cutting", mother), anna.grow("division", mother))
+    seedling = anna.grow("sowing", examined)
+    anna.lose(mother)
+
+    expect elena.identify(examined, "Arp").status() == 200
+    later = anna.grow("cutting", sister)
+    for id in [mother, examined, sister, later] { expect anna.name_of(id) == `"Arp"` }
+    for id in [grandmother, seedling] { expect anna.name_of(id) == "null" }
+
+    listed = anna.client.get("/plants?parent_id={sister}")
+    expect listed.text_at("items.0.line.identified_as") == "Arp"
+    expect anna.client.get("/lines/{mother}").int_at("identifications.0.plant_id") == examined
+  })
+}
+
+test "while experts disagree, a line has no name" {
+  with_server(() => {
+    (elena, enzo) = (join("elena", is_expert: true), join("enzo", is_expert: true))
+    mother = elena.grow("acquired")
+    cutting = enzo.grow("cutting", mother)
+    _ = elena.identify(mother, "Tuscan Blue")
+    _ = enzo.identify(cutting, "Arp")
+    expect elena.name_of(mother) == "null" and elena.name_of(cutting) == "null"
+
+    _ = enzo.identify(cutting, "'tuscan blue'")
+    expect elena.name_of(cutting) == `"Tuscan Blue"`
+    expect elena.client.get("/lines/{mother}").int_at("identifications.size") == 2
+  })
+}
+
+test "only an expert identifies, and only its author or the organizer withdraws it" {
+  with_server(() => {
+    (anna, elena) = (join("anna"), join("elena", is_expert: true))
+    enzo = join("enzo", is_expert: true)
+    plant = anna.grow("acquired")
+    expect anna.identify(plant, "Arp").status() == 403
+    expect elena.identify(99, "Arp").status() == 404
+
+    elenas = "/identifications/{elena.identify(plant, "Arp").int_at("id")}"
+    enzos = "/identifications/{enzo.identify(plant, "Arp").int_at("id")}"
+    expect anna.client.delete(elenas).status() == 404 and enzo.client.delete(elenas).status() == 404
+    expect organizer().delete(enzos).status() == 204
+
+    // What she said as an expert stands, until it's withdrawn.
+    _ = organizer().patch("/members/{elena.id}", `{"is_expert":false}`)
+    expect elena.identify(plant, "Gorizia").status() == 403 and anna.name_of(plant) == `"Arp"`
+    expect elena.client.delete(elenas).status() == 204 and anna.name_of(plant) == "null"
+  })
+}
