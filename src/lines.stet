@@ -8,7 +8,7 @@ import server/owned
 import server/verbs { Verbs }
 import ./access { HouseholdId, PlantId, Reader }
 import ./lineage { Line }
-import ./naming { Identification, agreed_name, carried_across }
+import ./naming { Identification, Usage, agreed_name, carried_across, has_clash, usages_of }
 import ./plant { Plant }
 import ./safety { Safety, keepers_of, safety_of }
 
@@ -25,6 +25,8 @@ pub data Report {
   living_plants: Int,
   identified_as: Text?,
   identifications: List<Identification>,
+  has_clash: Bool,
+  names: List<Usage>,
 }
 
 Report is Json { writes_null = true }
@@ -40,6 +42,8 @@ fn report_on(line: Line, made: [Identification]) -> Report {
     living_plants: line.copies.count(plant => plant.status is :alive),
     identified_as: agreed_name(identifications),
     identifications,
+    has_clash: has_clash(line.copies, identifications),
+    names: usages_of(line.copies, identifications),
   }
 }
 
@@ -70,25 +74,51 @@ fn show_line(_: Reader, edit tx: Tx, id: PlantId) -> Report {
   report
 }
 
-data Filter is http.Query { safety: Safety? = none }
-data Tally is Row { id: PlantId, keepers: Int }
+data Filter is http.Query { safety: Safety? = none, has_clash: Bool? = none }
 
-// The database picks out the page, so that only its lines are loaded. So these conditions have to
-// agree with what `report_on` says.
-fn list_lines(_: Reader, edit tx: Tx, filter: Filter, paging: owned.Wanted<100>) -> Page<Report> {
-  var rows: sql.Rows<Tally> = """
-    select line_id as id, count(distinct household_id) filter (where status = 'alive') as keepers
-    from {access.plants()} group by line_id
-    """
+fn Filter.admits(self, report: Report) -> Bool {
+  (@safety is none or @safety == report.safety)
+    and (@has_clash is none or @has_clash == report.has_clash)
+}
 
-  if filter.safety is some(wanted) {
-    rows = rows.where(match wanted {
-      :lost => "keepers = 0"
-      :at_risk => "keepers = 1"
-      :safe => "keepers > 1"
-    })
+data Candidate is Row { id: PlantId }
+
+// The lines that the filter may admit, so that the rest needn't be loaded. It has some that only
+// seem to clash, since the database doesn't know which spellings are one name.
+fn Filter.candidates(self) -> sql.Rows<Candidate> {
+  keepers: sql.Fragment<Candidate> = match @safety {
+    none => ">= 0"
+    some(:lost) => "= 0"
+    some(:at_risk) => "= 1"
+    some(:safe) => "> 1"
   }
 
-  page = tx.page<Tally>(rows, "id", paging.page())
-  Page { items: reports_on(edit tx, page.items.map(tally => tally.id)), next: page.next }
+  rows: sql.Rows<Candidate> = """
+    select line_id as id from {access.plants()} group by line_id
+    having count(distinct household_id) filter (where status = 'alive') {keepers}
+    """
+
+  if @has_clash != true { return rows }
+  rows.where("""
+    id in (
+      select line_id from (
+        select line_id, variety as name from {access.plants()} where status = 'alive'
+        union all
+        select line_id, name from {access.identifications()}
+          join {access.plants()} on plant.id = identification.plant_id) mention
+      group by line_id having count(distinct name) > 1)
+    """)
+}
+
+fn list_lines(_: Reader, edit tx: Tx, filter: Filter, paging: owned.Wanted<100>) -> Page<Report> {
+  wanted = paging.page()
+  var items = List<Report>(), after = wanted.after
+  loop {
+    rest = db.PageRequest { after, limit: wanted.limit - items.size }
+    page = tx.page<Candidate>(filter.candidates(), "id", rest)
+    reports = reports_on(edit tx, page.items.map(candidate => candidate.id))
+    items += reports.filter(report => filter.admits(report))
+    after = page.next
+    if after is none or items.size == wanted.limit { return Page { items, next: after } }
+  }
 }

@@ -45,3 +45,45 @@ test "lines are listed by their safety, a page at a time" {
     expect ints_in(first, "items", "id") == [rare] and ints_in(second, "items", "id") == [rarer]
   })
 }
+
+test "copies that go by different names are flagged, until they agree" {
+  with_server(() => {
+    (anna, elena) = (join("anna"), join("elena", is_expert: true))
+    mother = anna.grow("acquired", more: `"variety":"Tuscan Blue"`)
+    respelled = anna.grow("cutting", mother, `"variety":" ‘tuscan  blue’"`)
+    unnamed = anna.grow("cutting", mother)
+    _ = anna.grow("sowing", mother, `"variety":"Gorizia"`)
+    flag = "line.has_clash"
+    expect anna.client.get("/plants/{unnamed}").json_at(flag) == "false"
+
+    _ = elena.identify(unnamed, "Arp")
+    expect anna.client.get("/plants/{unnamed}").json_at(flag) == "true"
+    report = anna.client.get("/lines/{mother}")
+    expect report.text_at("identified_as") == "Arp"
+    expect report.json_at("names.0") == `{"name":"Arp","expert_ids":[2],"plant_ids":[]}`
+    expect report.json_at("names.1") == `{"name":"Tuscan Blue","expert_ids":[],"plant_ids":[1,2]}`
+
+    _ = anna.client.patch("/plants/{mother}", `{"variety":"Arp"}`)
+    expect anna.client.get("/plants/{unnamed}").json_at(flag) == "true"
+    anna.lose(respelled)
+    expect anna.client.get("/plants/{unnamed}").json_at(flag) == "false"
+  })
+}
+
+test "a page of clashes skips the lines whose names only differ in spelling" {
+  with_server(() => {
+    anna = join("anna")
+    founders = ["ARP", "Gorizia", "arp", "Gorizia"].map(other => {
+      mother = anna.grow("acquired", more: `"variety":"Arp"`)
+      _ = anna.grow("cutting", mother, "\"variety\":\"{other}\"")
+      mother
+    })
+
+    first = anna.client.get("/lines?has_clash=true&limit=1")
+    second = anna.client.get("/lines?has_clash=true&limit=1&after={first.text_at("next")}")
+    expect ints_in(first, "items", "id") == [founders[1]]
+    expect ints_in(second, "items", "id") == [founders[3]]
+    expect ints_in(anna.client.get("/lines?has_clash=false"), "items", "id")
+      == [founders[0], founders[2]]
+  })
+}

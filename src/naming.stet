@@ -42,3 +42,60 @@ pub fn agreed_name(identifications: [Identification]) -> Text? {
   key = key_of(first.name)
   if identifications.all(one => key_of(one.name) == key) { first.name } else { none }
 }
+
+// ## Clashes
+
+// A dead plant's variety doesn't count, but what an expert said of it does.
+spec fn goes_by(copies: [Plant], identifications: [Identification], name: Text) -> Bool {
+  (any pot in copies { pot.status is :alive and pot.variety == name })
+    or any one in identifications { one.name == name }
+}
+
+// One use of a name for a plant, by an expert or else by the plant's own household.
+data Mention { name: Text, plant_id: PlantId, expert_id: MemberId? = none }
+
+fn mentions_in(copies: [Plant], identifications: [Identification]) -> List<Mention> {
+  claim every mention in result { goes_by(copies, identifications, mention.name) }
+  claim every name: Text {
+    if goes_by(copies, identifications, name) {
+      any mention in result { mention.name == name }
+    }
+  }
+
+  by_experts = identifications.map(one => {
+    Mention { name: one.name, plant_id: one.plant_id, expert_id: one.expert_id }
+  })
+
+  by_keepers = copies.filter_map(pot => {
+    if pot.status is :alive { Mention { name: try pot.variety, plant_id: pot.id } } else { none }
+  })
+
+  by_experts + by_keepers
+}
+
+pub fn has_clash(copies: [Plant], identifications: [Identification]) -> Bool {
+  claim result == any a: Text {
+    any b: Text {
+      goes_by(copies, identifications, a)
+        and goes_by(copies, identifications, b)
+        and key_of(a) != key_of(b)
+    }
+  }
+
+  mentions = mentions_in(copies, identifications)
+  first = mentions.first() else return false
+  key = key_of(first.name)
+  mentions.any(mention => key_of(mention.name) != key)
+}
+
+// A name, with the experts who gave it and the living plants whose households use it.
+pub data Usage is Json { name: Text, expert_ids: List<MemberId>, plant_ids: List<PlantId> }
+
+pub fn usages_of(copies: [Plant], identifications: [Identification]) -> List<Usage> {
+  by_key = mentions_in(copies, identifications).group_by(mention => key_of(mention.name))
+  by_key.map((_, same) => Usage {
+    name: same[0].name,
+    expert_ids: Set.of(same.filter_map(mention => mention.expert_id)).keys(),
+    plant_ids: same.filter(mention => mention.expert_id is none).map(mention => mention.plant_id),
+  })
+}

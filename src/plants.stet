@@ -80,7 +80,7 @@ fn add_plant(member: Member, edit tx: Tx, new: NewPlant) -> Created<Plant> {
 }
 
 // What's true of all of a line's plants. Only reads show it, so that a write needn't load the line.
-data LineSummary { safety: Safety, identified_as: Text? }
+data LineSummary { safety: Safety, identified_as: Text?, has_clash: Bool }
 LineSummary is Json { writes_null = true }
 
 data PlantView is Json { plant: Flat<Plant>, line: LineSummary }
@@ -88,7 +88,8 @@ data PlantView is Json { plant: Flat<Plant>, line: LineSummary }
 fn views_of(edit tx: Tx, plants: [Plant]) -> List<PlantView> {
   line_ids = Set.of(plants.map(plant => plant.line_id)).keys()
   summaries = Map.of(lines.reports_on(edit tx, line_ids), report => {
-    (report.id, LineSummary { safety: report.safety, identified_as: report.identified_as })
+    lines.Report { id, safety, identified_as, has_clash, .. } = report
+    (id, LineSummary { safety, identified_as, has_clash })
   })
 
   plants.map(plant => PlantView { plant: Flat(plant), line: summaries[plant.line_id] })
