@@ -47,25 +47,32 @@ fn report_on(line: Line, made: [Identification]) -> Report {
   }
 }
 
-data InLine is Row { line_id: PlantId, identification: Identification }
-
-// Reports on these lines, and leaves out any id that isn't a founder's. The stored `line_id` says
-// which rows to read, and the walk then decides which of them are copies.
-pub fn reports_on(edit tx: Tx, ids: [PlantId]) -> List<Report> {
-  wanted = access.plants().where("line_id = any({ids})")
-  by_line = tx.all<Plant>("select * from {wanted} order by id").group_by(plant => plant.line_id)
-  made = tx.all<InLine>("""
-    select plant.line_id, identification.*
-    from {access.identifications()} join {wanted} on plant.id = identification.plant_id
-    order by identification.id
-    """)
-    .group_by(found => found.line_id)
+// Loads these lines, and leaves out any id that isn't a founder's. The stored `line_id` says which
+// rows to read, and the walk then decides which of them are copies.
+pub fn load(edit tx: Tx, ids: [PlantId]) -> List<Line> {
+  by_line = tx.all<Plant>("select * from {access.plants()} where line_id = any({ids}) order by id")
+    .group_by(plant => plant.line_id)
 
   ids.filter_map(id => {
     plants = try by_line.get(id)
     founder = plants.first_where(plant => plant.id == id) else panic("a line has its founder")
-    identifications = (made.get(id) else []).map(found => found.identification)
-    report_on(Line.around(founder, plants), identifications)
+    Line.around(founder, plants)
+  })
+}
+
+data InLine is Row { line_id: PlantId, identification: Identification }
+
+pub fn reports_on(edit tx: Tx, ids: [PlantId]) -> List<Report> {
+  by_line = tx.all<InLine>("""
+    select plant.line_id, identification.*
+    from {access.identifications()} join {access.plants()} on plant.id = identification.plant_id
+    where plant.line_id = any({ids}) order by identification.id
+    """)
+    .group_by(found => found.line_id)
+
+  load(edit tx, ids).map(line => {
+    made = by_line.get(line.copies[0].id) else []
+    report_on(line, made.map(found => found.identification))
   })
 }
 

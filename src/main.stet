@@ -13,6 +13,7 @@ import server/http
 import ./access
 import ./database
 import ./households
+import ./new_keepers
 import ./identifications
 import ./lines
 import ./replacements
@@ -26,6 +27,7 @@ fn add_routes(edit router: http.Router<Text>) {
   replacements.add_routes(edit router)
   lines.add_routes(edit router)
   identifications.add_routes(edit router)
+  new_keepers.add_routes(edit router)
   router.health("/healthz", () => true)
 }
 

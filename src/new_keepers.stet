@@ -1,0 +1,36 @@
+// The route that suggests new keepers for a line that's at risk.
+import error
+import json { Json }
+import server/db { Tx }
+import server/http
+import server/verbs { Verbs }
+import ./access { PlantId, Reader }
+import ./lines
+import ./safety { Safety, safety_of }
+import ./suggestions { Balcony, Suggestion, suggestions_for }
+
+pub fn add_routes(edit router: http.Router<Text>) {
+  router.query("GET /lines/:id/new-keepers", list_new_keepers)
+}
+
+data NewKeepers is Json {
+  safety: Safety,
+  spare_plant_ids: List<PlantId>,  // The copies that a piece could come from.
+  items: List<Suggestion>,
+}
+
+fn list_new_keepers(_: Reader, edit tx: Tx, id: PlantId) -> NewKeepers {
+  [line] = lines.load(edit tx, [id]) else fail error.not_found()
+  balconies = tx.all<Balcony>("""
+    select household.*, (
+      select count(*) from {access.plants()}
+      where plant.household_id = household.id and plant.status = 'alive') as living_plants
+    from {access.households()}
+    """)
+
+  NewKeepers {
+    safety: safety_of(line.copies),
+    spare_plant_ids: line.copies.filter(pot => pot.is_on_offer()).map(pot => pot.id),
+    items: suggestions_for(line.copies, balconies),
+  }
+}

@@ -1,0 +1,65 @@
+// Chooses who should be asked to take a piece of a line that's at risk.
+import json { Json }
+import sql { Row }
+import unicode
+import ./households { Household }
+import ./plant { Plant }
+import ./safety { keepers_of, safety_of }
+
+const max_suggestions = 10
+
+// A household, and how many living plants it has of any line.
+pub data Balcony is Row { household: Household, living_plants: Int }
+
+pub data Suggestion is Json {
+  household: Household,
+  has_lost_it_before: Bool,
+  is_near_keeper: Bool,
+  living_plants: Int,
+}
+
+spec fn could_take(household: Household, copies: [Plant]) -> Bool {
+  household.has_room
+    and every pot in copies { pot.status is not :alive or pot.household_id != household.id }
+}
+
+// The best are those where it hasn't died before, then the keeper's neighbors, who can easily fetch
+// a piece, and then those with the fewest plants to look after.
+fn Suggestion.rank(self) -> (Bool, Bool, Int, Int) {
+  (@has_lost_it_before, not @is_near_keeper, @living_plants, @household.id.value)
+}
+
+// `balconies` includes the keeper's. There are no suggestions unless the line is at risk.
+pub fn suggestions_for(copies: [Plant], balconies: [Balcony]) -> List<Suggestion> {
+  claim if safety_of(copies) is not :at_risk { result.is_empty() }
+  claim every suggestion in result { could_take(suggestion.household, copies) }
+
+  // Unless the list is full, nobody who could help is left out.
+  claim if safety_of(copies) is :at_risk and result.size < 10 {
+    every balcony in balconies {
+      if could_take(balcony.household, copies) {
+        any suggestion in result { suggestion.household == balcony.household }
+      }
+    }
+  }
+
+  if safety_of(copies) is not :at_risk { return [] }
+  keepers = keepers_of(copies)
+  keeper = balconies.first_where(balcony => keepers.has(balcony.household.id))
+    else panic("the keeper is one of the households")
+
+  neighborhood = unicode.name_key(keeper.household.neighborhood)
+  have_had_it = Set.of(copies.map(pot => pot.household_id))
+  var suggestions = balconies
+    .filter(balcony => balcony.household.has_room and not keepers.has(balcony.household.id))
+    .map(balcony => Suggestion {
+      household: balcony.household,
+      has_lost_it_before: have_had_it.has(balcony.household.id),
+      is_near_keeper: unicode.name_key(balcony.household.neighborhood) == neighborhood,
+      living_plants: balcony.living_plants,
+    })
+
+  suggestions.sort_by(suggestion => suggestion.rank())
+  suggestions.truncate(max_suggestions)
+  suggestions
+}
