@@ -1,5 +1,6 @@
 // The tables, and the rules that the database itself keeps.
 import server/db
+import server/db_rules
 import server/idempotency_sql
 
 pub type Migrations {}
@@ -84,6 +85,29 @@ pub Migrations is db.Schema {
           note text,
           made_at timestamptz not null,
           unique (plant_id, expert_id))
+        """,
+    ),
+
+    // When a plant's origin is corrected, the copies below it follow it into its new line.
+    db.step(
+      "cascade_lines",
+      """
+        alter table plant
+          drop constraint line_is_the_parents,
+          add constraint line_is_the_parents foreign key (parent_id, inherited_line_id)
+            references plant (id, line_id) on update cascade
+        """,
+    ),
+    db_rules.on_update(
+      "no_plant_is_its_own_ancestor",
+      "plant",
+      """
+        new.parent_id is not distinct from old.parent_id or not exists (
+          with recursive ancestor (id) as (
+            select new.parent_id
+            union
+            select plant.parent_id from plant join ancestor on plant.id = ancestor.id)
+          select from ancestor where ancestor.id = new.id)
         """,
     ),
   ]

@@ -22,6 +22,7 @@ pub fn add_routes(edit router: http.Router<Text>) {
   router.change("PATCH /plants/:id", edit_plant)
   router.change("PUT /plants/:id/death", record_death)
   router.change("DELETE /plants/:id/death", undo_death)
+  router.change("PUT /plants/:id/origin", correct_origin)
 }
 
 // This includes the dead ones. It's only there to keep one caller from filling the database.
@@ -181,4 +182,34 @@ fn undo_death(member: Member, edit tx: Tx, id: PlantId) -> Plant {
     plant.status = :alive
     plant.died_on = none
   })
+}
+
+// Whether `id` is `ancestor_id` or comes from it, by links of any kind.
+fn descends_from(edit tx: Tx, id: PlantId, ancestor_id: PlantId) -> Bool {
+  row.required(tx.one<Bool>("""
+    with recursive ancestor (id) as (
+      select {id}::bigint
+      union
+      select plant.parent_id from {access.plants()} join ancestor on plant.id = ancestor.id)
+    select exists (select from ancestor where id = {ancestor_id})
+    """))
+}
+
+data Source is Json { origin: Origin, parent_id: PlantId? = none }
+
+// For a mistake, or for a parent that was recorded after its offspring. This can split a line or
+// join two, and each identification stays with the plant that was examined.
+fn correct_origin(member: Member, edit tx: Tx, id: PlantId, source: Source) -> Plant {
+  own = access.own_plants(member)
+  _ = error.found(tx.find<Plant>(own, id))
+  line_id = inherited_line(edit tx, source.origin, source.parent_id)
+  if source.parent_id is some(parent_id) and descends_from(edit tx, parent_id, id) {
+    fail error.conflict("A plant can't be its own ancestor.", code: "own_ancestor")
+  }
+
+  row.required(tx.execute_one<Plant>("""
+    update {own}
+    set origin = {source.origin}, parent_id = {source.parent_id}, inherited_line_id = {line_id}
+    where id = {id} returning *
+    """))
 }

@@ -1,5 +1,6 @@
 import keys
 import sql
+import tasks
 import server/scenarios { wait }
 import server/test_db
 import ./scenes { ints_in, join, join_household, with_server }
@@ -100,6 +101,73 @@ test "a plant dies between its start and today" {
   })
 }
 
+test "correcting an origin splits a line or joins two, and names follow" {
+  with_server(() => {
+    (anna, elena) = (join("anna"), join("elena", is_expert: true))
+    mother = elena.grow("acquired")
+    doubtful = anna.grow("cutting", mother)
+    grandchild = elena.grow("cutting", elena.grow("division", doubtful))
+    _ = elena.identify(mother, "Arp")
+    expect elena.correct(doubtful, "sowing", mother).status() == 404
+
+    expect anna.correct(doubtful, "sowing", mother).int_at("line_id") == doubtful
+    split = anna.client.get("/plants/{grandchild}")
+    expect split.int_at("line_id") == doubtful and split.json_at("line.identified_as") == "null"
+
+    recorded_late = elena.grow("cutting", mother)
+    expect anna.correct(doubtful, "cutting", recorded_late).int_at("line_id") == mother
+    expect anna.client.get("/plants/{grandchild}").text_at("line.identified_as") == "Arp"
+  })
+}
+
+test "a plant can't become its own ancestor, even across a sowing" {
+  with_server(() => {
+    anna = join("anna")
+    mother = anna.grow("acquired")
+    cutting = anna.grow("cutting", mother)
+    seedling = anna.grow("sowing", cutting)
+    for parent in [mother, cutting, seedling] {
+      for origin in ["cutting", "sowing"] {
+        expect anna.correct(mother, origin, parent).text_at("code") == "own_ancestor"
+      }
+    }
+
+    expect refusal_of(
+      "update plant set origin = 'sowing', parent_id = {seedling} where id = {mother}"
+    ) == "no_plant_is_its_own_ancestor"
+  })
+}
+
+test "when two members each name the other's plant as a parent at once, one is refused" {
+  with_server(() => {
+    people = [join("anna"), join("bruno")]
+    ids = people.map(person => person.grow("acquired"))
+    origin = each("cutting", "sowing")
+    statuses = tasks.map_index(2, at => people[at].correct(ids[at], origin, ids[1 - at]).status())
+    expect statuses.sorted() == [200, 409]
+  })
+}
+
+test "cuttings that are taken while their parent changes line all end up in the new one" {
+  with_server(() => {
+    (anna, bruno) = (join("anna"), join("bruno"))
+    mother = anna.grow("acquired")
+    doubtful = anna.grow("cutting", mother)
+    statuses = tasks.map_index(4, at => {
+      reply = if at == 1 {
+        anna.correct(doubtful, "sowing", mother)
+      } else {
+        bruno.record("cutting", doubtful)
+      }
+
+      reply.status()
+    })
+
+    expect statuses == [201, 200, 201, 201]
+    expect anna.client.get("/lines/{doubtful}").int_at("living_plants") == 4
+  })
+}
+
 test "a retry doesn't record a plant twice, even if a reply is lost" {
   with_server(() => {
     var anna = join("anna")
@@ -110,10 +178,12 @@ test "a retry doesn't record a plant twice, even if a reply is lost" {
   })
 }
 
-// Sends a statement straight to the scene's database. Returns the constraint that refuses it.
+// Sends a statement straight to the scene's database. Returns the rule or constraint that refuses
+// it.
 fn refusal_of(statement: sql.Statement) -> Text? {
   with db.Pool = db.new_pool(), db.Db = test_db.of_scene() {
     db.transaction(tx => tx.execute(statement)) catch e {
+      if e.cause is :rejected { return "{e.log_tag()}" }
       :constraint(name) | :foreign_key(name) = e.cause else fail e
       return name
     }
