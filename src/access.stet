@@ -8,6 +8,7 @@ import sql { Row }
 import server/auth
 import server/db { Tx }
 import server/http { MaybeStaff, SignedIn, Staff }
+import server/row
 import server/row_ids { Id }
 import server/tables
 import server/verbs
@@ -26,6 +27,10 @@ const organizer_id: Str = "organizer"
 
 data Membership is Row { id: MemberId, household_id: HouseholdId, is_expert: Bool }
 
+fn has_left(member: Membership) -> sql.Statement<Bool> {
+  "select has_left from {households()} where id = {member.household_id}"
+}
+
 // The organizer's token is a setting. A member's is stored, as its hash.
 pub fn sign_in(request: http.SignInRequest, organizer_token: keys.Key) -> auth.SignIn<Text> {
   proof = auth.verify_key("ORGANIZER_TOKEN", request.bearer(), organizer_token) catch e {
@@ -38,6 +43,7 @@ pub fn sign_in(request: http.SignInRequest, organizer_token: keys.Key) -> auth.S
 
   auth.by_hash(request.bearer(), hash => {
     member = Members.whole().find_by_token<Membership>("token_hash", hash) else return :unknown
+    if row.required(db.one<Bool>(has_left(member))) { return :unknown }
     :found("{member.id}", member_role)
   })
 }
@@ -55,6 +61,12 @@ pub Member is verbs.Caller<Text> {
   fn admit(take by: SignedIn<Text>, _: (), edit tx: Tx) -> Member {
     id = by.id.to_int() else fail error.forbidden("Only a member can do this.")
     found = tx.find<Membership>(Members.rows(), id) else panic("a member is never deleted")
+
+    // Asking again in the transaction keeps a household from adding a plant just as it leaves.
+    if row.required(tx.one<Bool>(has_left(found))) {
+      fail error.new(401, "Your household has left the exchange.")
+    }
+
     Member { id: found.id, household_id: found.household_id, is_expert: found.is_expert }
   }
 }
@@ -130,6 +142,8 @@ pub fn plants() -> sql.Rows<Plants> { Plants.rows().read_only() }
 pub fn own_plants(member: Member) -> sql.Writable<Plants, sql.Everyone> {
   Plants.rows().restrict_to("household_id = {member.household_id}")
 }
+
+pub fn managed_plants(_: Organizer) -> sql.Writable<Plants, sql.Everyone> { Plants.rows() }
 
 // ## Identifications
 

@@ -110,5 +110,13 @@ pub Migrations is db.Schema {
           select from ancestor where ancestor.id = new.id)
         """,
     ),
+    db.step(
+      "add_departures",
+      """
+        alter table household
+          add has_left boolean not null default false,
+          add constraint no_room_after_leaving check (not (has_left and has_room))
+        """,
+    ),
   ]
 }

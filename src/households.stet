@@ -15,6 +15,8 @@ pub fn add_routes(edit router: http.Router<Text>) {
   router.read("GET /households", list_households)
   router.query("GET /households/:id", show_household)
   router.change("PATCH /households/:id", edit_household)
+  router.change("PUT /households/:id/departure", record_departure)
+  router.change("DELETE /households/:id/departure", undo_departure)
 }
 
 pub data Household is Json, Row {
@@ -23,6 +25,7 @@ pub data Household is Json, Row {
   neighborhood: Text,
   contact: Text,
   has_room: Bool,  // It's willing to take in a line that's at risk.
+  has_left: Bool,
 }
 
 data Details is Json { name: Name, neighborhood: Name, contact: Name, has_room: Bool = false }
@@ -61,4 +64,23 @@ fn edit_household(
   after = Household { ..before, name, neighborhood, contact, has_room }
   tx.save(own, before, after)
   after
+}
+
+// Without this, a line would still look safe after one of its two keepers had moved away.
+fn record_departure(organizer: Organizer, edit tx: Tx, id: HouseholdId) {
+  households = access.managed_households(organizer)
+  tx.must_change("update {households} set has_left = true, has_room = false where id = {id}")
+  tx.execute("""
+    update {access.managed_plants(organizer)} set status = 'departed', can_spare = false
+    where household_id = {id} and status = 'alive'
+    """)
+}
+
+fn undo_departure(organizer: Organizer, edit tx: Tx, id: HouseholdId) {
+  households = access.managed_households(organizer)
+  tx.must_change("update {households} set has_left = false where id = {id}")
+  tx.execute("""
+    update {access.managed_plants(organizer)} set status = 'alive'
+    where household_id = {id} and status = 'departed'
+    """)
 }

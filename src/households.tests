@@ -1,4 +1,5 @@
 import keys
+import tasks
 import server/scenarios { anonymous }
 import ./scenes { household_json, join, join_household, organizer, with_server, with_token }
 
@@ -29,5 +30,42 @@ test "every member sees a household, and only its own members edit it" {
     expect seen.json_at("has_room") == "true" and seen.text_at("contact") == "anna@example.org"
     expect bruno.client.get("/households").int_at("items.size") == 2
     expect anonymous().get(path).status() == 401
+  })
+}
+
+test "a household that has left keeps no line safe, but its plants still link the others" {
+  with_server(() => {
+    (anna, bruno, carla) = (join("anna"), join("bruno", has_room: true), join("carla"))
+    mother = anna.grow("acquired")
+    between = bruno.grow("cutting", mother, scenes.spare)
+    bruno.lose(bruno.grow("cutting", mother))
+    _ = carla.grow("cutting", between, scenes.spare)
+    anna.lose(mother)
+    path = "/households/{bruno.household_id}/departure"
+    expect bruno.client.put(path, "").status() == 403
+    expect organizer().put(path, "").status() == 204
+
+    expect bruno.client.get("/plants").status() == 401
+    expect anna.client.get("/lines?safety=at_risk").int_at("items.0.id") == mother
+    expect anna.client.get("/lines/{mother}/new-keepers").int_at("items.size") == 0
+    offers = anna.client.get("/plants/{mother}/replacements")
+    expect scenes.ints_in(offers, "items", "household.id") == [carla.household_id]
+
+    expect organizer().delete(path).status() == 204
+    back = bruno.client.get("/lines/{mother}")
+    expect back.text_at("safety") == "safe" and back.int_at("living_plants") == 2
+  })
+}
+
+test "a plant that's recorded just as its household leaves doesn't stay alive" {
+  with_server(() => {
+    anna = join("anna")
+    leaves_at = each(0..3)
+    _ = tasks.map_index(3, at => {
+      if at != leaves_at { return anna.record("acquired") }
+      organizer().put("/households/{anna.household_id}/departure", "")
+    })
+
+    expect organizer().get("/plants?status=alive").int_at("items.size") == 0
   })
 }

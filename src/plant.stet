@@ -16,7 +16,9 @@ pub table Origin | makes_a_copy: Bool {
 pub Origin is Json
 pub Origin is Row
 
-pub type Status = alive | dead
+// A departed plant was alive when its household left the exchange. Like a dead one, it still links
+// its relatives, but nobody can get a piece of it.
+pub type Status = alive | dead | departed
 pub Status is Json
 pub Status is Row
 
