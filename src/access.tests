@@ -1,0 +1,54 @@
+// These tests find each route by themselves, including any that are added later.
+import keys
+import server/access_test { Customer }
+import server/request_search
+import server/scenarios
+import server/test_db
+import ./scenes { join, join_household, organizer, spare, with_server }
+
+with scenarios
+with keys.Keys, KeyChecks = scenes.fake_keys()
+
+// A household with an expert and a plain member, and a neighbor whose records they mustn't change.
+fn set_up(name: Str) -> Customer {
+  expert = join(name, is_expert: true)
+  member = join_household("{name}-junior", expert.household_id)
+  neighbor = join("{name}-neighbor", has_room: true, is_expert: true)
+  leaver = join_household("{name}-leaver", expert.household_id)
+
+  mother = expert.grow("acquired", more: spare)
+  cutting = member.grow("cutting", mother, `"variety":"Arp",` + spare)
+  _ = neighbor.identify(neighbor.grow("sowing", mother), "Gorizia")
+  _ = expert.identify(mother, name)
+  _ = member.correct(cutting, "division", mother)
+  leaver.lose(leaver.grow("division", mother))
+  for list in ["/households", "/members", "/plants", "/lines"] {
+    _ = member.client.get("{list}?after={member.client.get("{list}?limit=1").text_at("next")}")
+  }
+
+  people = [expert.client, member.client]
+  Customer {
+    people,
+    staff: [organizer()],
+    staff_only: ["POST /households", "/households/:id/departure", "POST PATCH DELETE /members/*"],
+    refused: [(member.client, "PUT /plants/:id/identification")],
+    never_changes: [
+      (people, "select member::text from member"),
+      (people, "select * from household where id = {neighbor.household_id}"),
+      (people, "select * from plant where household_id = {neighbor.household_id}"),
+      (people, "select * from identification where expert_id = {neighbor.id}"),
+      ([member.client], "select * from identification"),
+    ],
+    leavers: [(leaver.client, organizer().new_request("DELETE", "/members/{leaver.id}/token", ""))],
+  }
+}
+
+test "no route lets a member change what isn't theirs" {
+  set_time_limit(5m)
+  access_test.run(with_server, set_up, [:shared("/*")], read_rows: test_db.rows)
+}
+
+test "no request breaks a rule or gets a 500" (seed: request_search.Seed) {
+  set_time_limit(5m)
+  request_search.run(with_server, seed, set_up)
+}
