@@ -21,9 +21,9 @@ pub fn add_routes(edit router: http.Router<Text>) {
 
 pub data Household is Json, Row {
   id: HouseholdId,
-  name: Text,
-  neighborhood: Text,
-  contact: Text,
+  name: Name,
+  neighborhood: Name,
+  contact: Name,
   has_room: Bool,  // It's willing to take in a line that's at risk.
   has_left: Bool,
 }

@@ -48,31 +48,40 @@ fn copied_from(plant: Plant) -> PlantId? {
   if plant.origin.makes_a_copy { plant.parent_id } else { none }
 }
 
-type Index = Map<PlantId?, List<Plant>>
+// Positions in a list of plants, by an id that each has.
+type Index = Map<PlantId?, List<Size>>
 
-spec fn is_index_by_id(index: Index, plants: [Plant]) -> Bool {
-  every id: PlantId? {
-    (index.get(id) else []) == plants.filter(plant => some(plant.id) == id)
+fn index_of(ids: [PlantId?]) -> Index {
+  claim every id: PlantId? {
+    every at: Size {
+      (result.get(id) else []).has(at) == (at < ids.size and ids[at] == id)
+    }
   }
-}
 
-spec fn is_index_by_source(index: Index, plants: [Plant]) -> Bool {
-  every id: PlantId? {
-    (index.get(id) else []) == plants.filter(plant => copied_from(plant) == id)
-  }
+  List.filled_by(ids.size, at => Size(at)).group_by(at => ids[at])
 }
 
 // Finds the plants that are one link away from a plant, without searching them all.
-type Links { plants: ProofOnly<List<Plant>>, by_id: Index, by_source: Index }
-  claim is_index_by_id(@by_id, @plants) and is_index_by_source(@by_source, @plants)
+type Links { plants: [Plant], by_id: Index, by_source: Index }
+  claim every id: PlantId? {
+    every at: Size {
+      (@by_id.get(id) else []).has(at) == (at < @plants.size and some(@plants[at].id) == id)
+    }
+  }
+
+  claim every id: PlantId? {
+    every at: Size {
+      (@by_source.get(id) else []).has(at) == (at < @plants.size and copied_from(@plants[at]) == id)
+    }
+  }
 
 fn Links.among(plants: [Plant]) -> Links {
   claim result.plants == plants
 
   Links {
-    plants: proof_only(plants),
-    by_id: plants.group_by(plant => some(plant.id)),
-    by_source: plants.group_by(plant => copied_from(plant)),
+    plants,
+    by_id: index_of(plants.map(plant => some(plant.id))),
+    by_source: index_of(plants.map(plant => copied_from(plant))),
   }
 }
 
@@ -82,7 +91,9 @@ fn Links.next_to(self, plant: Plant) -> List<Plant> {
     if are_linked(plant, other) { result.has(other) }
   }
 
-  (@by_id.get(copied_from(plant)) else []) + (@by_source.get(some(plant.id)) else [])
+  above = @by_id.get(copied_from(plant)) else []
+  below = @by_source.get(some(plant.id)) else []
+  (above + below).map(at => @plants[at])
 }
 
 // The line of `start`, which is one of `plants`. The others may be any plants, in any order.
@@ -141,23 +152,29 @@ fn Line.reach(edit self, from: Size, neighbors: [Plant], edit seen: Set<PlantId>
   }
 }
 
-// The plants from `copies[at]` back to the line's first, including both.
-pub fn Line.chain_from(self, at: Size) -> List<Plant> {
-  require at < @copies.size
-  claim is_chain(result) and result.first() == @copies[at] and result.last() == @copies[0]
-  claim every link in result { @copies.has(link) }
+// The ids of plants that only cuttings and divisions lie between.
+pub type Chain { pub readonly ids: List<PlantId>, pub readonly plants: ProofOnly<List<Plant>> }
+  claim is_chain(@plants) and @ids == @plants.map(link => link.id)
 
-  var chain: List<Plant> = [@copies[at]], back = at
+// The chain from `copies[at]` back to the line's first plant, including both.
+pub fn Line.chain_from(self, at: Size) -> Chain {
+  require at < @copies.size
+  claim result.plants.first() == @copies[at] and result.plants.last() == @copies[0]
+  claim every link in result.plants { @copies.has(link) }
+
+  var ids: List<PlantId> = [@copies[at].id], back = at
+  spec var chain: List<Plant> = [@copies[at]]
   while back > 0 {
-    invariant back < @copies.size and is_chain(chain)
+    invariant back < @copies.size and is_chain(chain) and ids == chain.map(link => link.id)
     invariant chain.first() == @copies[at] and chain.last() == @copies[back]
     invariant every link in chain { @copies.has(link) }
 
     back = @reached_from[back]
-    chain.push(@copies[back])
+    ids.push(@copies[back].id)
+    spec chain = chain + [@copies[back]]
   }
 
-  chain
+  Chain { ids, plants: proof_only(chain) }
 }
 
 // ## What follows from that

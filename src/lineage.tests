@@ -19,8 +19,8 @@ fn line_of(id: Int) -> Line { Line.around(family()[id - 1], family()) }
 
 test "the walk goes up and then down, nearest first" {
   expect ids_of(line_of(4).copies) == [4, 2, 1, 3, 5]
-  expect ids_of(line_of(4).chain_from(4)) == [5, 3, 1, 2, 4]
-  expect ids_of(line_of(4).chain_from(0)) == [4]
+  expect line_of(4).chain_from(4).ids.map(id => id.value) == [5, 3, 1, 2, 4]
+  expect line_of(4).chain_from(0).ids.map(id => id.value) == [4]
 }
 
 test "a sowing stops the walk in both directions" {

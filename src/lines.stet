@@ -4,7 +4,6 @@ import json { Json }
 import sql { Row }
 import server/db { Page, Tx }
 import server/http
-import server/owned
 import server/verbs { Verbs }
 import ./access { HouseholdId, PlantId, Reader }
 import ./lineage { Line }
@@ -47,15 +46,15 @@ fn report_on(line: Line, made: [Identification]) -> Report {
   }
 }
 
-// Loads these lines, and leaves out any id that isn't a founder's. The stored `line_id` says which
-// rows to read, and the walk then decides which of them are copies.
+// Loads these lines in order of id, and leaves out any id that isn't a founder's. The stored
+// `line_id` says which rows to read, and the walk then decides which of them are copies.
 pub fn load(edit tx: Tx, ids: [PlantId]) -> List<Line> {
-  by_line = tx.all<Plant>("select * from {access.plants()} where line_id = any({ids}) order by id")
-    .group_by(plant => plant.line_id)
+  rows =
+    tx.all<Plant>("select * from {access.plants()} where line_id = any({ids}) order by line_id, id")
 
-  ids.filter_map(id => {
-    plants = try by_line.get(id)
-    founder = plants.first_where(plant => plant.id == id) else panic("a line has its founder")
+  rows.chunks_by(plant => plant.line_id).map(plants => {
+    founder =
+      plants.first_where(plant => plant.id == plant.line_id) else panic("a line has its founder")
     Line.around(founder, plants)
   })
 }
@@ -117,15 +116,22 @@ fn Filter.candidates(self) -> sql.Rows<Candidate> {
     """)
 }
 
-fn list_lines(_: Reader, edit tx: Tx, filter: Filter, paging: owned.Wanted<100>) -> Page<Report> {
-  wanted = paging.page()
-  var items = List<Report>(), after = wanted.after
-  loop {
-    rest = db.PageRequest { after, limit: wanted.limit - items.size }
-    page = tx.page<Candidate>(filter.candidates(), "id", rest)
-    reports = reports_on(edit tx, page.items.map(candidate => candidate.id))
-    items += reports.filter(report => filter.admits(report))
-    after = page.next
-    if after is none or items.size == wanted.limit { return Page { items, next: after } }
+type PageSize = Int where 1 <= it <= 100
+data Paging is http.Query { after: Int = 0, limit: PageSize = 100 }
+
+// This pages by hand, since it can't tell how many of the candidates it will take to fill a page.
+fn list_lines(_: Reader, edit tx: Tx, filter: Filter, paging: Paging) -> Page<Report> {
+  ids = tx.all<PlantId>(
+    "select id from {filter.candidates()} where id > {paging.after} order by id"
+  )
+  var items = List<Report>()
+  for batch in ids.chunks(100) {
+    for report in reports_on(edit tx, batch) {
+      if not filter.admits(report) { continue }
+      if items.size == paging.limit { return Page { next: "{items[items.size - 1].id}", items } }
+      items.push(report)
+    }
   }
+
+  Page { items, next: none }
 }

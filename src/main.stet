@@ -42,7 +42,13 @@ pub fn main() {
     fail config.invalid("ORGANIZER_TOKEN", "it's under 16 bytes, so it could be guessed")
   }
 
-  http_config = http.Config { max_body: 65_536, staff_role: access.organizer_role }
+  // A read loads whole lines, and these limits leave room for one of 100,000 plants.
+  http_config = http.Config {
+    max_body: 65_536,
+    cpu: 10s,
+    memory: 512 << 20,
+    staff_role: access.organizer_role,
+  }
 
   // Check the settings first, since a migration can't be undone.
   http_config.validate(host)

@@ -82,17 +82,20 @@ pub fn has_clash(copies: [Plant], identifications: [Identification]) -> Bool {
     }
   }
 
-  mentions = mentions_in(copies, identifications)
-  first = mentions.first() else return false
-  key = key_of(first.name)
-  mentions.any(mention => key_of(mention.name) != key)
+  spellings = Set.of(mentions_in(copies, identifications).map(mention => mention.name)).keys()
+  key = key_of(spellings.first() else return false)
+  spellings.any(spelling => key_of(spelling) != key)
 }
 
 // A name, with the experts who gave it and the living plants whose households use it.
 pub data Usage is Json { name: Text, expert_ids: List<MemberId>, plant_ids: List<PlantId> }
 
 pub fn usages_of(copies: [Plant], identifications: [Identification]) -> List<Usage> {
-  by_key = mentions_in(copies, identifications).group_by(mention => key_of(mention.name))
+  var keys = Map<Text, Text>()  // A key is slow to work out, and most mentions share a spelling.
+  by_key = mentions_in(copies, identifications).group_by(mention => {
+    copy keys.get_or_insert_by(mention.name, () => key_of(mention.name))
+  })
+
   by_key.map((_, same) => Usage {
     name: same[0].name,
     expert_ids: Set.of(same.filter_map(mention => mention.expert_id)).keys(),

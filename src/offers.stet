@@ -1,12 +1,11 @@
 // Chooses the copies to offer in place of a lost plant.
-import ./access { PlantId }
-import ./lineage { Line, has_unique_ids, is_chain }
+import ./lineage { Chain, Line, has_unique_ids, is_chain }
 import ./plant { Plant }
 
 pub const max_offers = 20
 
-// `via` has the plants from this one back to the lost one, including both.
-pub data Offer { plant: Plant, via: List<PlantId>, chain: ProofOnly<List<Plant>> }
+// `via` leads from this plant back to the lost one.
+pub data Offer { plant: Plant, via: Chain }
 
 spec fn could_replace(candidate: Plant, lost: Plant) -> Bool {
   candidate.status is :alive and candidate.can_spare and candidate.id != lost.id
@@ -22,11 +21,10 @@ pub fn offers_for(lost: Plant, plants: [Plant]) -> List<Offer> {
 
   claim every offer in result {
     could_replace(offer.plant, lost)
-      and is_chain(offer.chain)
-      and offer.chain.first() == offer.plant
-      and offer.chain.last() == lost
-      and (every link in offer.chain { plants.has(link) })
-      and offer.via == offer.chain.map(link => link.id)
+      and is_chain(offer.via.plants)
+      and offer.via.plants.first() == offer.plant
+      and offer.via.plants.last() == lost
+      and (every link in offer.via.plants { plants.has(link) })
   }
 
   // Unless the list is full, no household that could help is left out.
@@ -64,13 +62,7 @@ pub fn offers_for(lost: Plant, plants: [Plant]) -> List<Offer> {
     if offers.size == max_offers { break }
     if not candidate.is_on_offer() or candidate.id == lost.id { continue }
     if offers.any(offer => offer.plant.household_id == candidate.household_id) { continue }
-
-    chain = line.chain_from(at)
-    offers.push(Offer {
-      plant: candidate,
-      via: chain.map(link => link.id),
-      chain: proof_only(chain),
-    })
+    offers.push(Offer { plant: candidate, via: line.chain_from(at) })
   }
 
   offers

@@ -22,7 +22,11 @@ pub fn add_routes(edit router: http.Router<Text>) {
   router.change("PATCH /plants/:id", edit_plant)
   router.change("PUT /plants/:id/death", record_death)
   router.change("DELETE /plants/:id/death", undo_death)
-  router.change("PUT /plants/:id/origin", correct_origin)
+
+  // A correction rewrites every copy below the plant, at some thousands a second.
+  router.with(http.Options { time_limit: 2m }, group => {
+    group.change("PUT /plants/:id/origin", correct_origin)
+  })
 }
 
 // This includes the dead ones. It's only there to keep one caller from filling the database.

@@ -27,7 +27,7 @@ fn list_replacements(_: Reader, edit tx: Tx, id: PlantId) -> Replacements {
     items: offers_for(lost, plants).map(offer => Replacement {
       plant: offer.plant,
       household: row.required(tx.find<Household>(access.households(), offer.plant.household_id)),
-      via: offer.via,
+      via: offer.via.ids,
     }),
   }
 }

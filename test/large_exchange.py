@@ -1,0 +1,110 @@
+#!/usr/bin/env python3
+"""Runs the built program on 100,000 plants: first as one line that's a single chain of cuttings
+through 20 households, each at its quota, and then as 100,000 lines of one plant."""
+import json
+import os
+import subprocess
+import time
+import urllib.error
+import urllib.request
+
+HOUSEHOLDS, QUOTA = 20, 5000
+LAST = HOUSEHOLDS * QUOTA
+ORGANIZER = "the-organizers-token-for-this-script"
+LONGEST_NAME = "é" * 200
+
+
+def call(token, method, path, body=None, status=200):
+    data = None if body is None else json.dumps(body).encode()
+    headers = {"authorization": f"Bearer {token}", "content-type": "application/json"}
+    request = urllib.request.Request(os.environ["URL"] + path, data, headers, method=method)
+    began = time.monotonic()
+    try:
+        reply = urllib.request.urlopen(request, timeout=180)
+    except urllib.error.HTTPError as refusal:
+        reply = refusal
+    text = reply.read()
+    print(f"{time.monotonic() - began:6.2f} s  {reply.status} {method} {path}", flush=True)
+    assert reply.status == status, text[:300]
+    return json.loads(text) if text else None
+
+
+def psql(script):
+    command = ["psql", os.environ["DATABASE_URL"], "-q", "-v", "ON_ERROR_STOP=1"]
+    subprocess.run(command, input=script.encode(), check=True)
+
+
+def wait_until_healthy():
+    for _ in range(300):
+        try:
+            return urllib.request.urlopen(os.environ["URL"] + "/healthz")
+        except OSError:
+            time.sleep(0.1)
+    raise SystemExit("the server didn't start")
+
+
+def join(name):
+    details = {"name": name, "neighborhood": "Isola", "contact": name, "has_room": True}
+    household = call(ORGANIZER, "POST", "/households", details, 201)
+    details = {"name": name, "household_id": household["id"], "is_expert": True}
+    member = call(ORGANIZER, "POST", "/members", details, 201)
+    return call(ORGANIZER, "POST", f"/members/{member['id']}/token", status=201)["token"]
+
+
+def fill(origin, parent, line):
+    """Replaces all the plants. Each argument is SQL in terms of the plant's id, n."""
+    psql(f"""
+        truncate plant cascade;
+        insert into plant
+          (id, household_id, label, variety, origin, parent_id, inherited_line_id, can_spare)
+        select n, (n - 1) / {QUOTA} + 1, '{LONGEST_NAME}', '{LONGEST_NAME}',
+          {origin}, {parent}, {line}, true
+        from generate_series(1, {LAST}) n;
+        analyze plant;
+        """)
+
+
+def one_long_line(first, last):
+    fill("case n when 1 then 'acquired' else 'cutting' end", "nullif(n - 1, 0)",
+         "case when n > 1 then 1 end")
+    refusal = call(first, "POST", "/plants", {"label": "one more", "origin": "acquired"}, 409)
+    assert refusal["code"] == "too_many_plants"
+
+    call(first, "PUT", "/plants/1/death", {})
+    offers = call(first, "GET", "/plants/1/replacements")["items"]
+    assert [offer["household"]["id"] for offer in offers] == list(range(1, HOUSEHOLDS + 1))
+    assert offers[-1]["via"] == list(range(LAST - QUOTA + 1, 0, -1))
+
+    call(first, "PUT", f"/plants/{LAST}/identification", {"name": "Arp"})
+    line = {"safety": "safe", "identified_as": "Arp", "has_clash": True}
+    assert call(first, "GET", "/plants/1")["line"] == line
+    assert call(first, "GET", "/plants")["items"][99]["line"] == line
+    assert call(first, "GET", "/lines?has_clash=true")["items"][0]["living_plants"] == LAST - 1
+    assert call(first, "GET", "/lines/1/new-keepers")["items"] == []
+
+    call(first, "PUT", "/plants/1/origin", {"origin": "sowing", "parent_id": LAST}, 409)
+    call(last, "PUT", f"/plants/{LAST}/origin", {"origin": "cutting", "parent_id": LAST - 2})
+    call(first, "PUT", "/plants/2/origin", {"origin": "sowing", "parent_id": 1})
+    assert call(first, "GET", "/lines/2")["living_plants"] == LAST - 1
+    assert call(first, "GET", "/lines/1")["safety"] == "lost"
+
+
+def many_short_lines(first):
+    fill("'acquired'", "null::bigint", "null::bigint")
+    assert len(call(first, "GET", "/lines?safety=at_risk")["items"]) == 100
+    assert call(first, "GET", "/lines?safety=safe")["items"] == []
+    assert call(first, "GET", "/lines?has_clash=true")["items"] == []
+    assert len(call(first, "GET", "/lines/1/new-keepers")["items"]) == 10
+    call(ORGANIZER, "PUT", "/households/1/departure", status=204)
+    assert len(call(ORGANIZER, "GET", "/lines?safety=lost")["items"]) == 100
+
+
+server = subprocess.Popen([os.environ["PROGRAM"]], env={**os.environ, "ORGANIZER_TOKEN": ORGANIZER})
+try:
+    wait_until_healthy()
+    tokens = [join(f"household {n}") for n in range(HOUSEHOLDS)]
+    one_long_line(tokens[0], tokens[-1])
+    many_short_lines(tokens[0])
+finally:
+    server.terminate()
+    server.wait()
