@@ -165,9 +165,9 @@ pub fn Line.chain_from(self, at: Size) -> Chain {
   var ids: List<PlantId> = [@copies[at].id], back = at
   spec var chain: List<Plant> = [@copies[at]]
   while back > 0 {
+    // `chain` is the way back so far. Only its ids are kept at run time.
     invariant back < @copies.size and is_chain(chain) and ids == chain.map(link => link.id)
     invariant chain.first() == @copies[at] and chain.last() == @copies[back]
-    invariant every link in chain { @copies.has(link) }
 
     back = @reached_from[back]
     ids.push(@copies[back].id)

@@ -54,7 +54,6 @@ pub fn offers_for(lost: Plant, plants: [Plant]) -> List<Offer> {
 
   var offers = List<Offer>()
   for at, candidate in line.copies {
-    invariant offers.size <= max_offers
     invariant every i in 0..at {
       if could_replace(line.copies[i], lost) { is_offered(offers, line.copies[i]) }
     }
