@@ -16,3 +16,17 @@ A *line* is a plant and all of its copies: whatever is joined to it by cuttings 
 5. A line's safety is counted in households. Ten pots on one balcony are one keeper.
 6. A suggested keeper has room, and doesn't keep the line already.
 7. Only my household changes the record of my plants, and only an expert identifies one.
+
+## Other rules
+- A plant is never deleted, and never moves to another household. A death can be undone, and an origin corrected.
+- Anyone may record a cutting from any plant, without its household's approval. The parent may be dead or not marked as spare, since cuttings are often recorded late.
+- Dates are optional and from memory, so a plant's aren't compared with its parent's. None may be after today in Milan, and a plant can't die before it starts.
+- A death or a departure clears `can_spare`, and a departure clears `has_room`. Undoing it doesn't set them again.
+- Replacements can be asked for while the plant is still alive. The household's own other pots are offered like anyone's, if they're marked as spare.
+- Two names are the same if they differ only in case, spacing or quotation marks. Accents count, and synonyms aren't known, so "Arp" clashes with "Salvia rosmarinus 'Arp'".
+- Only living plants' varieties can clash. An identification counts even after its plant has died, or its author has left or stopped being an expert.
+- A household's variety never overrides an identification. It only flags the line.
+- An expert has one identification for each plant, and may identify their own. If they give two copies different names, that's a disagreement too.
+- New keepers are suggested even if no copy is marked as spare, and `spare_plant_ids` is then empty.
+- A household can record 5,000 plants, counting the dead. A name, a label or a contact has at most 200 characters, and a note 2,000.
+- Changing another household's plant or details, or another expert's identification, gets 404.

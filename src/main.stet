@@ -1,7 +1,9 @@
 // The exchange's server. Any number of copies can share the database.
 //
 // database.stet has the tables, access.stet says who may do what, and each module that
-// `add_routes` names has one group of routes.
+// `add_routes` names has one group of routes. The rules about plants are pure functions, with their
+// claims: lineage.stet finds the copies, and offers.stet, naming.stet, safety.stet and
+// suggestions.stet each answer one question about them.
 
 import cores
 import keys
@@ -13,12 +15,12 @@ import server/http
 import ./access
 import ./database
 import ./households
-import ./new_keepers
 import ./identifications
 import ./lines
-import ./replacements
-import ./plants
 import ./members
+import ./new_keepers
+import ./plants
+import ./replacements
 
 fn add_routes(edit router: http.Router<Text>) {
   households.add_routes(edit router)
@@ -59,8 +61,7 @@ pub fn main() {
   opened.migrate<database.Migrations>()
 
   // Up to four cores serve requests. They share what's created above, and the database's
-  // connections. Each has its own copy of anything that's created inside this call
-  // (`stet doc SERVICE.cores`).
+  // connections. Each has its own copy of anything that's created inside this call.
   cores.each(config.core_count(port), _ => {
     with Db = opened {
       http.serve(

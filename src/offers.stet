@@ -2,7 +2,7 @@
 import ./lineage { Chain, Line, has_unique_ids, is_chain }
 import ./plant { Plant }
 
-pub const max_offers = 20
+const max_offers = 20
 
 // `via` leads from this plant back to the lost one.
 pub data Offer { plant: Plant, via: Chain }
