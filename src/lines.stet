@@ -117,13 +117,12 @@ fn Filter.candidates(self) -> sql.Rows<Candidate> {
 }
 
 type PageSize = Int where 1 <= it <= 100
-data Paging is http.Query { after: Int = 0, limit: PageSize = 100 }
+data Paging is http.Query { after: Int? = none, limit: PageSize = 100 }
 
 // This pages by hand, since it can't tell how many of the candidates it will take to fill a page.
 fn list_lines(_: Reader, edit tx: Tx, filter: Filter, paging: Paging) -> Page<Report> {
-  ids = tx.all<PlantId>(
-    "select id from {filter.candidates()} where id > {paging.after} order by id"
-  )
+  after = paging.after else 0
+  ids = tx.all<PlantId>("select id from {filter.candidates()} where id > {after} order by id")
   var items = List<Report>()
   for batch in ids.chunks(100) {
     for report in reports_on(edit tx, batch) {

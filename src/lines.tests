@@ -40,7 +40,7 @@ test "lines are listed by their safety, a page at a time" {
     expect ints_in(anna.client.get("/lines?safety=safe"), "items", "id") == [common]
     expect ints_in(anna.client.get("/lines?safety=lost"), "items", "id") == [gone]
 
-    first = anna.client.get("/lines?safety=at_risk&limit=1")
+    first = anna.client.get("/lines?safety=at_risk&limit=1&after=")
     second = anna.client.get("/lines?safety=at_risk&after={first.text_at("next")}")
     expect ints_in(first, "items", "id") == [rare] and ints_in(second, "items", "id") == [rarer]
   })
