@@ -118,5 +118,23 @@ pub Migrations is db.Schema {
           add constraint no_room_after_leaving check (not (has_left and has_room))
         """,
     ),
+    db.step(
+      "check_statuses",
+      """
+        alter table plant
+          add constraint status_is_known check (status in ('alive', 'dead', 'departed')) not valid
+        """,
+    ),
+    db.step("validate_statuses", "alter table plant validate constraint status_is_known"),
+
+    // Safety and replacements go by a plant's status alone, and never look at its household.
+    db_rules.always(
+      "plants_leave_with_their_household",
+      "plant",
+      """
+        status = 'dead'
+          or (status = 'departed') = (select has_left from household where id = plant.household_id)
+        """,
+    ),
   ]
 }

@@ -1,7 +1,9 @@
 import keys
 import tasks
 import server/scenarios { anonymous }
-import ./scenes { household_json, join, join_household, organizer, with_server, with_token }
+import ./scenes {
+  household_json, join, join_household, organizer, refusal_of, with_server, with_token,
+}
 
 with scenarios
 with Keys, keys.KeyChecks = scenes.fake_keys()
@@ -67,5 +69,30 @@ test "a plant that's recorded just as its household leaves doesn't stay alive" {
     })
 
     expect organizer().get("/plants?status=alive").int_at("items.size") == 0
+  })
+}
+
+test "the database keeps a household and its living plants together, whichever is changed" {
+  with_server(() => {
+    (anna, bruno) = (join("anna"), join("bruno"))
+    (here, gone) = (anna.grow("acquired"), bruno.grow("acquired"))
+    anna.lose(anna.grow("acquired"))
+    bruno.lose(bruno.grow("acquired"))
+    (staying, away) = (anna.household_id, bruno.household_id)
+    expect organizer().put("/households/{away}/departure", "").status() == 204
+
+    for refusal in [
+      refusal_of("update household set has_left = true where id = {staying}"),
+      refusal_of("update household set has_left = false where id = {away}"),
+      refusal_of("update plant set status = 'departed' where id = {here}"),
+      refusal_of("update plant set status = 'alive' where id = {gone}"),
+      refusal_of("update plant set household_id = {away} where id = {here}"),
+      refusal_of("""
+        insert into plant (household_id, label, origin, can_spare)
+        values ({away}, 'rosemary', 'acquired', false)
+        """),
+    ] {
+      expect refusal == "plants_leave_with_their_household"
+    }
   })
 }

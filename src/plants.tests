@@ -1,9 +1,7 @@
 import keys
-import sql
 import tasks
 import server/scenarios { wait }
-import server/test_db
-import ./scenes { ints_in, join, join_household, with_server }
+import ./scenes { ints_in, join, join_household, refusal_of, with_server }
 
 with scenarios
 with keys.Keys, KeyChecks = scenes.fake_keys()
@@ -178,20 +176,6 @@ test "a retry doesn't record a plant twice, even if a reply is lost" {
   })
 }
 
-// Sends a statement straight to the scene's database. Returns the rule or constraint that refuses
-// it.
-fn refusal_of(statement: sql.Statement) -> Text? {
-  with db.Pool = db.new_pool(), db.Db = test_db.of_scene() {
-    db.transaction(tx => tx.execute(statement)) catch e {
-      if e.cause is :rejected { return "{e.log_tag()}" }
-      :constraint(name) | :foreign_key(name) = e.cause else fail e
-      return name
-    }
-  }
-
-  none
-}
-
 test "the database refuses a plant that's in the wrong line" {
   with_server(() => {
     anna = join("anna")
@@ -205,5 +189,13 @@ test "the database refuses a plant that's in the wrong line" {
       == "only_copies_inherit"
     expect refusal_of("update plant set parent_id = null where id = {cutting}")
       == "parent_fits_origin"
+  })
+}
+
+test "the database refuses a status that the program couldn't read" {
+  with_server(() => {
+    id = join("anna").grow("acquired")
+    status = each("Alive", "dormant", "")
+    expect refusal_of("update plant set status = {status} where id = {id}") == "status_is_known"
   })
 }

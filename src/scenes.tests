@@ -2,6 +2,7 @@
 // and clock. The clock starts on 2027-03-01.
 import json
 import keys { FakeKeys }
+import sql
 import server/db { Schema }
 import server/scenarios { Reply, TestClient, as_user }
 import server/test_db
@@ -84,4 +85,18 @@ pub fn Person.identify(self, id: Int, name: Str) -> Reply {
 // The field `name` of each item of a list in a reply.
 pub fn ints_in(reply: Reply, list: Str, name: Str) -> List<Int> {
   List.filled_by(reply.int_at("{list}.size"), at => reply.int_at("{list}.{at}.{name}"))
+}
+
+// Sends a statement straight to the scene's database. Returns the rule or constraint that refuses
+// it.
+pub fn refusal_of(statement: sql.Statement) -> Text? {
+  with db.Pool = db.new_pool(), db.Db = test_db.of_scene() {
+    db.transaction(tx => tx.execute(statement)) catch e {
+      if e.cause is :rejected { return "{e.log_tag()}" }
+      :constraint(name) | :foreign_key(name) = e.cause else fail e
+      return name
+    }
+  }
+
+  none
 }
