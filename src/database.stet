@@ -136,5 +136,12 @@ pub Migrations is db.Schema {
           or (status = 'departed') = (select has_left from household where id = plant.household_id)
         """,
     ),
+
+    // `no_plant_is_its_own_ancestor` only sees updates, and one insert could add a whole cycle.
+    db_rules.on_insert(
+      "parent_is_recorded_first",
+      "plant",
+      "new.parent_id is null or new.parent_id < new.id",
+    ),
   ]
 }

@@ -136,6 +136,18 @@ test "a plant can't become its own ancestor, even across a sowing" {
   })
 }
 
+test "the database refuses new plants that are each other's ancestors" {
+  with_server(() => {
+    home = join("anna").household_id
+    expect refusal_of("""
+      insert into plant (id, household_id, label, origin, parent_id, inherited_line_id, can_spare)
+      values (1, {home}, 'seedling', 'sowing', 2, null, true),
+        (2, {home}, 'its parent, and its cutting', 'cutting', 1, 1, true)
+      """)
+      == "parent_is_recorded_first"
+  })
+}
+
 test "when two members each name the other's plant as a parent at once, one is refused" {
   with_server(() => {
     people = [join("anna"), join("bruno")]
