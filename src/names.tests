@@ -1,0 +1,54 @@
+// What people put around and between the words of a name, without meaning another plant.
+table Filler   | typed: Str {
+  nothing      | ""
+  space        | " "
+  tab          | "\t"
+  no_break     | "\u{a0}"
+  single       | "'"
+  double       | "\""
+  left_single  | "‘"
+  right_single | "’"
+  low_single   | "\u{201a}"
+  left_double  | "“"
+  right_double | "”"
+  low_double   | "„"
+  left_angle   | "‹"
+  right_angle  | "›"
+  left_angles  | "«"
+  right_angles | "»"
+}
+
+table Piece | lower: Str | upper: Str {
+  e         | "e"        | "E"
+  e_grave   | "è"        | "E\u{300}"
+  e_acute   | "e\u{301}" | "É"
+  arp       | "arp"      | "ARP"
+  seven     | "7"        | "7"
+  cross     | "×"        | "×"
+}
+
+data Stroke { before: Filler, piece: Piece, is_upper: Bool }
+data Spelling { strokes: [Stroke; 2], end: Filler }
+
+fn Spelling.typed(self) -> Text {
+  @strokes
+      .map(stroke => {
+        "{stroke.before.typed}{if stroke.is_upper { stroke.piece.upper } else { stroke.piece.lower }}"
+      })
+      .join("")
+    + @end.typed
+}
+
+fn Spelling.meant(self) -> List<Piece> { @strokes.map(stroke => stroke.piece) }
+
+test "two names are one just when they differ only in case, spacing or quotation marks" (
+  a: Spelling,
+  b: Spelling,
+) {
+  expect (key_of(a.typed()) == key_of(b.typed())) == (a.meant() == b.meant())
+}
+
+test "no space or quotation mark makes a name another" {
+  (before, after) = (each(Filler.all).typed, each(Filler.all).typed)
+  expect key_of("Salvia rosmarinus{before}Arp{after}") == key_of("Salvia rosmarinus 'Arp'")
+}
