@@ -33,6 +33,39 @@ pub spec fn is_closed(copies: [Plant], plants: [Plant]) -> Bool {
   }
 }
 
+// ## What it means to cross a sowing
+
+// `generation` numbers the plants so that each parent comes before its offspring.
+spec fn parents_come_first(plants: [Plant], generation: Map<PlantId, Int>) -> Bool {
+  every child in plants {
+    if child.parent_id is some(parent) {
+      (generation.get(parent) else 0) < (generation.get(child.id) else 0)
+    }
+  }
+}
+
+// No two plants share an id, and none is its own ancestor. The database sees to both.
+pub spec fn is_family_tree(plants: [Plant]) -> Bool {
+  has_unique_ids(plants)
+    and any generation: Map<PlantId, Int> { parents_come_first(plants, generation) }
+}
+
+pub spec fn is_sown_from(seedling: Plant, parent: Plant) -> Bool {
+  seedling.origin is :sowing and seedling.parent_id == some(parent.id)
+}
+
+// A seedling is never together with its parent, another seedling or a plant from outside.
+pub spec fn crosses_no_sowing(group: [Plant]) -> Bool {
+  every seedling in group {
+    every other in group {
+      if seedling.origin is :sowing {
+        not is_sown_from(seedling, other)
+          and (other == seedling or other.origin is :cutting | :division)
+      }
+    }
+  }
+}
+
 // ## Finding the copies
 
 // A plant and its copies, living or dead. The plant comes first, and then the nearest.
@@ -186,22 +219,16 @@ pub proof fn no_copy_is_missed(copies: [Plant], plants: [Plant], chain: [Plant])
   claim every i in 0..chain.size { copies.has(chain[i]) }
 }
 
-// However a chain winds up and down, it never leads from a seedling to the plant that it was sown
-// from, or to another seedling. `generation` is any numbering that puts each parent before its
-// offspring. There is one as long as no plant is its own ancestor.
-pub proof fn no_sowing_is_crossed(chain: [Plant], generation: Map<PlantId, Int>) {
+// However a chain winds up and down from a seedling, it only reaches pieces that descend from it.
+proof fn only_pieces_follow(chain: [Plant], generation: Map<PlantId, Int>) {
   require chain.size > 0
     and chain[0].origin is :sowing
     and is_chain(chain)
     and has_unique_ids(chain)
-  require every child in chain {
-    if child.parent_id is some(parent) {
-      (generation.get(parent) else 0) < (generation.get(child.id) else 0)
-    }
-  }
+    and parents_come_first(chain, generation)
 
   claim every link in chain { chain[0].parent_id != some(link.id) }
-  claim every link in chain { link == chain[0] or link.origin is not :sowing }
+  claim every link in chain { link == chain[0] or link.origin is :cutting | :division }
 
   prove every i in 0..chain.size {
     chain[i] == chain[0] or any j in 0..i { is_piece_of(chain[i], chain[j]) }
@@ -209,5 +236,42 @@ pub proof fn no_sowing_is_crossed(chain: [Plant], generation: Map<PlantId, Int>)
 
   prove every i in 0..chain.size {
     (generation.get(chain[i].id) else 0) >= (generation.get(chain[0].id) else 0)
+  }
+}
+
+// A chain between any two of a line's copies.
+spec fn Line.chain_between(self, from: Size, to: Size) -> [Plant] {
+  require from < @copies.size and to < @copies.size
+  decreases from + to
+  claim result.size > 0 and result[0] == @copies[from] and result[result.size - 1] == @copies[to]
+  claim is_chain(result) and every link in result { @copies.has(link) }
+
+  if from == to { return [@copies[from]] }
+  if from > to {
+    return [@copies[from]] + @chain_between(@reached_from[from], to)
+  }
+
+  @chain_between(from, @reached_from[to]) + [@copies[to]]
+}
+
+// `plants` may be all that the exchange has, and not just those that the line was found among.
+pub proof fn no_sowing_is_crossed(line: Line, plants: [Plant]) {
+  require every found in line.copies { plants.has(found) }
+  claim if is_family_tree(plants) { crosses_no_sowing(line.copies) }
+
+  prove every generation: Map<PlantId, Int> {
+    every from in 0..line.copies.size {
+      every to in 0..line.copies.size {
+        if has_unique_ids(plants)
+            and parents_come_first(plants, generation)
+            and line.copies[from].origin is :sowing {
+          not is_sown_from(line.copies[from], line.copies[to])
+            and (line.copies[to] == line.copies[from]
+              or line.copies[to].origin is :cutting | :division)
+        }
+      }
+    }
+  } by {
+    only_pieces_follow(line.chain_between(from, to), generation)
   }
 }

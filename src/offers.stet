@@ -1,5 +1,7 @@
 // Chooses the copies to offer in place of a lost plant.
-import ./lineage { Chain, Line, has_unique_ids, is_chain }
+import ./lineage {
+  Chain, Line, crosses_no_sowing, has_unique_ids, is_chain, is_family_tree, is_sown_from,
+}
 import ./plant { Plant }
 
 const max_offers = 20
@@ -27,6 +29,15 @@ pub fn offers_for(lost: Plant, plants: [Plant]) -> List<Offer> {
       and (every link in offer.via.plants { plants.has(link) })
   }
 
+  // Nobody is sent for the seedling of the plant they lost, or its parent, by any detour.
+  claim if is_family_tree(plants) {
+    every offer in result {
+      crosses_no_sowing(offer.via.plants)
+        and not is_sown_from(offer.plant, lost)
+        and not is_sown_from(lost, offer.plant)
+    }
+  }
+
   // Unless the list is full, no household that could help is left out.
   claim if has_unique_ids(plants) and result.size < 20 {
     every chain: List<Plant> {
@@ -41,6 +52,7 @@ pub fn offers_for(lost: Plant, plants: [Plant]) -> List<Offer> {
   }
 
   line = Line.around(lost, plants)
+  proof lineage.no_sowing_is_crossed(line, plants)
   prove every chain: List<Plant> {
     if has_unique_ids(plants)
         and is_chain(chain)
