@@ -38,6 +38,9 @@ pub fn offers_for(lost: Plant, plants: [Plant]) -> List<Offer> {
     }
   }
 
+  // A full list is twenty different households, so no one balcony can crowd the others out.
+  claim result.size <= 20 and result.all_distinct(offer => offer.plant.household_id)
+
   // Unless the list is full, no household that could help is left out.
   claim if has_unique_ids(plants) and result.size < 20 {
     every chain: List<Plant> {

@@ -23,6 +23,14 @@ spec fn could_take(household: Household, copies: [Plant]) -> Bool {
     and every pot in copies { pot.status is not :alive or pot.household_id != household.id }
 }
 
+// It's about this balcony, and what it says of it is true.
+spec fn describes(suggestion: Suggestion, balcony: Balcony, copies: [Plant]) -> Bool {
+  suggestion.household == balcony.household
+    and suggestion.living_plants == balcony.living_plants
+    and suggestion.has_lost_it_before
+      == any pot in copies { pot.household_id == balcony.household.id }
+}
+
 // The best are those where it hasn't died before, then the keeper's neighbors, who can easily fetch
 // a piece, and then those with the fewest plants to look after.
 fn Suggestion.rank(self) -> (Bool, Bool, Int, Int) {
@@ -33,6 +41,16 @@ fn Suggestion.rank(self) -> (Bool, Bool, Int, Int) {
 pub fn suggestions_for(copies: [Plant], balconies: [Balcony]) -> List<Suggestion> {
   claim if safety_of(copies) is not :at_risk { result.is_empty() }
   claim every suggestion in result { could_take(suggestion.household, copies) }
+
+  claim every suggestion in result {
+    any balcony in balconies { describes(suggestion, balcony, copies) }
+  }
+
+  // A full list is ten different households.
+  claim result.size <= 10
+  claim if balconies.all_distinct(balcony => balcony.household.id) {
+    result.all_distinct(suggestion => suggestion.household.id)
+  }
 
   // Unless the list is full, nobody who could help is left out.
   claim if safety_of(copies) is :at_risk and result.size < 10 {
