@@ -23,12 +23,36 @@ spec fn could_take(household: Household, copies: [Plant]) -> Bool {
     and every pot in copies { pot.status is not :alive or pot.household_id != household.id }
 }
 
-// It's about this balcony, and what it says of it is true.
-spec fn describes(suggestion: Suggestion, balcony: Balcony, copies: [Plant]) -> Bool {
-  suggestion.household == balcony.household
-    and suggestion.living_plants == balcony.living_plants
-    and suggestion.has_lost_it_before
-      == any pot in copies { pot.household_id == balcony.household.id }
+spec fn is_near_keeper(household: Household, copies: [Plant], balconies: [Balcony]) -> Bool {
+  any keeper in balconies {
+    (any pot in copies {
+      pot.status is :alive and pot.household_id == keeper.household.id
+    })
+      and unicode.name_key(keeper.household.neighborhood)
+        == unicode.name_key(household.neighborhood)
+  }
+}
+
+// It's about one of these balconies, and what it says of that one is so.
+spec fn is_accurate(suggestion: Suggestion, copies: [Plant], balconies: [Balcony]) -> Bool {
+  household = suggestion.household
+  (any balcony in balconies {
+    balcony.household == household and balcony.living_plants == suggestion.living_plants
+  })
+    and suggestion.has_lost_it_before == (any pot in copies { pot.household_id == household.id })
+    and if has_no_repeats(balconies) {
+      suggestion.is_near_keeper == is_near_keeper(household, copies, balconies)
+    }
+}
+
+spec fn has_no_repeats(balconies: [Balcony]) -> Bool {
+  balconies.all_distinct(balcony => balcony.household.id)
+}
+
+spec fn is_likelier(a: Suggestion, b: Suggestion) -> Bool {
+  if a.has_lost_it_before != b.has_lost_it_before { return b.has_lost_it_before }
+  if a.is_near_keeper != b.is_near_keeper { return a.is_near_keeper }
+  a.living_plants < b.living_plants
 }
 
 // The best are those where it hasn't died before, then the keeper's neighbors, who can easily fetch
@@ -42,15 +66,11 @@ pub fn suggestions_for(copies: [Plant], balconies: [Balcony]) -> List<Suggestion
   claim if safety_of(copies) is not :at_risk { result.is_empty() }
   claim every suggestion in result { could_take(suggestion.household, copies) }
 
-  claim every suggestion in result {
-    any balcony in balconies { describes(suggestion, balcony, copies) }
-  }
+  claim every suggestion in result { is_accurate(suggestion, copies, balconies) }
 
   // A full list is ten different households.
   claim result.size <= 10
-  claim if balconies.all_distinct(balcony => balcony.household.id) {
-    result.all_distinct(suggestion => suggestion.household.id)
-  }
+  claim if has_no_repeats(balconies) { result.all_distinct(suggestion => suggestion.household.id) }
 
   // Unless the list is full, nobody who could help is left out.
   claim if safety_of(copies) is :at_risk and result.size < 10 {
@@ -58,6 +78,20 @@ pub fn suggestions_for(copies: [Plant], balconies: [Balcony]) -> List<Suggestion
       if could_take(balcony.household, copies) {
         any suggestion in result { suggestion.household == balcony.household }
       }
+    }
+  }
+
+  // The likeliest come first, and nobody who was left out is likelier than someone who is listed.
+  claim every later in 0..result.size {
+    every earlier in 0..later { not is_likelier(result[later], result[earlier]) }
+  }
+
+  claim every other: Suggestion {
+    if has_no_repeats(balconies)
+        and is_accurate(other, copies, balconies)
+        and could_take(other.household, copies)
+        and not result.has(other) {
+      every listed in result { not is_likelier(other, listed) }
     }
   }
 
@@ -76,6 +110,20 @@ pub fn suggestions_for(copies: [Plant], balconies: [Balcony]) -> List<Suggestion
       is_near_keeper: unicode.name_key(balcony.household.neighborhood) == neighborhood,
       living_plants: balcony.living_plants,
     })
+
+  prove every other: Suggestion {
+    if has_no_repeats(balconies)
+        and is_accurate(other, copies, balconies)
+        and could_take(other.household, copies) {
+      suggestions.has(other)
+    }
+  } by {
+    prove any one in suggestions {
+      one.household == other.household and one.living_plants == other.living_plants
+    }
+
+    prove every one in suggestions { is_accurate(one, copies, balconies) }
+  }
 
   suggestions.sort_by(suggestion => suggestion.rank())
   suggestions.truncate(max_suggestions)
