@@ -77,6 +77,34 @@ pub type Line { pub readonly copies: List<Plant>, reached_from: List<Size> }
     @reached_from[at] < at and are_linked(@copies[@reached_from[at]], @copies[at])
   }
 
+  // The neighbors of one copy are all added before those of the next.
+  claim every later in 0..@copies.size {
+    every earlier in 0..later { @reached_from[earlier] <= @reached_from[later] }
+  }
+
+// How many links the walk followed to get to `copies[at]`.
+pub spec fn Line.distance(self, at: Size) -> Int {
+  decreases at
+  claim result >= 0
+
+  if at == 0 or at >= @copies.size { 0 } else { 1 + @distance(@reached_from[at]) }
+}
+
+// Each neighbor of the first `count` copies was reached from that copy, or from an earlier one.
+spec fn Line.has_visited(self, count: Int, plants: [Plant]) -> Bool {
+  every from in 0..min(count, @copies.size) {
+    every other in plants {
+      if are_linked(@copies[from], other) {
+        any at in 0..@copies.size { @copies[at].id == other.id and @reached_from[at] <= from }
+      }
+    }
+  }
+}
+
+pub spec fn Line.takes_no_detour(self, plants: [Plant]) -> Bool {
+  @has_visited(@copies.size, plants)
+}
+
 fn copied_from(plant: Plant) -> PlantId? {
   if plant.origin.makes_a_copy { plant.parent_id } else { none }
 }
@@ -135,6 +163,7 @@ pub fn Line.around(start: Plant, plants: [Plant]) -> Line {
   claim result.copies[0] == start
   claim every found in result.copies { plants.has(found) }
   claim if has_unique_ids(plants) { is_closed(result.copies, plants) }
+  claim result.takes_no_detour(plants)
 
   links = Links.among(plants)
   var line = Line { copies: [start], reached_from: [0] }
@@ -146,13 +175,26 @@ pub fn Line.around(start: Plant, plants: [Plant]) -> Line {
       any found in line.copies { found.id == id }
     }
 
-    invariant every i in 0..at {
-      every other in plants {
-        if are_linked(line.copies[i], other) { seen.has(other.id) }
+    invariant every from in line.reached_from { from <= at }
+    invariant line.has_visited(at, plants)
+
+    spec before = line
+    line.reach(at, links.next_to(line.copies[at]), edit seen)
+
+    // The earlier copies keep their neighbors, and this one now has its own.
+    prove every i in 0..before.copies.size {
+      line.copies[i] == before.copies[i] and line.reached_from[i] == before.reached_from[i]
+    }
+
+    prove line.has_visited(at, plants)
+    prove every other in plants {
+      if are_linked(line.copies[at], other) {
+        any i in 0..line.copies.size {
+          line.copies[i].id == other.id and line.reached_from[i] <= at
+        }
       }
     }
 
-    line.reach(at, links.next_to(line.copies[at]), edit seen)
     at += 1
   }
 
@@ -161,7 +203,7 @@ pub fn Line.around(start: Plant, plants: [Plant]) -> Line {
 
 // Adds those neighbors of `copies[from]` that haven't been seen yet.
 fn Line.reach(edit self, from: Size, neighbors: [Plant], edit seen: Set<PlantId>) {
-  proved require from < @copies.size
+  proved require from < @copies.size and every earlier in @reached_from { earlier <= from }
   proved require every next in neighbors { are_linked(@copies[from], next) }
   proved require every id in seen {
     any found in @copies { found.id == id }
@@ -174,6 +216,8 @@ fn Line.reach(edit self, from: Size, neighbors: [Plant], edit seen: Set<PlantId>
   claim @copies.size >= (old @copies).size
   claim every i in 0..(old @copies).size { @copies[i] == (old @copies)[i] }
   claim every i in (old @copies).size..@copies.size { neighbors.has(@copies[i]) }
+  claim every i in 0..(old @copies).size { @reached_from[i] == (old @reached_from)[i] }
+  claim every earlier in @reached_from { earlier <= from }
   claim every id in old seen { seen.has(id) }
   claim every next in neighbors { seen.has(next.id) }
 
@@ -194,6 +238,7 @@ pub fn Line.chain_from(self, at: Size) -> Chain {
   require at < @copies.size
   claim result.plants.first() == @copies[at] and result.plants.last() == @copies[0]
   claim every link in result.plants { @copies.has(link) }
+  claim result.plants.size == @distance(at) + 1
 
   var ids: List<PlantId> = [@copies[at].id], back = at
   spec var chain: List<Plant> = [@copies[at]]
@@ -201,6 +246,7 @@ pub fn Line.chain_from(self, at: Size) -> Chain {
     // `chain` is the way back so far. Only its ids are kept at run time.
     invariant back < @copies.size and is_chain(chain) and ids == chain.map(link => link.id)
     invariant chain.first() == @copies[at] and chain.last() == @copies[back]
+    invariant chain.size + @distance(back) == @distance(at) + 1
 
     back = @reached_from[back]
     ids.push(@copies[back].id)
@@ -217,6 +263,26 @@ pub proof fn no_copy_is_missed(copies: [Plant], plants: [Plant], chain: [Plant])
   require is_closed(copies, plants) and is_chain(chain), every link in chain { plants.has(link) }
   require chain.size > 0 and copies.has(chain[0])
   claim every i in 0..chain.size { copies.has(chain[i]) }
+}
+
+pub proof fn nearest_come_first(line: Line) {
+  claim every later in 0..line.copies.size {
+    every earlier in 0..=later { line.distance(earlier) <= line.distance(later) }
+  }
+}
+
+// No chain gets to a copy in fewer links than the walk did.
+pub proof fn no_chain_is_shorter(line: Line, plants: [Plant], chain: [Plant]) {
+  require has_unique_ids(plants) and line.takes_no_detour(plants),
+    every found in line.copies { plants.has(found) }
+  require is_chain(chain), every link in chain { plants.has(link) }
+  require chain.size > 0 and chain[0] == line.copies[0]
+  claim any at in 0..line.copies.size {
+    line.copies[at] == chain[chain.size - 1] and line.distance(at) < chain.size
+  }
+
+  nearest_come_first(line)
+  if chain.size > 1 { no_chain_is_shorter(line, plants, chain[..chain.size - 1]) }
 }
 
 // However a chain winds up and down from a seedling, it only reaches pieces that descend from it.

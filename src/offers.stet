@@ -17,6 +17,23 @@ spec fn is_offered(offers: [Offer], candidate: Plant) -> Bool {
   any offer in offers { offer.plant.household_id == candidate.household_id }
 }
 
+spec fn leads_to_a_spare(chain: [Plant], lost: Plant, plants: [Plant]) -> Bool {
+  is_chain(chain)
+    and (every link in chain { plants.has(link) })
+    and chain.first() == lost
+    and chain.last() is some(found)
+    and could_replace(found, lost)
+}
+
+// No offer was chosen over `candidate` though it takes a chain of more than `size` plants.
+spec fn has_none_farther(offers: [Offer], candidate: Plant, size: Int) -> Bool {
+  every offer in offers {
+    if offer.plant.household_id == candidate.household_id or not is_offered(offers, candidate) {
+      offer.via.plants.size <= size
+    }
+  }
+}
+
 // Returns the nearest copy that each household can spare, for the nearest households.
 pub fn offers_for(lost: Plant, plants: [Plant]) -> List<Offer> {
   require plants.has(lost)
@@ -44,33 +61,50 @@ pub fn offers_for(lost: Plant, plants: [Plant]) -> List<Offer> {
   // Unless the list is full, no household that could help is left out.
   claim if has_unique_ids(plants) and result.size < 20 {
     every chain: List<Plant> {
-      if is_chain(chain)
-          and (every link in chain { plants.has(link) })
-          and chain.first() == lost
-          and chain.last() is some(found)
-          and could_replace(found, lost) {
-        is_offered(result, found)
+      if leads_to_a_spare(chain, lost, plants) { is_offered(result, chain[chain.size - 1]) }
+    }
+  }
+
+  // The nearest come first. No household has a nearer copy than the one that's offered, and none
+  // that's left out is nearer than one that's listed.
+  claim every later in 0..result.size {
+    every earlier in 0..later {
+      result[earlier].via.plants.size <= result[later].via.plants.size
+    }
+  }
+
+  claim if has_unique_ids(plants) {
+    every chain: List<Plant> {
+      if leads_to_a_spare(chain, lost, plants) {
+        has_none_farther(result, chain[chain.size - 1], chain.size)
       }
     }
   }
 
   line = Line.around(lost, plants)
   proof lineage.no_sowing_is_crossed(line, plants)
+  proof lineage.nearest_come_first(line)
   prove every chain: List<Plant> {
-    if has_unique_ids(plants)
-        and is_chain(chain)
-        and (every link in chain { plants.has(link) })
-        and chain.first() == lost {
-      line.copies.has(chain[chain.size - 1])
+    if has_unique_ids(plants) and leads_to_a_spare(chain, lost, plants) {
+      any at in 0..line.copies.size {
+        line.copies[at] == chain[chain.size - 1] and line.distance(at) < chain.size
+      }
     }
   } by {
-    lineage.no_copy_is_missed(line.copies, plants, chain)
+    lineage.no_chain_is_shorter(line, plants, chain)
   }
 
   var offers = List<Offer>()
   for at, candidate in line.copies {
     invariant every i in 0..at {
-      if could_replace(line.copies[i], lost) { is_offered(offers, line.copies[i]) }
+      if could_replace(line.copies[i], lost) {
+        is_offered(offers, line.copies[i])
+          and has_none_farther(offers, line.copies[i], line.distance(i) + 1)
+      }
+    }
+
+    invariant every i in at..line.copies.size {
+      every offer in offers { offer.via.plants.size <= line.distance(i) + 1 }
     }
 
     if offers.size == max_offers { break }
