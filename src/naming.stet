@@ -62,6 +62,24 @@ fn mentions_in(copies: [Plant], identifications: [Identification]) -> List<Menti
     }
   }
 
+  claim every id: MemberId {
+    every name: Text {
+      is_given_by(id, name, identifications) == any mention in result {
+        mention.expert_id == some(id) and key_of(mention.name) == key_of(name)
+      }
+    }
+  }
+
+  claim every id: PlantId {
+    every name: Text {
+      is_used_for(id, name, copies) == any mention in result {
+        mention.expert_id is none
+          and mention.plant_id == id
+          and key_of(mention.name) == key_of(name)
+      }
+    }
+  }
+
   by_experts = identifications.map(one => {
     Mention { name: one.name, plant_id: one.plant_id, expert_id: one.expert_id }
   })
@@ -73,6 +91,10 @@ fn mentions_in(copies: [Plant], identifications: [Identification]) -> List<Menti
   by_experts + by_keepers
 }
 
+fn spellings_in(mentions: [Mention]) -> List<Text> {
+  Set.of(mentions.map(mention => mention.name)).keys()
+}
+
 pub fn has_clash(copies: [Plant], identifications: [Identification]) -> Bool {
   claim result == any a: Text {
     any b: Text {
@@ -82,7 +104,7 @@ pub fn has_clash(copies: [Plant], identifications: [Identification]) -> Bool {
     }
   }
 
-  spellings = Set.of(mentions_in(copies, identifications).map(mention => mention.name)).keys()
+  spellings = spellings_in(mentions_in(copies, identifications))
   key = key_of(spellings.first() else return false)
   spellings.any(spelling => key_of(spelling) != key)
 }
@@ -90,15 +112,152 @@ pub fn has_clash(copies: [Plant], identifications: [Identification]) -> Bool {
 // A name, with the experts who gave it and the living plants whose households use it.
 pub data Usage is Json { name: Text, expert_ids: List<MemberId>, plant_ids: List<PlantId> }
 
-pub fn usages_of(copies: [Plant], identifications: [Identification]) -> List<Usage> {
-  var keys = Map<Text, Text>()  // A key is slow to work out, and most mentions share a spelling.
-  by_key = mentions_in(copies, identifications).group_by(mention => {
-    copy keys.get_or_insert_by(mention.name, () => key_of(mention.name))
-  })
+spec fn is_given_by(expert_id: MemberId, name: Text, identifications: [Identification]) -> Bool {
+  any one in identifications {
+    one.expert_id == expert_id and key_of(one.name) == key_of(name)
+  }
+}
 
-  by_key.map((_, same) => Usage {
-    name: same[0].name,
-    expert_ids: Set.of(same.filter_map(mention => mention.expert_id)).keys(),
-    plant_ids: same.filter(mention => mention.expert_id is none).map(mention => mention.plant_id),
+spec fn is_used_for(plant_id: PlantId, name: Text, copies: [Plant]) -> Bool {
+  any pot in copies {
+    pot.id == plant_id
+      and pot.status is :alive
+      and pot.variety is some(variety)
+      and key_of(variety) == key_of(name)
+  }
+}
+
+// Every name that the copies go by is listed once, as somebody spells it, with just those who use
+// it.
+pub spec fn lists_the_names(
+  usages: [Usage],
+  copies: [Plant],
+  identifications: [Identification],
+) -> Bool {
+  usages.all_distinct(usage => key_of(usage.name))
+    and (every usage in usages { goes_by(copies, identifications, usage.name) })
+    and (every name: Text {
+      if goes_by(copies, identifications, name) {
+        any usage in usages { key_of(usage.name) == key_of(name) }
+      }
+    })
+    and (every usage in usages {
+      every id: MemberId {
+        usage.expert_ids.has(id) == is_given_by(id, usage.name, identifications)
+      }
+    })
+    and (every usage in usages {
+      every id: PlantId {
+        usage.plant_ids.has(id) == is_used_for(id, usage.name, copies)
+      }
+    })
+}
+
+// `same` is all the mentions of one name.
+spec fn is_group(same: [Mention], mentions: [Mention]) -> Bool {
+  same.size > 0
+    and (every mention in same {
+      mentions.has(mention) and key_of(mention.name) == key_of(same[0].name)
+    })
+    and every mention in mentions {
+      if key_of(mention.name) == key_of(same[0].name) { same.has(mention) }
+    }
+}
+
+fn group_by_name(mentions: [Mention]) -> List<List<Mention>> {
+  claim every same in result { is_group(same, mentions) }
+  claim every mention in mentions {
+    any same in result { same.has(mention) }
+  }
+
+  claim every later in 0..result.size {
+    every earlier in 0..later {
+      key_of(result[earlier][0].name) != key_of(result[later][0].name)
+    }
+  }
+
+  // A key is slow to work out, and most mentions share a spelling.
+  keys = Map.of(spellings_in(mentions), spelling => (spelling, key_of(spelling)))
+  prove every mention in mentions { keys.get(mention.name) == some(key_of(mention.name)) }
+  groups = mentions.group_by(mention => keys[mention.name])
+  prove every _, same in groups {
+    every mention in same { mentions.has(mention) }
+  }
+
+  prove every key, same in groups {
+    every mention in same { key_of(mention.name) == key }
+  }
+
+  prove every key, same in groups { same.size > 0 and key_of(same[0].name) == key }
+  prove every key, same in groups {
+    every mention in mentions {
+      if key_of(mention.name) == key { same.has(mention) }
+    }
+  }
+
+  groups.values()
+}
+
+// It has just those who use its name, in any spelling.
+spec fn sums_up(usage: Usage, mentions: [Mention]) -> Bool {
+  (every id: MemberId {
+    usage.expert_ids.has(id) == any mention in mentions {
+      mention.expert_id == some(id) and key_of(mention.name) == key_of(usage.name)
+    }
   })
+    and every id: PlantId {
+      usage.plant_ids.has(id) == any mention in mentions {
+        mention.expert_id is none
+          and mention.plant_id == id
+          and key_of(mention.name) == key_of(usage.name)
+      }
+    }
+}
+
+fn usage_in(same: [Mention]) -> Usage {
+  require same.size > 0
+  claim result.name == same[0].name
+  claim every mentions: List<Mention> {
+    if is_group(same, mentions) { sums_up(result, mentions) }
+  }
+
+  expert_ids = Set.of(same.filter_map(mention => mention.expert_id)).keys()
+  plant_ids = same.filter(mention => mention.expert_id is none).map(mention => mention.plant_id)
+  prove every id: MemberId {
+    expert_ids.has(id) == any mention in same { mention.expert_id == some(id) }
+  }
+
+  prove every id: PlantId {
+    plant_ids.has(id)
+      == any mention in same { mention.expert_id is none and mention.plant_id == id }
+  }
+
+  Usage { name: same[0].name, expert_ids, plant_ids }
+}
+
+pub fn usages_of(copies: [Plant], identifications: [Identification]) -> List<Usage> {
+  claim lists_the_names(result, copies, identifications)
+
+  mentions = mentions_in(copies, identifications)
+  usages = group_by_name(mentions).map(same => usage_in(same))
+  prove usages.all_distinct(usage => key_of(usage.name))
+  prove every usage in usages { goes_by(copies, identifications, usage.name) }
+  prove every mention in mentions {
+    any usage in usages { key_of(usage.name) == key_of(mention.name) }
+  }
+
+  prove every usage in usages { sums_up(usage, mentions) }
+  prove every usage in usages {
+    every id: MemberId {
+      usage.expert_ids.has(id) == is_given_by(id, usage.name, identifications)
+    }
+  }
+
+  prove every usage in usages {
+    every id: PlantId {
+      usage.plant_ids.has(id) == is_used_for(id, usage.name, copies)
+    }
+  }
+
+  usages
 }
