@@ -164,6 +164,7 @@ pub fn Line.around(start: Plant, plants: [Plant]) -> Line {
   claim every found in result.copies { plants.has(found) }
   claim if has_unique_ids(plants) { is_closed(result.copies, plants) }
   claim result.takes_no_detour(plants)
+  claim result.copies.all_distinct(found => found.id)
 
   links = Links.among(plants)
   var line = Line { copies: [start], reached_from: [0] }
@@ -175,6 +176,8 @@ pub fn Line.around(start: Plant, plants: [Plant]) -> Line {
       any found in line.copies { found.id == id }
     }
 
+    invariant every found in line.copies { seen.has(found.id) }
+    invariant line.copies.all_distinct(found => found.id)
     invariant every from in line.reached_from { from <= at }
     invariant line.has_visited(at, plants)
 
@@ -213,6 +216,9 @@ fn Line.reach(edit self, from: Size, neighbors: [Plant], edit seen: Set<PlantId>
     any found in @copies { found.id == id }
   }
 
+  proved require @copies.all_distinct(found => found.id),
+    every found in @copies { seen.has(found.id) }
+  claim @copies.all_distinct(found => found.id) and every found in @copies { seen.has(found.id) }
   claim @copies.size >= (old @copies).size
   claim every i in 0..(old @copies).size { @copies[i] == (old @copies)[i] }
   claim every i in (old @copies).size..@copies.size { neighbors.has(@copies[i]) }

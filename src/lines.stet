@@ -1,49 +1,19 @@
 // The routes about whole lines. A line goes by the id of the plant that founded it.
 import error
-import json { Json }
 import sql { Row }
 import server/db { Page, Tx }
 import server/http
 import server/verbs { Verbs }
-import ./access { HouseholdId, PlantId, Reader }
+import ./access { PlantId, Reader }
 import ./lineage { Line }
-import ./naming { Identification, Usage, agreed_name, carried_across, has_clash, usages_of }
+import ./naming { Identification }
 import ./plant { Plant }
-import ./safety { Safety, keepers_of, safety_of }
+import ./reports { Report, report_on }
+import ./safety { Safety }
 
 pub fn add_routes(edit router: http.Router<Text>) {
   router.query("GET /lines", list_lines)
   router.query("GET /lines/:id", show_line)
-}
-
-pub data Report {
-  id: PlantId,
-  label: Text,  // The founder's.
-  safety: Safety,
-  keepers: List<HouseholdId>,
-  living_plants: Int,
-  identified_as: Text?,
-  identifications: List<Identification>,
-  has_clash: Bool,
-  names: List<Usage>,
-}
-
-Report is Json { writes_null = true }
-
-fn report_on(line: Line, made: [Identification]) -> Report {
-  founder = line.copies[0]
-  identifications = carried_across(line.copies, made)
-  Report {
-    id: founder.id,
-    label: founder.label,
-    safety: safety_of(line.copies),
-    keepers: keepers_of(line.copies).keys().sorted_by(id => id.value),
-    living_plants: line.copies.count(plant => plant.status is :alive),
-    identified_as: agreed_name(identifications),
-    identifications,
-    has_clash: has_clash(line.copies, identifications),
-    names: usages_of(line.copies, identifications),
-  }
 }
 
 // Loads these lines in order of id, and leaves out any id that isn't a founder's. The stored

@@ -3,7 +3,8 @@
 // database.stet has the tables, access.stet says who may do what, and each module that
 // `add_routes` names has one group of routes. The rules about plants are pure functions, with their
 // claims: lineage.stet finds the copies, and offers.stet, naming.stet, safety.stet and
-// suggestions.stet each answer one question about them.
+// suggestions.stet each answer one question about them. reports.stet puts a line's answers
+// together.
 
 import cores
 import keys

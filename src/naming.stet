@@ -95,14 +95,18 @@ fn spellings_in(mentions: [Mention]) -> List<Text> {
   Set.of(mentions.map(mention => mention.name)).keys()
 }
 
-pub fn has_clash(copies: [Plant], identifications: [Identification]) -> Bool {
-  claim result == any a: Text {
+pub spec fn names_differ(copies: [Plant], identifications: [Identification]) -> Bool {
+  any a: Text {
     any b: Text {
       goes_by(copies, identifications, a)
         and goes_by(copies, identifications, b)
         and key_of(a) != key_of(b)
     }
   }
+}
+
+pub fn has_clash(copies: [Plant], identifications: [Identification]) -> Bool {
+  claim result == names_differ(copies, identifications)
 
   spellings = spellings_in(mentions_in(copies, identifications))
   key = key_of(spellings.first() else return false)
@@ -260,4 +264,15 @@ pub fn usages_of(copies: [Plant], identifications: [Identification]) -> List<Usa
   }
 
   usages
+}
+
+pub proof fn two_names_clash(usages: [Usage], copies: [Plant], identifications: [Identification]) {
+  require lists_the_names(usages, copies, identifications)
+  claim (usages.size >= 2) == names_differ(copies, identifications)
+
+  prove if usages.size >= 2 {
+    key_of(usages[0].name) != key_of(usages[1].name)
+      and goes_by(copies, identifications, usages[0].name)
+      and goes_by(copies, identifications, usages[1].name)
+  }
 }

@@ -13,6 +13,7 @@ import ./access { HouseholdId, Member, PlantId, Reader }
 import ./lines
 import ./names { Name }
 import ./plant { Origin, Plant, Status }
+import ./reports { Report }
 import ./safety { Safety }
 
 pub fn add_routes(edit router: http.Router<Text>) {
@@ -93,7 +94,7 @@ data PlantView is Json { plant: Flat<Plant>, line: LineSummary }
 fn views_of(edit tx: Tx, plants: [Plant]) -> List<PlantView> {
   line_ids = Set.of(plants.map(plant => plant.line_id)).keys()
   summaries = Map.of(lines.reports_on(edit tx, line_ids), report => {
-    lines.Report { id, safety, identified_as, has_clash, .. } = report
+    Report { id, safety, identified_as, has_clash, .. } = report
     (id, LineSummary { safety, identified_as, has_clash })
   })
 
