@@ -1,19 +1,19 @@
 // Compares the whole server with a slow model, which is written from SPEC.md and NOTES.md and calls
 // none of the program's code. This is what checks the SQL around the proved functions.
-import json
+import json { Json }
 import keys
-import server/scenarios { TestClient }
-import ./scenes { Person, ints_in, join, organizer, with_server }
+import server/scenarios
+import ./scenes { Person, join, organizer, with_server }
 
 with scenarios
 with keys.Keys, KeyChecks = scenes.fake_keys()
 
 // ## Histories
 
-table Regular | has_room: Bool {
-  anna        | true
-  bruno       | true
-  carla       | false
+table Regular | neighborhood: Str | has_room: Bool {
+  anna        | "Isola"           | true
+  bruno       | "Navigli"         | true
+  carla       | "ISOLA"           | false
 }
 
 table Word   | typed: Str | meant: Str {
@@ -48,7 +48,13 @@ data Story { first_pots: [NewPot; 5], then: List<Action> } where then.size <= 16
 // ## The model
 // A household, its one member and a pot each have their position plus one as their id.
 
-data Home { person: Person, has_room: Bool, is_expert: Bool = true, is_away: Bool = false }
+data Home {
+  person: Person,
+  neighborhood: Text,
+  has_room: Bool,
+  is_expert: Bool = true,
+  is_away: Bool = false,
+}
 
 data Pot {
   home: Int,
@@ -105,16 +111,68 @@ fn Model.safety_of(self, at: Int) -> Text {
   }
 }
 
-fn Model.expert_names(self, at: Int) -> List<Text> {
-  @opinions
-    .filter(opinion => @first_of(opinion.pot) == @first_of(at))
-    .map(opinion => copy opinion.word.meant)
+fn Model.status_of(self, at: Int) -> Text {
+  if @pots[at].is_dead { "dead" } else if @is_kept(at) { "alive" } else { "departed" }
 }
 
-fn Model.has_clash(self, at: Int) -> Bool {
+fn Model.spares_in(self, at: Int) -> List<Int> {
+  @copies_of(at).filter(other => @is_kept(other) and @pots[other].can_spare)
+}
+
+// The pots from one copy to another: up to the nearest that both come from, and then down.
+fn Model.way(self, from: Int, to: Int) -> List<Int> {
+  if from == to { return [from] }
+  if @comes_from(to, from) { return @way(to, from).reversed() }
+  [from] + @way(@pots[from].parent else panic("copies come from one pot"), to)
+}
+
+fn Model.opinions_of(self, at: Int) -> List<Opinion> {
+  @opinions.filter(opinion => @first_of(opinion.pot) == @first_of(at))
+}
+
+fn Model.identified_as(self, at: Int) -> Text? {
+  opinions = @opinions_of(at)
+  first = try opinions.first()
+  if opinions.all(other => other.word.meant == first.word.meant) {
+    copy first.word.typed
+  } else {
+    none
+  }
+}
+
+// Each name is given by what it means, and everything is in order.
+fn Model.names_of(self, at: Int) -> List<Usage> {
   kept = @copies_of(at).filter(other => @is_kept(other))
-  varieties = kept.filter_map(other => @pots[other].variety.map(word => copy word.meant))
-  Set.of(varieties + @expert_names(at)).size > 1
+  opinions = @opinions_of(at)
+  meanings = Set.of(Word.all.map(word => copy word.meant)).keys().sorted()
+  meanings
+    .map(name => Usage {
+      expert_ids: positions(@homes.size)
+        .filter(home => opinions.any(one => one.expert == home and one.word.meant == name))
+        .map(home => home + 1),
+      plant_ids: kept
+        .filter(pot => @pots[pot].variety is some(word) and word.meant == name)
+        .map(pot => pot + 1),
+      name,
+    })
+    .filter(usage => usage.expert_ids.size + usage.plant_ids.size > 0)
+}
+
+fn Model.has_clash(self, at: Int) -> Bool { @names_of(at).size > 1 }
+
+fn Model.suggestions_for(self, at: Int) -> List<Suggestion> {
+  [keeper_id] = @keepers_of(at) else return []
+  near = @homes[keeper_id - 1].neighborhood.lower_ascii()
+  positions(@homes.size)
+    .filter(home => @homes[home].has_room and home + 1 != keeper_id)
+    .map(home => Suggestion {
+      household: WithId { id: home + 1 },
+      has_lost_it_before: @copies_of(at).any(pot => @pots[pot].home == home),
+      is_near_keeper: @homes[home].neighborhood.lower_ascii() == near,
+      living_plants: positions(@pots.size).count(pot => @pots[pot].home == home and @is_kept(pot)),
+    })
+    .sorted_by(one => (one.has_lost_it_before, not one.is_near_keeper, one.living_plants))
+    .first_items(10)
 }
 
 // ## Acting on both the model and the server
@@ -252,39 +310,133 @@ fn Model.act(edit self, action: Action) {
 
 // ## Comparing their answers
 
-fn Model.expect_plants(self, reader: TestClient) {
-  listed = reader.get("/plants")
-  for at in 0..@pots.size {
-    expect listed.int_at("items.{at}.line_id") == @first_of(at) + 1
-    expect listed.text_at("items.{at}.line.safety") == @safety_of(at)
-    expect listed.json_at("items.{at}.line.has_clash") == "{@has_clash(at)}"
-    names = Set.of(@expert_names(at)).keys()
-    expect listed.json_at("items.{at}.line.identified_as").replace("'", "").lower_ascii()
-      == if names.size == 1 { "\"{names[0]}\"" } else { "null" }
+// The parts of the replies that the model has an answer for.
 
-    spares =
-      @copies_of(at).filter(other => other != at and @is_kept(other) and @pots[other].can_spare)
-    offers = reader.get("/plants/{at + 1}/replacements")
-    expect ints_in(offers, "items", "household.id").sorted() == @homes_of(spares)
-    expect ints_in(offers, "items", "plant.id").all(id => spares.has(id - 1))
+data WithId is Json { id: Int }
+data Summary is Json { safety: Text, identified_as: Text?, has_clash: Bool }
+data Usage is Json { name: Text, expert_ids: List<Int>, plant_ids: List<Int> }
+data Identification is Json { id: Int, plant_id: Int, expert_id: Int, name: Text }
+data Replacement is Json { plant: WithId, household: WithId, via: List<Int> }
+
+data Plant is Json {
+  id: Int,
+  household_id: Int,
+  origin: Text,
+  parent_id: Int?,
+  variety: Text?,
+  status: Text,
+  can_spare: Bool,
+  line_id: Int,
+  line: Summary,
+}
+
+data Line is Json {
+  id: Int,
+  safety: Text,
+  keepers: List<Int>,
+  living_plants: Int,
+  identified_as: Text?,
+  identifications: List<Identification>,
+  has_clash: Bool,
+  names: List<Usage>,
+}
+
+data Suggestion is Json {
+  household: WithId,
+  has_lost_it_before: Bool,
+  is_near_keeper: Bool,
+  living_plants: Int,
+}
+
+data NewKeepers is Json { safety: Text, spare_plant_ids: List<Int>, items: List<Suggestion> }
+
+fn items_at<T: Json + Owned>(path: Str) -> List<T> {
+  json.decode<List<T>>(organizer().get(path).json_at("items"))
+}
+
+fn Model.expect_plants(self) {
+  listed = items_at<Plant>("/plants")
+  expect listed.size == @pots.size
+  for at, pot in @pots {
+    expect listed[at] == Plant {
+      id: at + 1,
+      household_id: pot.home + 1,
+      origin: pot.origin,
+      parent_id: pot.parent.map(parent => parent + 1),
+      variety: pot.variety.map(word => copy word.typed),
+      status: @status_of(at),
+      can_spare: pot.can_spare,
+      line_id: @first_of(at) + 1,
+      line: Summary {
+        safety: @safety_of(at),
+        identified_as: @identified_as(at),
+        has_clash: @has_clash(at),
+      },
+    }
   }
 }
 
-fn Model.expect_lines(self, reader: TestClient) {
-  ids = positions(@pots.size).filter(at => @first_of(at) == at).map(at => at + 1)
-  for safety in ["lost", "at_risk", "safe"] {
-    expect ints_in(reader.get("/lines?safety={safety}"), "items", "id")
-      == ids.filter(id => @safety_of(id - 1) == safety)
+// Nothing says which of two equally near copies comes first, so either will do.
+fn Model.expect_replacements(self, lost: Int) {
+  ways = @spares_in(lost).filter(spare => spare != lost).map(spare => @way(spare, lost))
+  var nearest = Map<Int, Int>()  // The size of the shortest way, by household.
+  for way in ways.sorted_by(way => way.size) {
+    _ = nearest.get_or_insert(@pots[way[0]].home, way.size)
   }
 
-  expect ints_in(reader.get("/lines?has_clash=true"), "items", "id")
-    == ids.filter(id => @has_clash(id - 1))
+  offers = items_at<Replacement>("/plants/{lost + 1}/replacements")
+  expect offers.map(offer => offer.via.size) == nearest.values().first_items(20)
+  for offer in offers {
+    way = offer.via.map(id => id - 1)
+    expect ways.has(way) and offer.plant.id == way[0] + 1
+    expect offer.household.id == @pots[way[0]].home + 1
+    expect nearest.swap_remove(offer.household.id - 1) == way.size
+  }
+}
 
-  with_room = positions(@homes.size).filter(home => @homes[home].has_room).map(home => home + 1)
-  for id in ids {
-    keepers = @keepers_of(id - 1)
-    expect ints_in(reader.get("/lines/{id}/new-keepers"), "items", "household.id").sorted()
-      == with_room.filter(home => keepers.size == 1 and not keepers.has(home))
+fn Model.expect_line(self, first: Int, line: Line) {
+  names = line.names.map(usage => Usage {
+    name: (Word.all.first_where(word => word.typed == usage.name)
+      else panic("nobody typed that")).meant,
+    expert_ids: usage.expert_ids.sorted(),
+    plant_ids: usage.plant_ids.sorted(),
+  })
+
+  expect Line { ..line, names: names.sorted_by(usage => usage.name[..]) } == Line {
+    id: first + 1,
+    safety: @safety_of(first),
+    keepers: @keepers_of(first),
+    living_plants: @copies_of(first).count(at => @is_kept(at)),
+    identified_as: @identified_as(first),
+    identifications: @opinions_of(first).map(one => Identification {
+      id: one.id,
+      plant_id: one.pot + 1,
+      expert_id: one.expert + 1,
+      name: one.word.typed,
+    }),
+    has_clash: @has_clash(first),
+    names: @names_of(first),
+  }
+
+  found = json.decode<NewKeepers>(organizer().get("/lines/{first + 1}/new-keepers").body)
+  expect found.safety == @safety_of(first) and found.items == @suggestions_for(first)
+  expect found.spare_plant_ids.sorted() == @spares_in(first).map(at => at + 1)
+}
+
+fn Model.expect_lines(self) {
+  firsts = positions(@pots.size).filter(at => @first_of(at) == at)
+  listed = items_at<Line>("/lines")
+  expect listed.size == firsts.size
+  for at, first in firsts { @expect_line(first, listed[at]) }
+
+  for safety in ["", "lost", "at_risk", "safe"] {
+    for has_clash in ["", "true", "false"] {
+      expect items_at<Line>("/lines?safety={safety}&has_clash={has_clash}")
+        == listed.filter(line => {
+          (safety == "" or safety == line.safety)
+            and (has_clash == "" or has_clash == "{line.has_clash}")
+        })
+    }
   }
 }
 
@@ -292,7 +444,8 @@ fn Model.expect_lines(self, reader: TestClient) {
 fn Model.start() -> Model {
   var model = Model {
     homes: Regular.all.map(regular => Home {
-      person: join(regular.name, has_room: regular.has_room, is_expert: true),
+      person: join(regular.name, regular.neighborhood, regular.has_room, is_expert: true),
+      neighborhood: regular.neighborhood,
       has_room: regular.has_room,
     }),
   }
@@ -302,8 +455,9 @@ fn Model.start() -> Model {
 }
 
 fn Model.expect_same(self) {
-  @expect_plants(organizer())
-  @expect_lines(organizer())
+  @expect_plants()
+  for at in 0..@pots.size { @expect_replacements(at) }
+  @expect_lines()
 }
 
 test "the server agrees with a plain list of pots" (story: Story) {
@@ -311,7 +465,11 @@ test "the server agrees with a plain list of pots" (story: Story) {
   with_server(() => {
     var model = Model.start()
     for pot in story.first_pots { model.act(:grow(pot)) }
-    for action in story.then { model.act(action) }
+    for action in story.then {
+      model.expect_plants()
+      model.act(action)
+    }
+
     model.expect_same()
   })
 }
