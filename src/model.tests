@@ -3,7 +3,7 @@
 import json { Json }
 import keys
 import server/scenarios
-import ./scenes { Person, join, organizer, with_server }
+import ./scenes { Person, join, join_household, organizer, with_server }
 
 with scenarios
 with keys.Keys, KeyChecks = scenes.fake_keys()
@@ -23,7 +23,7 @@ table Word   | typed: Str | meant: Str {
 }
 
 // This stands for one of the pots or identifications so far, counting around.
-type Pick = Int where 0 <= it < 12
+type Pick = Int where 0 <= it < 36
 
 type Link = cutting | division | sowing
 type Outside = acquired | sowing  // It has no parent in the exchange.
@@ -43,10 +43,15 @@ type Action =
   | make_or_fill_room(Regular)
   | leave_or_return(Regular)
 
-data Story { first_pots: [NewPot; 5], then: List<Action> } where then.size <= 16
+// A household that has room, and can spare a cutting of one of the copies of Anna's first plant.
+data Newcomer { lives_near: Regular, parent: Pick }
+
+// With a crowd, there are more households than fit in a list of replacements or of suggestions.
+data Story { first_pots: [NewPot; 5], crowd: [Newcomer; 21]?, then: List<Action> }
+  where then.size <= 16
 
 // ## The model
-// A household, its one member and a pot each have their position plus one as their id.
+// A household's id and a pot's are their position plus one.
 
 data Home {
   person: Person,
@@ -67,7 +72,7 @@ data Pot {
 
 data Opinion { id: Int, expert: Int, pot: Int, word: Word }
 
-data Model { homes: List<Home>, pots: List<Pot> = [], opinions: List<Opinion> = [] }
+data Model { homes: List<Home> = [], pots: List<Pot> = [], opinions: List<Opinion> = [] }
 
 fn Model.is_kept(self, at: Int) -> Bool {
   not @pots[at].is_dead and not @homes[@pots[at].home].is_away
@@ -149,7 +154,7 @@ fn Model.names_of(self, at: Int) -> List<Usage> {
     .map(name => Usage {
       expert_ids: positions(@homes.size)
         .filter(home => opinions.any(one => one.expert == home and one.word.meant == name))
-        .map(home => home + 1),
+        .map(home => @homes[home].person.id),
       plant_ids: kept
         .filter(pot => @pots[pot].variety is some(word) and word.meant == name)
         .map(pot => pot + 1),
@@ -185,10 +190,25 @@ fn Model.expect_status(self, home: Int, reply: scenarios.Reply, usual: Int) -> B
 
 fn variety_json(variety: Word?) -> Text { json.encode(variety.map(word => copy word.typed)) }
 
+fn Model.admit(edit self, name: Str, neighborhood: Str, has_room: Bool) {
+  @homes.push(Home {
+    person: join(name, neighborhood, has_room, is_expert: true),
+    neighborhood,
+    has_room,
+  })
+}
+
 fn Model.add(edit self, pot: Pot) {
   more = "\"variety\":{variety_json(pot.variety)},\"can_spare\":{pot.can_spare}"
   reply = @homes[pot.home].person.record(pot.origin, pot.parent.map(at => at + 1), more)
   if @expect_status(pot.home, reply, 201) { @pots.push(pot) }
+}
+
+fn Model.welcome(edit self, newcomer: Newcomer) {
+  home = @homes.size
+  @admit("newcomer{home}", newcomer.lives_near.neighborhood, true)
+  copies = @copies_of(0)
+  @add(Pot { home, origin: "cutting", parent: copies[newcomer.parent % copies.size] })
 }
 
 fn Model.change(edit self, home: Int, at: Int, change: Change) {
@@ -294,7 +314,7 @@ fn Model.act(edit self, action: Action) {
     :name_or_dismiss_expert(who) => {
       edit home = @homes[Int(who)]
       home.is_expert = not home.is_expert
-      reply = organizer().patch("/members/{Int(who) + 1}", "\{\"is_expert\":{home.is_expert}}")
+      reply = organizer().patch("/members/{home.person.id}", "\{\"is_expert\":{home.is_expert}}")
       expect reply.status() == 200
     }
     :make_or_fill_room(who) => {
@@ -411,7 +431,7 @@ fn Model.expect_line(self, first: Int, line: Line) {
     identifications: @opinions_of(first).map(one => Identification {
       id: one.id,
       plant_id: one.pot + 1,
-      expert_id: one.expert + 1,
+      expert_id: @homes[one.expert].person.id,
       name: one.word.typed,
     }),
     has_clash: @has_clash(first),
@@ -442,12 +462,12 @@ fn Model.expect_lines(self) {
 
 // The three regulars, who are all experts, and one plant of Anna's.
 fn Model.start() -> Model {
-  var model = Model {
-    homes: Regular.all.map(regular => Home {
-      person: join(regular.name, regular.neighborhood, regular.has_room, is_expert: true),
-      neighborhood: regular.neighborhood,
-      has_room: regular.has_room,
-    }),
+  var model = Model {}
+  for regular in Regular.all {
+    model.admit(regular.name, regular.neighborhood, regular.has_room)
+
+    // So members' ids aren't households'.
+    _ = join_household("{regular.name}'s partner", model.homes.size)
   }
 
   model.act(:bring(:anna, :acquired, none))
@@ -465,6 +485,10 @@ test "the server agrees with a plain list of pots" (story: Story) {
   with_server(() => {
     var model = Model.start()
     for pot in story.first_pots { model.act(:grow(pot)) }
+    if story.crowd is some(crowd) {
+      for newcomer in crowd { model.welcome(newcomer) }
+    }
+
     for action in story.then {
       model.expect_plants()
       model.act(action)
@@ -514,5 +538,37 @@ test "the server agrees with it after each kind of action" {
       model.act(action)
       model.expect_same()
     }
+  })
+}
+
+test "the server agrees with it as a crowd fills the lists, and then overflows them" {
+  set_time_limit(5m)
+  with_server(() => {
+    var model = Model.start()
+    model.act(:bring(:carla, :acquired, none))
+    model.act(:grow(NewPot {
+      by: :bruno,
+      link: :cutting,
+      parent: 1,
+      variety: none,
+      can_spare: true,
+    }))
+
+    model.act(:change(2, :lose))
+
+    // The first are a long chain, far from Carla. So the nearest, and the likeliest, come last.
+    for at in 0..22 {
+      model.welcome(Newcomer {
+        lives_near: if at < 15 { :bruno } else { :anna },
+        parent: if at < 15 { at } else { at % 3 },
+      })
+
+      model.expect_replacements(0)
+      model.expect_lines()
+    }
+
+    model.expect_same()
+    expect items_at<Replacement>("/plants/1/replacements").size == 20
+    expect items_at<Suggestion>("/lines/2/new-keepers").size == 10
   })
 }
