@@ -26,12 +26,22 @@ fn set_up(name: Str) -> Customer {
     _ = member.client.get("{list}?after={member.client.get("{list}?limit=1").text_at("next")}")
   }
 
+  // One loses their token, and the other's whole household leaves.
+  expect organizer().delete("/members/{leaver.id}/token").status() == 204
+  emigrant = join("{name}-emigrant", is_expert: true)
+  _ = emigrant.identify(emigrant.grow("cutting", mother, spare), name)
+  expect organizer().put("/households/{emigrant.household_id}/departure", "").status() == 204
+
   people = [expert.client, member.client]
   Customer {
     people,
     staff: [organizer()],
     staff_only: ["POST /households", "/households/:id/departure", "POST PATCH DELETE /members/*"],
-    refused: [(member.client, "PUT /plants/:id/identification")],
+    refused: [
+      (member.client, "PUT /plants/:id/identification"),
+      (leaver.client, "/* except /healthz"),
+      (emigrant.client, "/* except /healthz"),
+    ],
     never_changes: [
       (people, "select member::text from member"),
       (people, "select * from household where id = {neighbor.household_id}"),
@@ -39,7 +49,10 @@ fn set_up(name: Str) -> Customer {
       (people, "select * from identification where expert_id = {neighbor.id}"),
       ([member.client], "select * from identification"),
     ],
-    leavers: [(leaver.client, organizer().new_request("DELETE", "/members/{leaver.id}/token", ""))],
+    never_sees: [
+      (people, "select encode(token_hash, 'hex') from member"),
+      (people, "select encode(token_hash, 'base64') from member"),
+    ],
   }
 }
 

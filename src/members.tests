@@ -1,6 +1,7 @@
 import keys
-import server/scenarios
-import ./scenes { join, organizer, with_server, with_token }
+import server/scenarios { anonymous }
+import server/two_worlds
+import ./scenes { join, join_household, organizer, with_server, with_token }
 
 with scenarios
 with Keys, keys.KeyChecks = scenes.fake_keys()
@@ -34,5 +35,21 @@ test "a member needs a household, and the organizer isn't a member" {
     refused = organizer().post("/members", `{"household_id":7,"name":"anna"}`)
     expect refused.status() == 400 and refused.text_at("field") == "household_id"
     expect organizer().get("/me").status() == 403
+  })
+}
+
+test "nothing that others are sent depends on a member's token" {
+  set_time_limit(5m)
+  two_worlds.run(with_server, worlds => {
+    (anna, bruno) = (join("anna", is_expert: true), join("bruno", has_room: true, is_expert: true))
+    partner = join_household("aldo", anna.household_id)
+    mother = anna.grow("acquired", more: scenes.spare)
+    _ = anna.identify(mother, "Arp")
+    bruno.lose(bruno.grow("cutting", mother))
+    _ = worlds.secretly(
+      owner: anna.client,
+      outsiders: [partner.client, bruno.client, anonymous()],
+      () => organizer().post("/members/{anna.id}/token", ""),
+    )
   })
 }
