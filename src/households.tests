@@ -63,12 +63,34 @@ test "a plant that's recorded just as its household leaves doesn't stay alive" {
   with_server(() => {
     anna = join("anna")
     leaves_at = each(0..3)
-    _ = tasks.map_index(3, at => {
-      if at != leaves_at { return anna.record("acquired") }
-      organizer().put("/households/{anna.household_id}/departure", "")
+    statuses = tasks.map_index(3, at => {
+      if at != leaves_at { return anna.record("acquired").status() }
+      organizer().put("/households/{anna.household_id}/departure", "").status()
     })
 
+    departed = organizer().get("/plants?status=departed").int_at("items.size")
+    expect statuses[leaves_at] == 204
+    expect statuses.count(status => status == 201) == departed
+    expect statuses.count(status => status == 401) == 2 - departed
     expect organizer().get("/plants?status=alive").int_at("items.size") == 0
+  })
+}
+
+test "a plant whose death is undone just as its household leaves doesn't stay alive" {
+  with_server(() => {
+    anna = join("anna")
+    id = anna.grow("acquired")
+    anna.lose(id)
+    leaves_at = each(0..2)
+    statuses = tasks.map_index(2, at => {
+      if at != leaves_at { return anna.client.delete("/plants/{id}/death").status() }
+      organizer().put("/households/{anna.household_id}/departure", "").status()
+    })
+
+    status = organizer().get("/plants/{id}").text_at("status")
+    expect statuses[leaves_at] == 204
+    expect statuses[1 - leaves_at] == if status == "departed" { 200 } else { 401 }
+    expect status != "alive"
   })
 }
 

@@ -211,3 +211,39 @@ test "the database refuses a status that the program couldn't read" {
     expect refusal_of("update plant set status = {status} where id = {id}") == "status_is_known"
   })
 }
+
+test "a household's last free place goes to one plant, even if several are recorded at once" {
+  with_server(() => {
+    (anna, bruno) = (join("anna"), join("bruno"))
+    partner = join_household("aldo", anna.household_id)
+    expect refusal_of("""
+      insert into plant (household_id, label, origin, can_spare, status, died_on)
+      select {anna.household_id}, 'rosemary', 'acquired', false, 'dead', date '2020-01-01'
+      from generate_series(1, 4999)
+      """)
+      is none
+
+    people = [anna, partner, anna, bruno]
+    statuses = tasks.map_index(4, at => people[at].record("acquired").status())
+    expect statuses[..3].sorted() == [201, 409, 409] and statuses[3] == 201
+  })
+}
+
+test "a plant that's offered just as it dies isn't left on offer" {
+  with_server(() => {
+    anna = join("anna")
+    partner = join_household("aldo", anna.household_id)
+    path = "/plants/{anna.grow("acquired")}"
+    dies_at = each(0..2)
+    replies = tasks.map_index(2, at => {
+      if at == dies_at { return anna.client.put("{path}/death", `{}`) }
+      partner.client.patch(path, `{"can_spare":true}`)
+    })
+
+    offer = replies[1 - dies_at]
+    expect replies[dies_at].status() == 200
+    expect offer.status() == 200 or offer.text_at("code") == "not_alive"
+    after = anna.client.get(path)
+    expect after.text_at("status") == "dead" and after.json_at("can_spare") == "false"
+  })
+}
