@@ -6,6 +6,7 @@ import server/http
 import server/verbs { Verbs }
 import ./access { PlantId, Reader }
 import ./lines
+import ./plant { Plant }
 import ./safety { Safety, safety_of }
 import ./suggestions { Balcony, Suggestion, suggestions_for }
 
@@ -19,6 +20,20 @@ data NewKeepers is Json {
   items: List<Suggestion>,
 }
 
+fn new_keepers_for(copies: [Plant], balconies: [Balcony]) -> NewKeepers {
+  claim result.safety == safety_of(copies) and result.items == suggestions_for(copies, balconies)
+  claim every id: PlantId {
+    result.spare_plant_ids.has(id)
+      == any pot in copies { pot.id == id and pot.status is :alive and pot.can_spare }
+  }
+
+  NewKeepers {
+    safety: safety_of(copies),
+    spare_plant_ids: copies.filter(pot => pot.is_on_offer()).map(pot => pot.id),
+    items: suggestions_for(copies, balconies),
+  }
+}
+
 fn list_new_keepers(_: Reader, edit tx: Tx, id: PlantId) -> NewKeepers {
   [line] = lines.load(edit tx, [id]) else fail error.not_found()
   balconies = tx.all<Balcony>("""
@@ -28,9 +43,5 @@ fn list_new_keepers(_: Reader, edit tx: Tx, id: PlantId) -> NewKeepers {
     from {access.households()}
     """)
 
-  NewKeepers {
-    safety: safety_of(line.copies),
-    spare_plant_ids: line.copies.filter(pot => pot.is_on_offer()).map(pot => pot.id),
-    items: suggestions_for(line.copies, balconies),
-  }
+  new_keepers_for(line.copies, balconies)
 }

@@ -91,14 +91,32 @@ LineSummary is Json { writes_null = true }
 
 data PlantView is Json { plant: Flat<Plant>, line: LineSummary }
 
-fn views_of(edit tx: Tx, plants: [Plant]) -> List<PlantView> {
-  line_ids = Set.of(plants.map(plant => plant.line_id)).keys()
-  summaries = Map.of(lines.reports_on(edit tx, line_ids), report => {
+spec fn LineSummary.repeats(self, report: Report) -> Bool {
+  @safety == report.safety
+    and @identified_as == report.identified_as
+    and @has_clash == report.has_clash
+}
+
+// `reports` has the line of each plant.
+fn with_their_lines(plants: [Plant], reports: [Report]) -> List<PlantView> {
+  claim result.size == plants.size
+  claim every at, view in result {
+    view.plant == Flat(plants[at]) and any report in reports {
+      report.id == plants[at].line_id and view.line.repeats(report)
+    }
+  }
+
+  summaries = Map.of(reports, report => {
     Report { id, safety, identified_as, has_clash, .. } = report
     (id, LineSummary { safety, identified_as, has_clash })
   })
 
   plants.map(plant => PlantView { plant: Flat(plant), line: summaries[plant.line_id] })
+}
+
+fn views_of(edit tx: Tx, plants: [Plant]) -> List<PlantView> {
+  line_ids = Set.of(plants.map(plant => plant.line_id)).keys()
+  with_their_lines(plants, lines.reports_on(edit tx, line_ids))
 }
 
 data Filter is http.Query {

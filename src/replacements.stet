@@ -19,6 +19,15 @@ data Replacements is Json { items: List<Replacement> }
 
 // The plant needn't be dead yet, since its owner may want a spare while it's ailing.
 fn list_replacements(_: Reader, edit tx: Tx, id: PlantId) -> Replacements {
+  // The reply is just what `offers_for` chose, so its claims hold of what's sent.
+  claim if succeeds {
+    any offers_for(_, _) returned offers {
+      result.items.size == offers.size and every at, item in result.items {
+        item.plant == offers[at].plant and item.via == offers[at].via.ids
+      }
+    }
+  }
+
   lost = error.found(tx.find<Plant>(access.plants(), id))
   plants =
     tx.all<Plant>("select * from {access.plants()} where line_id = {lost.line_id} order by id")
