@@ -101,6 +101,7 @@ spec fn Line.has_visited(self, count: Int, plants: [Plant]) -> Bool {
   }
 }
 
+// This is what makes each `distance` the shortest there is.
 pub spec fn Line.takes_no_detour(self, plants: [Plant]) -> Bool {
   @has_visited(@copies.size, plants)
 }
@@ -157,6 +158,15 @@ fn Links.next_to(self, plant: Plant) -> List<Plant> {
   (above + below).map(at => @plants[at])
 }
 
+// There's one of these copies for each id, and no other.
+spec fn has_each_once(copies: [Plant], ids: Set<PlantId>) -> Bool {
+  copies.all_distinct(found => found.id)
+    and (every found in copies { ids.has(found.id) })
+    and every id in ids {
+      any found in copies { found.id == id }
+    }
+}
+
 // The line of `start`, which is one of `plants`. The others may be any plants, in any order.
 pub fn Line.around(start: Plant, plants: [Plant]) -> Line {
   require plants.has(start)
@@ -172,24 +182,27 @@ pub fn Line.around(start: Plant, plants: [Plant]) -> Line {
   while at < line.copies.size {
     invariant line.copies[0] == start and at <= line.copies.size
     invariant every found in line.copies { plants.has(found) }
-    invariant every id in seen {
-      any found in line.copies { found.id == id }
-    }
-
-    invariant every found in line.copies { seen.has(found.id) }
-    invariant line.copies.all_distinct(found => found.id)
+    invariant has_each_once(line.copies, seen)
     invariant every from in line.reached_from { from <= at }
     invariant line.has_visited(at, plants)
 
     spec before = line
     line.reach(at, links.next_to(line.copies[at]), edit seen)
 
-    // The earlier copies keep their neighbors, and this one now has its own.
     prove every i in 0..before.copies.size {
       line.copies[i] == before.copies[i] and line.reached_from[i] == before.reached_from[i]
     }
 
     prove line.has_visited(at, plants)
+    prove every other in plants {
+      if are_linked(before.copies[at], other) { seen.has(other.id) }
+    }
+
+    prove every id in seen {
+      any i in 0..line.copies.size { line.copies[i].id == id and line.reached_from[i] <= at }
+    }
+
+    // The earlier copies have kept their neighbors, and this one now has its own.
     prove every other in plants {
       if are_linked(line.copies[at], other) {
         any i in 0..line.copies.size {
@@ -208,17 +221,9 @@ pub fn Line.around(start: Plant, plants: [Plant]) -> Line {
 fn Line.reach(edit self, from: Size, neighbors: [Plant], edit seen: Set<PlantId>) {
   proved require from < @copies.size and every earlier in @reached_from { earlier <= from }
   proved require every next in neighbors { are_linked(@copies[from], next) }
-  proved require every id in seen {
-    any found in @copies { found.id == id }
-  }
+  proved require has_each_once(@copies, seen)
 
-  claim every id in seen {
-    any found in @copies { found.id == id }
-  }
-
-  proved require @copies.all_distinct(found => found.id),
-    every found in @copies { seen.has(found.id) }
-  claim @copies.all_distinct(found => found.id) and every found in @copies { seen.has(found.id) }
+  claim has_each_once(@copies, seen)
   claim @copies.size >= (old @copies).size
   claim every i in 0..(old @copies).size { @copies[i] == (old @copies)[i] }
   claim every i in (old @copies).size..@copies.size { neighbors.has(@copies[i]) }

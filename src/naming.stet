@@ -244,35 +244,12 @@ pub fn usages_of(copies: [Plant], identifications: [Identification]) -> List<Usa
 
   mentions = mentions_in(copies, identifications)
   usages = group_by_name(mentions).map(same => usage_in(same))
-  prove usages.all_distinct(usage => key_of(usage.name))
   prove every usage in usages { goes_by(copies, identifications, usage.name) }
-  prove every mention in mentions {
-    any usage in usages { key_of(usage.name) == key_of(mention.name) }
-  }
-
   prove every usage in usages { sums_up(usage, mentions) }
-  prove every usage in usages {
-    every id: MemberId {
-      usage.expert_ids.has(id) == is_given_by(id, usage.name, identifications)
-    }
-  }
-
-  prove every usage in usages {
-    every id: PlantId {
-      usage.plant_ids.has(id) == is_used_for(id, usage.name, copies)
-    }
-  }
-
   usages
 }
 
 pub proof fn two_names_clash(usages: [Usage], copies: [Plant], identifications: [Identification]) {
   require lists_the_names(usages, copies, identifications)
   claim (usages.size >= 2) == names_differ(copies, identifications)
-
-  prove if usages.size >= 2 {
-    key_of(usages[0].name) != key_of(usages[1].name)
-      and goes_by(copies, identifications, usages[0].name)
-      and goes_by(copies, identifications, usages[1].name)
-  }
 }
