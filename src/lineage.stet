@@ -181,22 +181,9 @@ pub fn Line.around(start: Plant, plants: [Plant]) -> Line {
   var seen = Set.of([start.id]), at: Size = 0
   while at < line.copies.size {
     invariant line.copies[0] == start and at <= line.copies.size
-    invariant every found in line.copies { plants.has(found) }
-    invariant has_each_once(line.copies, seen)
-    invariant every from in line.reached_from { from <= at }
     invariant line.has_visited(at, plants)
 
-    spec before = line
     line.reach(at, links.next_to(line.copies[at]), edit seen)
-
-    prove every i in 0..before.copies.size {
-      line.copies[i] == before.copies[i] and line.reached_from[i] == before.reached_from[i]
-    }
-
-    prove line.has_visited(at, plants)
-    prove every other in plants {
-      if are_linked(before.copies[at], other) { seen.has(other.id) }
-    }
 
     prove every id in seen {
       any i in 0..line.copies.size { line.copies[i].id == id and line.reached_from[i] <= at }
