@@ -16,6 +16,7 @@ A *line* is a plant and all of its copies: whatever is joined to it by cuttings 
 5. A line's safety is counted in households. Ten pots on one balcony are one keeper.
 6. A suggested keeper has room, and doesn't keep the line already.
 7. Only my household changes the record of my plants, and only an expert identifies one.
+8. A household that has left keeps nothing alive. It makes no line safe, and nobody is sent to it.
 
 ## Other rules
 - A plant is never deleted, and never moves to another household. A death can be undone, and an origin corrected.
@@ -23,10 +24,11 @@ A *line* is a plant and all of its copies: whatever is joined to it by cuttings 
 - Dates are optional and from memory, so a plant's aren't compared with its parent's. None may be after today in Milan, and a plant can't die before it starts.
 - A death or a departure clears `can_spare`, and a departure clears `has_room`. Undoing it doesn't set them again.
 - Replacements can be asked for while the plant is still alive. The household's own other pots are offered like anyone's, if they're marked as spare.
-- Two names are the same if they differ only in case, spacing or quotation marks. Accents count, and synonyms aren't known, so "Arp" clashes with "Salvia rosmarinus 'Arp'".
+- Two names are the same if they differ only in case, spacing or quotation marks, so "TuscanBlue" is "Tuscan Blue". Accents count, and synonyms aren't known, so "Arp" clashes with "Salvia rosmarinus 'Arp'".
 - Only living plants' varieties can clash. An identification counts even after its plant has died, or its author has left or stopped being an expert.
 - A household's variety never overrides an identification. It only flags the line.
 - An expert has one identification for each plant, and may identify their own. If they give two copies different names, that's a disagreement too.
 - New keepers are suggested even if no copy is marked as spare, and `spare_plant_ids` is then empty.
+- Two households are neighbors if their neighborhoods differ only in case, or in spaces at either end. Of two equally likely keepers, the one that joined first is suggested first.
 - A household can record 5,000 plants, counting the dead. A name, a label or a contact has at most 200 characters, and a note 2,000.
 - Changing another household's plant or details, or another expert's identification, gets 404.

@@ -59,16 +59,28 @@ Every route but `GET /healthz` takes a bearer token, and whoever has one may rea
 The lists of households, members, plants and lines come as `items`, up to `limit` (100) at a time. Pass a page's `next` as `after` to get the following one.
 
 ## How sure it is
+The numbers are those of the rules in NOTES.md.
+
 **Proved,** of the functions that work out each answer from the rows that they're given:
-- A replacement is alive, can be spared, and is joined to the lost plant by a chain of cuttings and divisions alone. If fewer than 20 are offered, no household with such a copy is missing, however many dead plants lie between.
-- A line has just the plants that such chains reach. As long as no plant is its own ancestor, no chain leads from a seedling to its parent or to another seedling.
-- A line has just the identifications that were made of its own plants, and has a name exactly when it has some and they all agree.
-- A line is flagged exactly when two of its names differ. Which spellings count as the same name is only tested.
-- A line is safe exactly when two different households have a living copy, and lost exactly when none has.
-- Keepers are suggested only for a line at risk. Each has room and no living copy, and if fewer than 10 are suggested, no such household is missing.
+- A line has just the plants that chains of cuttings and divisions reach, each once. It never has a seedling together with its parent, another seedling or an acquired plant.
+- A replacement is alive, can be spared, and is joined to the lost plant by such a chain, which is its `via` and crosses no sowing (1, 2).
+- At most 20 are offered, from different households, nearest first. Each is its household's nearest. No household with such a copy is missing, however many dead plants lie between, unless 20 that are at least as near are offered (2).
+- A line's report has just the identifications that were made of its own plants. So one reaches every copy, and never gets from a seedling to its parent or back. The line has a name exactly when it has some and they all agree (3).
+- Its `names` has each name once, with just the experts and the living plants that use it. It's flagged exactly when there are two or more, so if it has a name and no flag, no living plant goes by another (4).
+- Its keepers are the households that have a living copy, each once. It's safe exactly when there are two or more, and lost exactly when there are none (5). A plant is shown with the safety, the name and the flag of the report for its `line_id`.
+- Keepers are suggested only for a line at risk. They're at most 10 different households of those given, each with room and no living copy, in the order that Routes describes. No other such household is missing, unless 10 that are at least as likely are suggested. `spare_plant_ids` has just the living copies that can be spared (2, 6).
 
-**Checked by the database on every write:** a cutting or a division is in its parent's line, any other plant founds its own, and no correction makes a plant its own ancestor.
+**Where the proofs stop.** They don't see what a SQL statement returns, or the JSON that's sent, and they say nothing of a call that panics or runs out of time. They suppose that ids are unique and that no plant is its own ancestor, which the database checks. They take as given which spellings are one name or one neighborhood, and each household's count of living plants.
 
-**Only tested:** loading the rows and building the replies, the lists' filters, the order of replacements and suggestions, who may change what, and requests that race or repeat. One test compares the whole server with a plain model on generated histories. Another runs the built program on 100,000 plants. With all of them in one line, a read takes under a second, and a correction that moves them all takes about 15 seconds.
+**Checked by the database on every write,** and not proved:
+- A cutting or a division is in its parent's line, and any other plant founds its own. So the rows with one `line_id` are all that a walk needs.
+- No plant is its own ancestor, whether it's new or corrected.
+- A plant is alive, dead or departed, and only a living one can be spared.
+- A household that has left has no living plant and no room, and only such a household has departed plants (8).
+
+**Only tested:** loading the rows and sending the replies, which spellings are one name, what each write saves, the lists' filters, who may change what (7), that no reply depends on another member's token, and requests that race or repeat.
+- src/model.tests compares the whole server with a plain model, on fixed and generated histories of plants, identifications, experts and departures. They have up to 25 households, which overflow the lists of 20 and 10. A plain `stet test` generates only a few, so run it with `--thorough` after a change to the SQL.
+- src/access.tests tries every route, including new ones, as each kind of caller and as people who have left.
+- test/large_exchange.py runs the built program on 100,000 plants. With all of them in one line, a read takes under a second, and a correction that moves them all takes 8 to 15 seconds.
 
 NOTES.md has the rules, and the questions that the brief leaves open.
