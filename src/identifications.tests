@@ -64,3 +64,15 @@ test "only an expert identifies, and only its author or the organizer withdraws 
     expect elena.client.delete(elenas).status() == 204 and anna.name_of(plant) == "null"
   })
 }
+
+test "an expert whose household leaves while their request is arriving withdraws nothing" {
+  with_server(() => {
+    (anna, elena) = (join("anna"), join("elena", is_expert: true))
+    plant = anna.grow("acquired")
+    path = "/identifications/{elena.identify(plant, "Arp").int_at("id")}"
+    withdrawal = elena.client.new_request("DELETE", path, `{}`)
+    departure = organizer().new_request("PUT", "/households/{elena.household_id}/departure", "")
+    expect scenes.overtaken(withdrawal, by: departure).status() == 401
+    expect anna.name_of(plant) == `"Arp"`
+  })
+}

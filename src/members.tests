@@ -20,6 +20,17 @@ test "only the organizer hands out tokens, and a replaced or revoked one stops w
   })
 }
 
+test "a token that's revoked while its request is arriving changes nothing" {
+  with_server(() => {
+    anna = join("anna")
+    path = "/households/{anna.household_id}"
+    stolen = anna.client.new_request("PATCH", path, `{"contact":"a thief"}`)
+    revocation = organizer().new_request("DELETE", "/members/{anna.id}/token", "")
+    expect scenes.overtaken(stolen, by: revocation).status() == 401
+    expect organizer().get(path).text_at("contact") == "anna@example.org"
+  })
+}
+
 test "only the organizer makes someone an expert" {
   with_server(() => {
     anna = join("anna")

@@ -3,8 +3,9 @@
 import json
 import keys { FakeKeys }
 import sql
+import tasks
 import server/db { Schema }
-import server/scenarios { Reply, TestClient, as_user }
+import server/scenarios { Call, Reply, TestClient, as_user }
 import server/test_db
 import ./database
 import ./main as server
@@ -80,6 +81,20 @@ pub fn Person.lose(self, id: Int) {
 
 pub fn Person.identify(self, id: Int, name: Str) -> Reply {
   @client.put("/plants/{id}/identification", json.object().put("name", name).finish())
+}
+
+// Sends a request whose body is slow to arrive, and another while the server waits for that.
+// Returns the first one's reply.
+pub fn overtaken(take slow: Call, by: Call) -> Reply {
+  slow.send_duration = 500ms
+  replies = tasks.map_index(2, at => {
+    if at == 0 { return slow.send() }
+    _ = tasks.sleep(100ms)
+    by.send()
+  })
+
+  expect replies[1].status() < 300
+  replies[0]
 }
 
 // The field `name` of each item of a list in a reply.
