@@ -2,9 +2,9 @@
 import keys
 import server/access_test { Customer }
 import server/request_search
-import server/scenarios
+import server/scenarios { Call }
 import server/test_db
-import ./scenes { join, join_household, organizer, spare, with_server }
+import ./scenes { Person, join, join_household, organizer, spare, with_server }
 
 with scenarios
 with keys.Keys, KeyChecks = scenes.fake_keys()
@@ -64,4 +64,34 @@ test "no route lets a member change what isn't theirs" {
 test "no request breaks a rule or gets a 500" (seed: request_search.Seed) {
   set_time_limit(5m)
   request_search.run(with_server, seed, set_up)
+}
+
+type Loss = revoked | replaced | departed
+
+fn Loss.befall(self, person: Person) -> Call {
+  match self {
+    :revoked => organizer().new_request("DELETE", "/members/{person.id}/token", "")
+    :replaced => organizer().new_request("POST", "/members/{person.id}/token", "")
+    :departed => organizer().new_request("PUT", "/households/{person.household_id}/departure", "")
+  }
+}
+
+test "no write begins once its caller has lost access, even if it was sent before" {
+  loss = each(Loss.all)
+  with_server(() => {
+    for (method, pattern) in scenarios.served_routes() {
+      if method == "GET" { continue }
+
+      // Each of them has one of everything, so their records all have the same id.
+      person = join("anna", is_expert: true)
+      expect person.identify(person.grow("acquired"), "Arp").int_at("id") == person.id
+      write = person.client.new_request(method, pattern.replace(":id", "{person.id}"), `{}`)
+      is_for_organizer = pattern == "/households"
+        or pattern.ends_with("/departure")
+        or pattern.starts_with("/members")
+
+      expect scenes.overtaken(write, by: loss.befall(person)).status()
+        == if is_for_organizer { 403 } else { 401 }
+    }
+  })
 }
