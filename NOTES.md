@@ -17,6 +17,7 @@ A *line* is a plant and all of its copies: whatever is joined to it by cuttings 
 6. A suggested keeper has room, and doesn't keep the line already.
 7. Only my household changes the record of my plants, and only an expert identifies one.
 8. A household that has left keeps nothing alive. It makes no line safe, and nobody is sent to it.
+9. Once a member's token is revoked or replaced, or their household has left, no write of theirs begins. One that the database is already working on may finish.
 
 ## Other rules
 - A plant is never deleted, and never moves to another household. A death can be undone, and an origin corrected.
@@ -31,4 +32,5 @@ A *line* is a plant and all of its copies: whatever is joined to it by cuttings 
 - New keepers are suggested even if no copy is marked as spare, and `spare_plant_ids` is then empty.
 - Two households are neighbors if their neighborhoods differ only in case, or in spaces at either end. Of two equally likely keepers, the one that joined first is suggested first.
 - A household can record 5,000 plants, counting the dead. A name, a label or a contact has at most 200 characters, and a note 2,000.
+- When a household returns, its members' tokens work again, unless they were revoked.
 - Changing another household's plant or details, or another expert's identification, gets 404.

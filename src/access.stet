@@ -7,45 +7,66 @@ import keys
 import sql { Row }
 import server/auth
 import server/db { Tx }
-import server/http { MaybeStaff, SignedIn, Staff }
-import server/row
+import server/http { SignedIn, Staff }
 import server/row_ids { Id }
 import server/tables
 import server/verbs
 
 // ## Callers
 
+// Whose token a request came with.
+pub type Bearer = organizer | member(MemberToken)
+pub type MemberToken { member_id: MemberId, hash: [u8; 32] }
+
+fn Bearer.account(self) -> Text {
+  match self {
+    :organizer => "organizer"
+    :member(token) => "{token.member_id}"
+  }
+}
+
 // The organizer looks after the list of households and members, and keeps no plants.
-pub type Organizer = Staff<Text>
+pub type Organizer = Staff<Bearer>
 
 // The organizer, or any member.
-pub type Reader = SignedIn<Text>
+pub type Reader = SignedIn<Bearer>
 
 const member_role = 0
 pub const organizer_role = 1
-const organizer_id: Str = "organizer"
 
 data Membership is Row { id: MemberId, household_id: HouseholdId, is_expert: Bool }
 
-fn has_left(member: Membership) -> sql.Statement<Bool> {
-  "select has_left from {households()} where id = {member.household_id}"
+// The member whose token has this hash, unless their household has left.
+fn holder_of(hash: [u8; 32]) -> sql.Statement<Membership> {
+  """
+    select member.id, household_id, is_expert
+    from {Members.rows()} join {households()} on household.id = member.household_id
+    where token_hash = {hash} and not has_left
+    """
 }
 
 // The organizer's token is a setting. A member's is stored, as its hash.
-pub fn sign_in(request: http.SignInRequest, organizer_token: keys.Key) -> auth.SignIn<Text> {
+pub fn sign_in(request: http.SignInRequest, organizer_token: keys.Key) -> auth.SignIn<Bearer> {
   proof = auth.verify_key("ORGANIZER_TOKEN", request.bearer(), organizer_token) catch e {
     return auth.key_unavailable(e)
   }
 
   if proof is not none {
-    return auth.by_proof_lookup(proof, _ => :found(copy organizer_id, organizer_role))
+    return auth.by_proof_lookup_with_id<Bearer>(
+      proof,
+      _ => :found(:organizer, organizer_role),
+      bearer => bearer.account(),
+    )
   }
 
-  auth.by_hash(request.bearer(), hash => {
-    member = Members.whole().find_by_token<Membership>("token_hash", hash) else return :unknown
-    if row.required(db.one<Bool>(has_left(member))) { return :unknown }
-    :found("{member.id}", member_role)
-  })
+  auth.by_hash_with_id<Bearer>(
+    request.bearer(),
+    hash => {
+      member = db.one<Membership>(holder_of(hash)) else return :unknown
+      :found(:member(MemberToken { member_id: member.id, hash }), member_role)
+    },
+    bearer => bearer.account(),
+  )
 }
 
 // A caller who belongs to a household.
@@ -55,19 +76,34 @@ pub check Member {
   is_expert: Bool,
 }
 
-pub Member is verbs.Caller<Text> {
+// A transaction may begin well after its sign-in, so it asks again whether the token works.
+fn MemberToken.admit(self, edit tx: Tx) -> Member {
+  found =
+    tx.one<Membership>(holder_of(@hash)) else fail error.new(401, "This token no longer works.")
+
+  Member { id: found.id, household_id: found.household_id, is_expert: found.is_expert }
+}
+
+pub Member is verbs.Caller<Bearer> {
   checks = ["member"]
 
-  fn admit(take by: SignedIn<Text>, _: (), edit tx: Tx) -> Member {
-    id = by.id.to_int() else fail error.forbidden("Only a member can do this.")
-    found = tx.find<Membership>(Members.rows(), id) else panic("a member is never deleted")
+  fn admit(take by: SignedIn<Bearer>, _: (), edit tx: Tx) -> Member {
+    :member(token) = by.id else fail error.forbidden("Only a member can do this.")
+    token.admit(edit tx)
+  }
+}
 
-    // Asking again in the transaction keeps a household from adding a plant just as it leaves.
-    if row.required(tx.one<Bool>(has_left(found))) {
-      fail error.new(401, "Your household has left the exchange.")
+// For a write that either may make. It's the organizer if `member` is none.
+pub check MemberOrOrganizer { member: Member? }
+
+pub MemberOrOrganizer is verbs.Caller<Bearer> {
+  checks = ["member or organizer"]
+
+  fn admit(take by: SignedIn<Bearer>, _: (), edit tx: Tx) -> MemberOrOrganizer {
+    match by.id {
+      :organizer => MemberOrOrganizer { member: none }
+      :member(token) => MemberOrOrganizer { member: token.admit(edit tx) }
     }
-
-    Member { id: found.id, household_id: found.household_id, is_expert: found.is_expert }
   }
 }
 
@@ -168,8 +204,8 @@ pub fn own_identifications(member: Member) -> sql.Writable<Identifications, sql.
 }
 
 // The organizer may withdraw anyone's. Its author may too, even if they're no longer an expert.
-pub fn withdrawal(user: MaybeStaff<Text>, id: IdentificationId) -> sql.Statement {
+pub fn withdrawal(caller: MemberOrOrganizer, id: IdentificationId) -> sql.Statement {
   var rows = Identifications.rows()
-  if user.staff is none { rows = rows.where("expert_id::text = {user.caller.id}") }
+  if caller.member is some(member) { rows = rows.where("expert_id = {member.id}") }
   "delete from {rows} where id = {id}"
 }

@@ -10,7 +10,7 @@ import server/verbs { Verbs }
 import ./access { HouseholdId, Member, Organizer, Reader }
 import ./names { Name }
 
-pub fn add_routes(edit router: http.Router<Text>) {
+pub fn add_routes(edit router: http.Router<access.Bearer>) {
   router.change("POST /households", add_household)
   router.read("GET /households", list_households)
   router.query("GET /households/:id", show_household)

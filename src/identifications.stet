@@ -2,15 +2,15 @@
 import error
 import json { Json }
 import server/db { Tx }
-import server/http { MaybeStaff }
+import server/http
 import server/row
 import server/verbs { Verbs }
-import ./access { IdentificationId, Member, PlantId }
+import ./access { IdentificationId, Member, MemberOrOrganizer, PlantId }
 import ./names { Name }
 import ./naming { Identification }
 import ./plant { Plant }
 
-pub fn add_routes(edit router: http.Router<Text>) {
+pub fn add_routes(edit router: http.Router<access.Bearer>) {
   router.change("PUT /plants/:id/identification", identify)
   router.change("DELETE /identifications/:id", withdraw)
 }
@@ -32,6 +32,6 @@ fn identify(member: Member, edit tx: Tx, id: PlantId, opinion: Opinion) -> Ident
     """))
 }
 
-fn withdraw(caller: MaybeStaff<Text>, edit tx: Tx, id: IdentificationId) {
+fn withdraw(caller: MemberOrOrganizer, edit tx: Tx, id: IdentificationId) {
   tx.must_change(access.withdrawal(caller, id))
 }

@@ -11,7 +11,7 @@ import ./plant { Plant }
 import ./reports { Report, report_on }
 import ./safety { Safety }
 
-pub fn add_routes(edit router: http.Router<Text>) {
+pub fn add_routes(edit router: http.Router<access.Bearer>) {
   router.query("GET /lines", list_lines)
   router.query("GET /lines/:id", show_line)
 }

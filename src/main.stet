@@ -23,7 +23,7 @@ import ./new_keepers
 import ./plants
 import ./replacements
 
-fn add_routes(edit router: http.Router<Text>) {
+fn add_routes(edit router: http.Router<access.Bearer>) {
   households.add_routes(edit router)
   members.add_routes(edit router)
   plants.add_routes(edit router)

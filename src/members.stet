@@ -11,7 +11,7 @@ import ./access { HouseholdId, Member, MemberId, Organizer, Profile, Reader }
 import ./households { Household }
 import ./names { Name }
 
-pub fn add_routes(edit router: http.Router<Text>) {
+pub fn add_routes(edit router: http.Router<access.Bearer>) {
   router.change("POST /members", add_member)
   router.read("GET /members", list_members)
   router.query("GET /me", show_caller)

@@ -10,7 +10,7 @@ import ./plant { Plant }
 import ./safety { Safety, safety_of }
 import ./suggestions { Balcony, Suggestion, suggestions_for }
 
-pub fn add_routes(edit router: http.Router<Text>) {
+pub fn add_routes(edit router: http.Router<access.Bearer>) {
   router.query("GET /lines/:id/new-keepers", list_new_keepers)
 }
 

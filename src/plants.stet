@@ -16,7 +16,7 @@ import ./plant { Origin, Plant, Status }
 import ./reports { Report }
 import ./safety { Safety }
 
-pub fn add_routes(edit router: http.Router<Text>) {
+pub fn add_routes(edit router: http.Router<access.Bearer>) {
   router.change("POST /plants", add_plant)
   router.query("GET /plants", list_plants)
   router.query("GET /plants/:id", show_plant)

@@ -10,7 +10,7 @@ import ./households { Household }
 import ./offers { offers_for }
 import ./plant { Plant }
 
-pub fn add_routes(edit router: http.Router<Text>) {
+pub fn add_routes(edit router: http.Router<access.Bearer>) {
   router.query("GET /plants/:id/replacements", list_replacements)
 }
 
