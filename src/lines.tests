@@ -70,6 +70,24 @@ test "copies that go by different names are flagged, until they agree" {
   })
 }
 
+test "a name that was pasted with an unseen mark, or in other quotes, isn't a clash" {
+  with_server(() => {
+    (anna, elena) = (join("anna", is_expert: true), join("elena", is_expert: true))
+    mother = anna.grow("acquired")
+    _ = anna.identify(mother, "Tuscan Blue")
+    for pasted in [
+      "\u{200e}Tuscan Blue",
+      "Tus\u{ad}can\u{200b}Blue",
+      "`Tuscan Blue´",
+      "\u{ff02}Tuscan Blue\u{ff02}",
+    ] {
+      expect elena.identify(mother, pasted).status() == 200
+      expect anna.client.get("/plants/{mother}").json_at("line")
+        == `{"safety":"at_risk","identified_as":"Tuscan Blue","has_clash":false}`
+    }
+  })
+}
+
 test "a page of clashes skips the lines whose names only differ in spelling" {
   with_server(() => {
     anna = join("anna")
