@@ -16,6 +16,8 @@ table Filler   | typed: Str {
   right_angle  | "›"
   left_angles  | "«"
   right_angles | "»"
+  backtick     | "`"
+  acute        | "´"
 }
 
 table Piece | lower: Str | upper: Str {
@@ -51,4 +53,28 @@ test "two names are one just when they differ only in case, spacing or quotation
 test "no space or quotation mark makes a name another" {
   (before, after) = (each(Filler.all).typed, each(Filler.all).typed)
   expect key_of("Salvia rosmarinus{before}Arp{after}") == key_of("Salvia rosmarinus 'Arp'")
+}
+
+// All the characters that Unicode gives this property.
+fn characters_with(property: Str) -> List<Char> {
+  ranges = unicode.property_ranges(property) else panic("Unicode has that property")
+  var all = List<Char>()
+  for range in ranges.chunks(2) {
+    for code in range[0]..=range[1] { all.push(Char.of(u32(code)) else panic("it's a character")) }
+  }
+
+  all
+}
+
+test "nothing that Unicode calls a space, a quotation mark or invisible makes a name another" {
+  for c in characters_with(each("White_Space", "Quotation_Mark", "Default_Ignorable_Code_Point")) {
+    expect key_of("{c}Menta Pepe{c}\u{300}{c}") == key_of("Menta Pepè")
+  }
+}
+
+test "every letter, digit or accent that can be seen does" {
+  invisible = Set.of(characters_with("Default_Ignorable_Code_Point"))
+  for c in characters_with(each("Letter", "Number", "Mark")) {
+    if not invisible.has(c) { expect key_of("Arp{c}") != "arp" }
+  }
 }
