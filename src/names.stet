@@ -5,17 +5,29 @@ pub type Name = Text
   where it.char_count() <= 200, "must have at most 200 characters",
     not unicode.trim(it).is_empty(), "can't be blank"
 
-// The range has the curly ones, single and double, high and low.
+// Unicode's, and the two accents that people type in their place.
 fn is_quotation_mark(c: Char) -> Bool {
-  c is '\'' | '"' | '\u{2018}'..='\u{201f}' | '‹' | '›' | '«' | '»'
+  match c {
+    '\'' | '"' | '`' | '´' | '‹' | '›' | '«' | '»' => true
+    '\u{2018}'..='\u{201f}' | '\u{2e42}' => true  // curly
+    // East Asian
+    '\u{300c}'..='\u{300f}' | '\u{301d}'..='\u{301f}' | '\u{fe41}'..='\u{fe44}' => true
+    '\u{ff02}' | '\u{ff07}' | '\u{ff62}' | '\u{ff63}' => true  // full and half width
+    else => false
+  }
 }
 
-// Two names of a variety are the same if their keys are. The key ignores case, spacing, and the
-// quotation marks that some people put around a cultivar.
+// Spaces, the marks that some people put around a cultivar, and what comes along unseen when a name
+// is pasted, such as a soft hyphen.
+fn is_filler(c: Char) -> Bool {
+  c.is_space() or is_quotation_mark(c) or unicode.is_default_ignorable(c)
+}
+
+// Two names of a variety are the same if their keys are. The key ignores case and fillers.
 pub fn key_of(name: Str) -> Text {
   var bare = ""
   for c in name.chars {
-    if not c.is_space() and not is_quotation_mark(c) { bare.push_char(c) }
+    if not is_filler(c) { bare.push_char(c) }
   }
 
   unicode.name_key(bare)
