@@ -88,6 +88,17 @@ test "a name that was pasted with an unseen mark, or in other quotes, isn't a cl
   })
 }
 
+test "a blank name neither names a line nor flags it, however it's typed" {
+  with_server(() => {
+    anna = join("anna", is_expert: true)
+    mother = anna.grow("acquired", more: `"variety":"Arp"`)
+    expect anna.identify(mother, `""`).status() == 400
+    expect anna.record("cutting", mother, `"variety":"\u200b"`).status() == 400
+    expect anna.client.get("/plants/{mother}").json_at("line")
+      == `{"safety":"at_risk","identified_as":null,"has_clash":false}`
+  })
+}
+
 test "a page of clashes skips the lines whose names only differ in spelling" {
   with_server(() => {
     anna = join("anna")
