@@ -1,3 +1,8 @@
+import json
+import keys
+import server/scenarios
+import ./scenes { join, with_server }
+
 // What people put around and between the words of a name, without meaning another plant.
 table Filler   | typed: Str {
   nothing      | ""
@@ -77,4 +82,25 @@ test "every letter, digit or accent that can be seen does" {
   for c in characters_with(each("Letter", "Number", "Mark")) {
     if not invisible.has(c) { expect key_of("Arp{c}") != "arp" }
   }
+}
+
+test "every route that takes a variety refuses one that's only filler, and no other"
+    with scenarios, keys.Keys, KeyChecks = scenes.fake_keys() {
+  with_server(() => {
+    anna = join("anna", is_expert: true)
+    id = anna.grow("acquired")
+    for filler in Filler.all.map(one => copy one.typed) + ["\u{200b}", "\u{ad}"] {
+      for piece in ["", "7"] {
+        name = filler + piece + filler
+        variety = "\"variety\":{json.encode(name)}"
+        statuses = [
+          anna.record("acquired", more: variety).status(),
+          anna.client.patch("/plants/{id}", "\{{variety}}").status(),
+          anna.identify(id, name).status(),
+        ]
+
+        expect statuses == if piece == "" { [400, 400, 400] } else { [201, 200, 200] }
+      }
+    }
+  })
 }
