@@ -26,6 +26,7 @@ A *line* is a plant and all of its copies: whatever is joined to it by cuttings 
 - A death or a departure clears `can_spare`, and a departure clears `has_room`. Undoing it doesn't set them again.
 - Replacements can be asked for while the plant is still alive. The household's own other pots are offered like anyone's, if they're marked as spare.
 - Two names are the same if they differ only in case, spacing, quotation marks (including `` ` `` and `´`) or invisible characters, so "TuscanBlue" is "Tuscan Blue". Accents count, and synonyms aren't known, so "Arp" clashes with "Salvia rosmarinus 'Arp'".
+- A variety or an identification that has nothing but spaces, quotation marks and invisible characters is blank, and is refused.
 - Only living plants' varieties can clash. An identification counts even after its plant has died, or its author has left or stopped being an expert.
 - A household's variety never overrides an identification. It only flags the line.
 - An expert has one identification for each plant, and may identify their own. If they give two copies different names, that's a disagreement too.

@@ -6,7 +6,7 @@ import server/http
 import server/row
 import server/verbs { Verbs }
 import ./access { IdentificationId, Member, MemberOrOrganizer, PlantId }
-import ./names { Name }
+import ./names { Variety }
 import ./naming { Identification }
 import ./plant { Plant }
 
@@ -16,7 +16,7 @@ pub fn add_routes(edit router: http.Router<access.Bearer>) {
 }
 
 type Note = Text where it.char_count() <= 2000, "must have at most 2000 characters"
-data Opinion is Json { name: Name, note: Note? = none }
+data Opinion is Json { name: Variety, note: Note? = none }
 
 // It's stored for this plant alone, and carried across the line whenever that's read. So it also
 // reaches the copies that are recorded later. It replaces the expert's last one of this plant.

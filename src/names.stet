@@ -5,6 +5,9 @@ pub type Name = Text
   where it.char_count() <= 200, "must have at most 200 characters",
     not unicode.trim(it).is_empty(), "can't be blank"
 
+// What a household or an expert says that a plant is.
+pub type Variety = Name where not key_of(it).is_empty(), "can't be blank"
+
 // Unicode's, and the two accents that people type in their place.
 fn is_quotation_mark(c: Char) -> Bool {
   match c {

@@ -11,7 +11,7 @@ import server/row
 import server/verbs { Verbs }
 import ./access { HouseholdId, Member, PlantId, Reader }
 import ./lines
-import ./names { Name }
+import ./names { Name, Variety }
 import ./plant { Origin, Plant, Status }
 import ./reports { Report }
 import ./safety { Safety }
@@ -58,7 +58,7 @@ fn inherited_line(edit tx: Tx, origin: Origin, parent_id: PlantId?) -> PlantId? 
 
 data NewPlant is Json {
   label: Name,
-  variety: Name? = none,
+  variety: Variety? = none,
   origin: Origin,
   parent_id: PlantId? = none,
   started_on: Date? = none,
@@ -172,13 +172,13 @@ fn change_plant(
   after
 }
 
-data Details is Json { label: Name, variety: Name?, started_on: Date?, can_spare: Bool }
+data Details is Json { label: Name, variety: Variety?, started_on: Date?, can_spare: Bool }
 
 fn edit_plant(member: Member, edit tx: Tx, id: PlantId, patch: http.Patch<Details>) -> Plant {
   change_plant(member, edit tx, id, plant => {
     Details { label, variety, started_on, can_spare } = patch.applied_to(Details {
       label: plant.label,
-      variety: plant.variety.map(variety => Name(variety)),
+      variety: Variety.of(plant.variety else ""),  // An old row's may be blank, which is none.
       started_on: plant.started_on,
       can_spare: plant.can_spare,
     })

@@ -69,6 +69,15 @@ test "only its own household changes a plant" {
   })
 }
 
+test "a plant that was saved with a blank variety can still be edited" {
+  with_server(() => {
+    anna = join("anna")
+    id = anna.grow("acquired")
+    expect refusal_of("update plant set variety = '«»' where id = {id}") is none
+    expect anna.client.patch("/plants/{id}", `{"can_spare":true}`).json_at("variety") == "null"
+  })
+}
+
 test "a dead plant has nothing to spare, and its death can be undone" {
   with_server(() => {
     anna = join("anna")
