@@ -1,31 +1,40 @@
 #!/usr/bin/env python3
 """Runs the built program on 100,000 plants: first as one line that's a single chain of cuttings
-through 20 households, each at its quota, and then as 100,000 lines of one plant."""
+through 20 households, each at its quota, and then as 100,000 lines of one plant. It also has
+one member store all that they can."""
 import json
 import os
 import subprocess
 import time
 import urllib.error
 import urllib.request
+from concurrent.futures import ThreadPoolExecutor
 
 HOUSEHOLDS, QUOTA = 20, 5000
+KEYS_A_DAY = 20_000
 LAST = HOUSEHOLDS * QUOTA
 ORGANIZER = "the-organizers-token-for-this-script"
 LONGEST_NAME = "é" * 200
 
 
-def call(token, method, path, body=None, status=200):
+def send(token, method, path, body=None, key=None):
     data = None if body is None else json.dumps(body).encode()
     headers = {"authorization": f"Bearer {token}", "content-type": "application/json"}
+    if key is not None:
+        headers["idempotency-key"] = key
     request = urllib.request.Request(os.environ["URL"] + path, data, headers, method=method)
-    began = time.monotonic()
     try:
         reply = urllib.request.urlopen(request, timeout=180)
     except urllib.error.HTTPError as refusal:
         reply = refusal
-    text = reply.read()
-    print(f"{time.monotonic() - began:6.2f} s  {reply.status} {method} {path}", flush=True)
-    assert reply.status == status, text[:300]
+    return reply.status, reply.read()
+
+
+def call(token, method, path, body=None, status=200, key=None):
+    began = time.monotonic()
+    got, text = send(token, method, path, body, key)
+    print(f"{time.monotonic() - began:6.2f} s  {got} {method} {path}", flush=True)
+    assert got == status, text[:300]
     return json.loads(text) if text else None
 
 
@@ -99,12 +108,22 @@ def many_short_lines(first):
     assert len(call(ORGANIZER, "GET", "/lines?safety=lost")["items"]) == 100
 
 
+def many_keys(greedy):
+    def write(n):
+        return send(greedy, "PATCH", f"/plants/{LAST}", {}, key=f"key-{n}")[0]
+
+    with ThreadPoolExecutor(4) as pool:
+        assert set(pool.map(write, range(KEYS_A_DAY))) == {200}
+    call(greedy, "PATCH", f"/plants/{LAST}", {}, 429, key="one-more")
+
+
 server = subprocess.Popen([os.environ["PROGRAM"]], env={**os.environ, "ORGANIZER_TOKEN": ORGANIZER})
 try:
     wait_until_healthy()
     tokens = [join(f"household {n}") for n in range(HOUSEHOLDS)]
     one_long_line(tokens[0], tokens[-1])
     many_short_lines(tokens[0])
+    many_keys(tokens[-1])
 finally:
     server.terminate()
     server.wait()
