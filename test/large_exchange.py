@@ -108,13 +108,29 @@ def many_short_lines(first):
     assert len(call(ORGANIZER, "GET", "/lines?safety=lost")["items"]) == 100
 
 
-def many_keys(greedy):
+def many_keys(greedy, other):
     def write(n):
         return send(greedy, "PATCH", f"/plants/{LAST}", {}, key=f"key-{n}")[0]
 
     with ThreadPoolExecutor(4) as pool:
         assert set(pool.map(write, range(KEYS_A_DAY))) == {200}
-    call(greedy, "PATCH", f"/plants/{LAST}", {}, 429, key="one-more")
+
+    # No route stores another reply for them, but each still works without a key.
+    acquired = {"origin": "acquired"}
+    made = call(greedy, "PUT", "/plants/1/identification", {"name": "Arp"})
+    for method, path, body, usual in [
+        ("PATCH", f"/plants/{LAST}", {}, 200),
+        ("PATCH", f"/households/{HOUSEHOLDS}", {}, 200),
+        ("POST", "/plants", {"label": "one more", **acquired}, 409),
+        ("PUT", f"/plants/{LAST}/death", {}, 200),
+        ("DELETE", f"/plants/{LAST}/death", None, 200),
+        ("PUT", f"/plants/{LAST}/origin", acquired, 200),
+        ("PUT", f"/plants/{LAST}/identification", {"name": "Arp"}, 200),
+        ("DELETE", f"/identifications/{made['id']}", None, 204),
+    ]:
+        call(greedy, method, path, body, 429, key="one-more")
+        call(greedy, method, path, body, usual)
+    call(other, "PATCH", "/households/2", {}, key="one-more")
 
 
 server = subprocess.Popen([os.environ["PROGRAM"]], env={**os.environ, "ORGANIZER_TOKEN": ORGANIZER})
@@ -123,7 +139,7 @@ try:
     tokens = [join(f"household {n}") for n in range(HOUSEHOLDS)]
     one_long_line(tokens[0], tokens[-1])
     many_short_lines(tokens[0])
-    many_keys(tokens[-1])
+    many_keys(tokens[-1], tokens[1])
 finally:
     server.terminate()
     server.wait()
