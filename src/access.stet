@@ -8,6 +8,7 @@ import sql { Row }
 import server/auth
 import server/db { Tx }
 import server/http { SignedIn, Staff }
+import server/rate
 import server/row_ids { Id }
 import server/tables
 import server/verbs
@@ -84,8 +85,20 @@ fn MemberToken.admit(self, edit tx: Tx) -> Member {
   Member { id: found.id, household_id: found.household_id, is_expert: found.is_expert }
 }
 
+// The reply to a write that has an idempotency key is stored for a day. Without a limit, one member
+// could fill the database with those.
+const idempotency_keys = rate.Rate { name: "idempotency_keys", n: 20_000, per: 24h }
+
+fn count_idempotency_key(bearer: Bearer, request: http.Request) {
+  if bearer is :member(_) and request.header("idempotency-key") is not none {
+    rate.enforce(idempotency_keys, bearer.account())
+  }
+}
+
 pub Member is verbs.Caller<Bearer> {
   checks = ["member"]
+
+  fn enter(by: SignedIn<Bearer>, request: http.Request) { count_idempotency_key(by.id, request) }
 
   fn admit(take by: SignedIn<Bearer>, _: (), edit tx: Tx) -> Member {
     :member(token) = by.id else fail error.forbidden("Only a member can do this.")
@@ -98,6 +111,8 @@ pub check MemberOrOrganizer { member: Member? }
 
 pub MemberOrOrganizer is verbs.Caller<Bearer> {
   checks = ["member or organizer"]
+
+  fn enter(by: SignedIn<Bearer>, request: http.Request) { count_idempotency_key(by.id, request) }
 
   fn admit(take by: SignedIn<Bearer>, _: (), edit tx: Tx) -> MemberOrOrganizer {
     match by.id {
