@@ -98,6 +98,22 @@ def one_long_line(first, last):
     assert call(first, "GET", "/lines/1")["safety"] == "lost"
 
 
+def many_identifications(greedy, other):
+    """One expert identifies plants of the long line until they're refused."""
+    def identify(n):
+        opinion = {"name": "Arp", "note": "a" * 2000}
+        return send(greedy, "PUT", f"/plants/{n}/identification", opinion)[0]
+
+    with ThreadPoolExecutor(4) as pool:
+        for start in range(1, LAST, 1000):
+            statuses = set(pool.map(identify, range(start, start + 1000)))
+            if statuses != {200}:
+                assert statuses == {409}
+                break
+
+    call(other, "GET", "/plants/2")
+
+
 def many_short_lines(first):
     fill("'acquired'", "null::bigint", "null::bigint")
     assert len(call(first, "GET", "/lines?safety=at_risk")["items"]) == 100
@@ -138,6 +154,7 @@ try:
     wait_until_healthy()
     tokens = [join(f"household {n}") for n in range(HOUSEHOLDS)]
     one_long_line(tokens[0], tokens[-1])
+    many_identifications(tokens[1], tokens[0])
     many_short_lines(tokens[0])
     many_keys(tokens[-1], tokens[1])
 finally:
