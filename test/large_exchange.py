@@ -99,9 +99,12 @@ def one_long_line(first, last):
 
 
 def many_identifications(greedy, other):
-    """One expert identifies plants of the long line until they're refused."""
+    """One expert identifies plants of the long line until they're refused, and every read of
+    that line still has to work."""
     def identify(n):
-        opinion = {"name": "Arp", "note": "a" * 2000}
+        # The names all differ, and grow when they're normalized. Half of each note is as large as
+        # it can be in memory, and half as large as it can be in JSON.
+        opinion = {"name": f"{n:06}" + "\U0001d160" * 194, "note": "🌿\x01" * 1000}
         return send(greedy, "PUT", f"/plants/{n}/identification", opinion)[0]
 
     with ThreadPoolExecutor(4) as pool:
@@ -111,7 +114,11 @@ def many_identifications(greedy, other):
                 assert statuses == {409}
                 break
 
-    call(other, "GET", "/plants/2")
+    for path in [
+        "/plants", "/plants/2", "/plants/2/replacements",
+        "/lines", "/lines?has_clash=true", "/lines/2", "/lines/2/new-keepers",
+    ]:
+        call(other, "GET", path)
 
 
 def many_short_lines(first):
