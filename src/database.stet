@@ -143,5 +143,9 @@ pub Migrations is db.Schema {
       "plant",
       "new.parent_id is null or new.parent_id < new.id",
     ),
+    db.step(
+      "index_identifications_by_expert",
+      "create index concurrently if not exists identification_by_expert on identification (expert_id)",
+    ),
   ]
 }

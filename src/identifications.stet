@@ -15,6 +15,9 @@ pub fn add_routes(edit router: http.Router<access.Bearer>) {
   router.change("DELETE /identifications/:id", withdraw)
 }
 
+// Each read of a line loads its identifications, so this keeps one expert from making those fail.
+const max_identifications_per_expert = 5000
+
 type Note = Text where it.char_count() <= 2000, "must have at most 2000 characters"
 data Opinion is Json { name: Variety, note: Note? = none }
 
@@ -23,6 +26,15 @@ data Opinion is Json { name: Variety, note: Note? = none }
 fn identify(member: Member, edit tx: Tx, id: PlantId, opinion: Opinion) -> Identification {
   own = access.own_identifications(member)
   plant = error.found(tx.find<Plant>(access.plants(), id))
+  is_new = tx.one<IdentificationId>("select id from {own} where plant_id = {plant.id}") is none
+  made = row.required(tx.one<Int>("select count(*) from {own}"))
+  if is_new and made >= max_identifications_per_expert {
+    fail error.conflict(
+      "An expert can identify {max_identifications_per_expert} plants.",
+      code: "too_many_identifications",
+    )
+  }
+
   row.required(tx.execute_one<Identification>("""
     insert into {own} (plant_id, expert_id, name, note, made_at)
     values ({plant.id}, {member.id}, {opinion.name}, {opinion.note}, now())

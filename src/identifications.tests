@@ -1,6 +1,7 @@
 import keys
+import tasks
 import server/scenarios
-import ./scenes { Person, join, organizer, with_server }
+import ./scenes { Person, join, organizer, refusal_of, with_server }
 
 with scenarios
 with keys.Keys, KeyChecks = scenes.fake_keys()
@@ -74,5 +75,31 @@ test "an expert whose household leaves while their request is arriving withdraws
     departure = organizer().new_request("PUT", "/households/{elena.household_id}/departure", "")
     expect scenes.overtaken(withdrawal, by: departure).status() == 401
     expect anna.name_of(plant) == `"Arp"`
+  })
+}
+
+test "an expert's last free place goes to one plant, and they can still change their mind" {
+  with_server(() => {
+    (elena, enzo) = (join("elena", is_expert: true), join("enzo", is_expert: true))
+    expect refusal_of("""
+      with pot as (
+        insert into plant (household_id, label, origin, can_spare)
+        select {elena.household_id}, 'rosemary', 'acquired', false from generate_series(1, 4999)
+        returning id)
+      insert into identification (plant_id, expert_id, name, made_at)
+      select id, {elena.id}, 'Arp', now() from pot
+      """)
+      is none
+
+    ids = List.filled_by(3, _ => enzo.grow("acquired"))
+    statuses = tasks.map_index(3, at => elena.identify(ids[at], "Arp").status())
+    expect statuses.sorted() == [200, 409, 409]
+
+    another = enzo.grow("acquired")
+    expect elena.identify(another, "Arp").text_at("code") == "too_many_identifications"
+    expect enzo.identify(another, "Arp").status() == 200
+    revised = elena.identify(1, "Gorizia")
+    expect elena.client.delete("/identifications/{revised.int_at("id")}").status() == 204
+    expect elena.identify(another, "Arp").status() == 200
   })
 }

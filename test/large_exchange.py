@@ -101,18 +101,14 @@ def one_long_line(first, last):
 def many_identifications(greedy, other):
     """One expert identifies plants of the long line until they're refused, and every read of
     that line still has to work."""
-    def identify(n):
+    for n in range(1, LAST + 1):
         # The names all differ, and grow when they're normalized. Half of each note is as large as
         # it can be in memory, and half as large as it can be in JSON.
         opinion = {"name": f"{n:06}" + "\U0001d160" * 194, "note": "🌿\x01" * 1000}
-        return send(greedy, "PUT", f"/plants/{n}/identification", opinion)[0]
-
-    with ThreadPoolExecutor(4) as pool:
-        for start in range(1, LAST, 1000):
-            statuses = set(pool.map(identify, range(start, start + 1000)))
-            if statuses != {200}:
-                assert statuses == {409}
-                break
+        status, _ = send(greedy, "PUT", f"/plants/{n}/identification", opinion)
+        if status != 200:
+            assert status == 409
+            break
 
     for path in [
         "/plants", "/plants/2", "/plants/2/replacements",
