@@ -28,10 +28,15 @@ fn list_replacements(_: Reader, edit tx: Tx, id: PlantId) -> Replacements {
     }
   }
 
-  lost = error.found(tx.find<Plant>(access.plants(), id))
-  plants =
-    tx.all<Plant>("select * from {access.plants()} where line_id = {lost.line_id} order by id")
+  // And they're about the plant that was asked for, and not another of its line.
+  claim before offers_for(start, _) { start.id == id }
 
+  plants = tx.all<Plant>("""
+    select * from {access.plants()}
+    where line_id = (select line_id from {access.plants()} where id = {id}) order by id
+    """)
+
+  lost = error.found(plants.first_where(plant => plant.id == id))
   Replacements {
     items: offers_for(lost, plants).map(offer => Replacement {
       plant: offer.plant,
