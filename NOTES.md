@@ -6,6 +6,10 @@ SPEC.md is a short brief. These are the answers that the program gives for now.
 - **Which names clash?** Different names within one line. The same name on two lines isn't a clash, since two plants from a nursery may well be one variety.
 - **Who wins when experts disagree?** Nobody. The line has no identification, and is flagged, until they agree.
 - **Who may join, and who is an expert?** An organizer decides both. Every member sees every plant, and every household's contact.
+- **What of a household that has left?** Its contact stays on show, and nobody can change that, or correct its plants' origins. The organizer could be allowed to.
+- **Does a link need both households' word?** No. One member's cutting can make a line safe, and one member's correction moves every copy below their plant, whoever keeps it. The parent's household could be asked to confirm.
+- **Is "Mentha x piperita" the same name as "Mentha × piperita"?** No, so they clash. The two signs could be taken as one.
+- **How large can a line get?** There's no limit, and a report has all of its line's identifications and names. README.md says where that stops working. Reports could be paged, and each member's share of the server limited.
 
 ## Rules that must always hold
 A *line* is a plant and all of its copies: whatever is joined to it by cuttings and divisions alone.

@@ -33,7 +33,7 @@ With the same ORGANIZER_TOKEN in another shell, and an empty database:
     api $anna GET /lines/1/new-keepers       # the Rossi household
 
 ## Routes
-Every route but `GET /healthz` takes a bearer token, and whoever has one may read everything. Bodies are JSON, and `?` marks an optional field. A PATCH takes just the fields to change. An error is `{"error": …}`, sometimes with a `code` or a `field`. A write that's repeated with the same `Idempotency-Key` header is done once, except for issuing a token.
+Every route but `GET /healthz` takes a bearer token, and whoever has one may read everything. Bodies are JSON, and `?` marks an optional field. A PATCH takes just the fields to change. An error is `{"error": …}`, sometimes with a `code` or a `field`. A write that's repeated with the same `Idempotency-Key` header is done once, except for issuing a token. NOTES.md has the limits on what one member can store.
 
 | Route | Who | What |
 |-|-|-|
@@ -63,14 +63,14 @@ The numbers are those of the rules in NOTES.md.
 
 **Proved,** of the functions that work out each answer from the rows that they're given:
 - A line has just the plants that chains of cuttings and divisions reach, each once. It never has a seedling together with its parent, another seedling or an acquired plant.
-- A replacement is alive, can be spared, and is joined to the lost plant by such a chain, which is its `via` and crosses no sowing (1, 2).
+- A replacement is alive, can be spared, and is joined to the plant that was asked about by such a chain, which is its `via` and crosses no sowing (1, 2).
 - At most 20 are offered, from different households, nearest first. Each is its household's nearest. No household with such a copy is missing, however many dead plants lie between, unless 20 that are at least as near are offered (2).
 - A line's report has just the identifications that were made of its own plants. So one reaches every copy, and never gets from a seedling to its parent or back. The line has a name exactly when it has some and they all agree (3).
 - Its `names` has each name once, with just the experts and the living plants that use it. It's flagged exactly when there are two or more, so if it has a name and no flag, no living plant goes by another (4).
 - Its keepers are the households that have a living copy, each once. It's safe exactly when there are two or more, and lost exactly when there are none (5). A plant is shown with the safety, the name and the flag of the report for its `line_id`.
 - Keepers are suggested only for a line at risk. They're at most 10 different households of those given, each with room and no living copy, in the order that Routes describes. No other such household is missing, unless 10 that are at least as likely are suggested. `spare_plant_ids` has just the living copies that can be spared (2, 6).
 
-**Where the proofs stop.** They don't see what a SQL statement returns, or the JSON that's sent, and they say nothing of a call that panics or runs out of time. They suppose that ids are unique and that no plant is its own ancestor, which the database checks. They take as given which spellings are one name or one neighborhood, and each household's count of living plants.
+**Where the proofs stop.** They don't see what a SQL statement returns, or the JSON that's sent, and they say nothing of a call that panics or runs out of time. They suppose that ids are unique and that no plant is its own ancestor, which the database checks. They take as given which spellings are one name or one neighborhood, and each household's count of living plants. They allow a report to repeat an identification, or a list of plant ids to repeat one. They leave out which household's contact is sent with a replacement, and how ties between suggestions are broken.
 
 **Checked by the database on every write,** and not proved:
 - A cutting or a division is in its parent's line, and any other plant founds its own. So the rows with one `line_id` are all that a walk needs.
@@ -78,9 +78,14 @@ The numbers are those of the rules in NOTES.md.
 - A plant is alive, dead or departed, and only a living one can be spared.
 - A household that has left has no living plant and no room, and only such a household has departed plants (8).
 
-**Only tested:** loading the rows and sending the replies, which spellings are one name, what each write saves, the lists' filters, who may change what (7), that no reply depends on another member's token, and requests that race or repeat.
+**Only tested:** loading the rows and sending the replies, which spellings are one name, what each write saves, the lists' filters, who may change what (7) and until when (9), the limits on what one member can store, that no reply depends on another member's token, and requests that race or repeat.
 - src/model.tests compares the whole server with a plain model, on fixed and generated histories of plants, identifications, experts and departures. They have up to 25 households, which overflow the lists of 20 and 10. A plain `stet test` generates only a few, so run it with `--thorough` after a change to the SQL.
-- src/access.tests tries every route, including new ones, as each kind of caller and as people who have left.
-- test/large_exchange.py runs the built program on 100,000 plants. With all of them in one line, a read takes under a second, and a correction that moves them all takes 8 to 15 seconds.
+- src/access.tests tries every route, including new ones, as each kind of caller and as people who have left, or who lose access while their request is arriving.
+- test/large_exchange.py runs the built program on 100,000 plants. With all of them in one line, a read takes about a second, even once an expert has stored all that they can, and a correction that moves them all takes 8 to 15 seconds.
+
+**Where size tells,** as measured by hand:
+- A read gets 507 if its lines have more text than fits in its memory. That takes 25,000 identifications with the largest notes, or 100,000 plants with different names of the largest kind. `GET /lines` loads 100 lines at a time whatever its `limit`, so one such line can fail the pages around it.
+- A correction that moves 100,000 plants can get 503, and change nothing, if the line gets a few cuttings each second meanwhile. One that moves 20,000 gets through.
+- Nothing limits a member's reads. 64 at once of a line of 100,000 took 4 GB, and held up others for 3 seconds.
 
 NOTES.md has the rules, and the questions that the brief leaves open.
