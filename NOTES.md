@@ -2,14 +2,7 @@
 
 ## Open questions
 SPEC.md is a short brief. These are the answers that the program gives for now.
-- **When is a line at risk?** When exactly one household keeps it alive. Two or more make it safe, and with none it's lost.
-- **Which names clash?** Different names within one line. The same name on two lines isn't a clash, since two plants from a nursery may well be one variety.
-- **Who wins when experts disagree?** Nobody. The line has no identification, and is flagged, until they agree.
-- **Who may join, and who is an expert?** An organizer decides both. Every member sees every plant, and every household's contact.
-- **What of a household that has left?** Its contact stays on show, and nobody can change that, or correct its plants' origins. The organizer could be allowed to.
-- **Does a link need both households' word?** No. One member's cutting can make a line safe, and one member's correction moves every copy below their plant, whoever keeps it. The parent's household could be asked to confirm.
 - **Is "Mentha x piperita" the same name as "Mentha × piperita"?** No, so they clash. The two signs could be taken as one.
-- **How large can a line get?** There's no limit, and a report has all of its line's identifications and names. README.md says where that stops working. Reports could be paged, and each member's share of the server limited.
 
 ## Rules that must always hold
 A *line* is a plant and all of its copies: whatever is joined to it by cuttings and divisions alone.
@@ -19,11 +12,18 @@ A *line* is a plant and all of its copies: whatever is joined to it by cuttings 
 4. Copies that go by different names are flagged, and no name wins silently.
 5. A line's safety is counted in households. Ten pots on one balcony are one keeper.
 6. A suggested keeper has room, and doesn't keep the line already.
-7. Only my household changes the record of my plants, and only an expert identifies one.
-8. A household that has left keeps nothing alive. It makes no line safe, and nobody is sent to it.
+7. While my household is in the exchange, nobody else changes its plants or its details, not even the organizer. Only an expert identifies a plant. The one exception is for a household that's away: the organizer may correct its plants' origins, and change its name, neighborhood and contact.
+8. A household that has left keeps nothing alive and has no room, whatever the organizer corrects. It makes no line safe, and nobody is sent to it.
 9. Once a member's token is revoked or replaced, or their household has left, no write of theirs begins. One that the database is already working on may finish.
+10. While my household is away, no member is shown its contact.
 
 ## Other rules
+- A line is at risk when exactly one household keeps it alive. Two or more make it safe, and with none it's lost.
+- Only names within one line clash. The same name on two lines doesn't, since two plants from a nursery may well be one variety.
+- Experts who disagree leave the line unnamed and flagged, until they agree.
+- The organizer admits members and appoints experts. Members see every plant, and the contact of every household that hasn't left. The organizer sees every contact.
+- A link needs only the word of the household that records it. So one member's cutting can make a line safe, and a correction moves every copy below the plant, whoever keeps it.
+- Reports aren't paged, and reads aren't limited. The exchange is far smaller than the sizes in README.md.
 - A plant is never deleted, and never moves to another household. A death can be undone, and an origin corrected.
 - Anyone may record a cutting from any plant, without its household's approval. The parent may be dead or not marked as spare, since cuttings are often recorded late.
 - Dates are optional and from memory, so a plant's aren't compared with its parent's. None may be after today in Milan, and a plant can't die before it starts.
@@ -39,4 +39,5 @@ A *line* is a plant and all of its copies: whatever is joined to it by cuttings 
 - A household can record 5,000 plants, counting the dead, and an expert can have identifications of 5,000. A name, a label or a contact has at most 200 characters, and a note 2,000.
 - A member can send 20,000 writes with an `Idempotency-Key` in 24 hours, counting repeats, and then those get 429. Each copy of the server counts for itself, from when it started.
 - When a household returns, its members' tokens work again, unless they were revoked.
-- Changing another household's plant or details, or another expert's identification, gets 404.
+- A member who changes another household's plant or details, or another expert's identification, gets 404.
+- The organizer's change to a household's details or a plant's origin gets 404 for an unknown id, and 403 unless the household is away. Giving it room gets 409, and changes nothing.
