@@ -88,6 +88,31 @@ test "a name that was pasted with an unseen mark, or in other quotes, isn't a cl
   })
 }
 
+test "a hybrid is one name, whether it's typed with × or with x" {
+  with_server(() => {
+    (rossi, conti, galli) =
+      (join("Rossi"), join("Conti", is_expert: true), join("Galli", is_expert: true))
+    mint = rossi.grow("acquired", more: `"variety":"MENTHA X PIPERITA"`)
+    cutting = conti.grow("cutting", mint)
+    _ = conti.identify(mint, "Mentha × piperita")
+    _ = galli.identify(cutting, "Mentha x piperita")
+    path = "/lines/{mint}"
+
+    report = rossi.client.get(path)
+    expect report.json_at("has_clash") == "false" and report.int_at("names.size") == 1
+    expect report.text_at("identified_as") == "Mentha × piperita"
+    expect report.text_at("identifications.0.name") == "Mentha × piperita"
+    expect report.text_at("identifications.1.name") == "Mentha x piperita"
+
+    for (variety, has_clash) in [("Mentha ×piperita", false), ("Mentha piperita", true)] {
+      renamed = conti.client.patch("/plants/{cutting}", "\{\"variety\":\"{variety}\"}")
+      expect renamed.text_at("variety") == variety
+      expect rossi.client.get(path).json_at("has_clash") == "{has_clash}"
+      expect ints_in(rossi.client.get("/lines?has_clash={has_clash}"), "items", "id") == [mint]
+    }
+  })
+}
+
 test "a blank name neither names a line nor flags it, however it's typed" {
   with_server(() => {
     anna = join("anna", is_expert: true)
