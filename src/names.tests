@@ -31,7 +31,7 @@ table Piece | lower: Str | upper: Str {
   e_acute   | "e\u{301}" | "É"
   arp       | "arp"      | "ARP"
   seven     | "7"        | "7"
-  cross     | "×"        | "×"
+  cross     | "×"        | "X"
 }
 
 data Stroke { before: Filler, piece: Piece, is_upper: Bool }
@@ -48,7 +48,7 @@ fn Spelling.typed(self) -> Text {
 
 fn Spelling.meant(self) -> List<Piece> { @strokes.map(stroke => stroke.piece) }
 
-test "two names are one just when they differ only in case, spacing or quotation marks" (
+test "two names are one just when they differ only in case, spacing, quotation marks or × for x" (
   a: Spelling,
   b: Spelling,
 ) {
@@ -58,6 +58,11 @@ test "two names are one just when they differ only in case, spacing or quotation
 test "no space or quotation mark makes a name another" {
   (before, after) = (each(Filler.all).typed, each(Filler.all).typed)
   expect key_of("Salvia rosmarinus{before}Arp{after}") == key_of("Salvia rosmarinus 'Arp'")
+}
+
+test "× is the letter x, wherever it stands in any name" (start: Text, middle: Text, end: Text) {
+  (first, second) = (each("×", "x", "X"), each("×", "x", "X"))
+  expect key_of("{start}{first}{middle}{second}{end}") == key_of("{start}x{middle}x{end}")
 }
 
 // All the characters that Unicode gives this property.
