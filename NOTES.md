@@ -1,8 +1,7 @@
 # Notes
 
 ## Open questions
-SPEC.md is a short brief. These are the answers that the program gives for now.
-- **Is "Mentha x piperita" the same name as "Mentha × piperita"?** No, so they clash. The two signs could be taken as one.
+None.
 
 ## Rules that must always hold
 A *line* is a plant and all of its copies: whatever is joined to it by cuttings and divisions alone.
@@ -29,7 +28,7 @@ A *line* is a plant and all of its copies: whatever is joined to it by cuttings 
 - Dates are optional and from memory, so a plant's aren't compared with its parent's. None may be after today in Milan, and a plant can't die before it starts.
 - A death or a departure clears `can_spare`, and a departure clears `has_room`. Undoing it doesn't set them again.
 - Replacements can be asked for while the plant is still alive. The household's own other pots are offered like anyone's, if they're marked as spare.
-- Two names are the same if they differ only in case, spacing, quotation marks (including `` ` `` and `´`) or invisible characters, so "TuscanBlue" is "Tuscan Blue". Accents count, and synonyms aren't known, so "Arp" clashes with "Salvia rosmarinus 'Arp'".
+- Two names are the same if they differ only in case, spacing, quotation marks (including `` ` `` and `´`) or invisible characters, so "TuscanBlue" is "Tuscan Blue". A hybrid's × counts as the letter x. Names are shown as they were typed. Accents count, and synonyms aren't known, so "Arp" clashes with "Salvia rosmarinus 'Arp'".
 - A variety or an identification that has nothing but spaces, quotation marks and invisible characters is blank, and is refused.
 - Only living plants' varieties can clash. An identification counts even after its plant has died, or its author has left or stopped being an expert.
 - A household's variety never overrides an identification. It only flags the line.

@@ -26,11 +26,14 @@ fn is_filler(c: Char) -> Bool {
   c.is_space() or is_quotation_mark(c) or unicode.is_default_ignorable(c)
 }
 
-// Two names of a variety are the same if their keys are. The key ignores case and fillers.
+// Two names of a variety are the same if their keys are. The key ignores case and fillers, and has
+// x for a hybrid's ×, which few keyboards have.
 pub fn key_of(name: Str) -> Text {
   var bare = ""
   for c in name.chars {
-    if not is_filler(c) { bare.push_char(c) }
+    if not is_filler(c) {
+      bare.push_char(if c == '×' { 'x' } else { c })
+    }
   }
 
   unicode.name_key(bare)
