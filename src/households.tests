@@ -35,6 +35,36 @@ test "every member sees a household, and only its own members edit it" {
   })
 }
 
+test "a contact, a label or a member's name can't be invisible" {
+  with_server(() => {
+    rossi = join("Rossi")
+    path = "/households/{rossi.household_id}"
+    for (field, refused) in [
+      ("contact", rossi.client.patch(path, `{"contact":"\u200b"}`)),
+      ("label", rossi.client.post("/plants", `{"label":" \u00ad","origin":"acquired"}`)),
+      ("name", organizer().post("/members", `{"household_id":1,"name":"\u200b"}`)),
+    ] {
+      expect refused.status() == 400 and refused.text_at("field") == field
+    }
+
+    expect rossi.client.get(path).text_at("contact") == "Rossi@example.org"
+    accepted = rossi.client.post("/plants", `{"label":"Menta\u200b","origin":"acquired"}`)
+    expect accepted.status() == 201 and accepted.text_at("label") == "Menta\u{200b}"
+  })
+}
+
+test "a household that was saved with an invisible contact is listed, and can mend it" {
+  with_server(() => {
+    rossi = join("Rossi")
+    path = "/households/{rossi.household_id}"
+    expect refusal_of("update household set contact = chr(8203)") is none
+    expect rossi.client.get("/households").text_at("items.0.contact") == "\u{200b}"
+    expect rossi.client.patch(path, `{"has_room":true}`).status() == 200
+    expect rossi.client.patch(path, `{"contact":"rossi@example.org"}`).status() == 200
+    expect rossi.client.get(path).text_at("contact") == "rossi@example.org"
+  })
+}
+
 test "a household that has left keeps no line safe, but its plants still link the others" {
   with_server(() => {
     (anna, bruno, carla) = (join("anna"), join("bruno", has_room: true), join("carla"))
