@@ -1,7 +1,7 @@
 import json
 import keys
 import server/scenarios
-import ./scenes { join, with_server }
+import ./scenes { join, organizer, refusal_of, with_server }
 
 // What people put around and between the words of a name, without meaning another plant.
 table Filler   | typed: Str {
@@ -106,6 +106,96 @@ test "every route that takes a variety refuses one that's only filler, and no ot
 
         expect statuses == if piece == "" { [400, 400, 400] } else { [201, 200, 200] }
       }
+    }
+  })
+}
+
+// Unicode calls a Braille cell with no dots a symbol.
+fn unseen_characters() -> List<Char> {
+  ["White_Space", "Default_Ignorable_Code_Point", "Control"].flat_map(name => characters_with(name))
+    + ['\u{2800}']
+}
+
+test "a text is blank just when none of its characters can be seen" {
+  unseen = Set.of(unseen_characters())
+  for c in unseen {
+    expect Name.of("{c}") is none and Name.of(" {c}\u{200b}{c}") is none
+  }
+
+  for c in characters_with(each("Letter", "Number", "Mark", "Punctuation", "Symbol")) {
+    if not unseen.has(c) { expect Name.of("\u{200b}{c} ") is not none }
+  }
+}
+
+// Each route that saves a short text, with the rest of a body that it accepts.
+table Entry        | method: Str | path: Str       | field: Str     | rest: Str {
+  new_name         | "POST"      | "/households"   | "name"         | `"neighborhood":"a","contact":"a"`
+  new_neighborhood | "POST"      | "/households"   | "neighborhood" | `"name":"a","contact":"a"`
+  new_contact      | "POST"      | "/households"   | "contact"      | `"name":"a","neighborhood":"a"`
+  new_member       | "POST"      | "/members"      | "name"         | `"household_id":1`
+  new_label        | "POST"      | "/plants"       | "label"        | `"origin":"acquired"`
+  own_name         | "PATCH"     | "/households/1" | "name"         | `"has_room":true`
+  neighborhood     | "PATCH"     | "/households/1" | "neighborhood" | `"has_room":true`
+  contact          | "PATCH"     | "/households/1" | "contact"      | `"has_room":true`
+  member           | "PATCH"     | "/members/1"    | "name"         | `"is_expert":true`
+  label            | "PATCH"     | "/plants/1"     | "label"        | `"can_spare":true`
+}
+
+// `more` is further members of the body, each after a comma.
+fn Entry.send(self, member: scenes.Person, more: Str) -> scenarios.Reply {
+  is_for_organizer = @path == "/households" or @path.starts_with("/members")
+  client = if is_for_organizer { organizer() } else { member.client }
+  client.new_request(@method, @path, "\{{@rest}{more}}").send()
+}
+
+test "every route that takes a short text refuses one that can't be seen, and no other"
+    with scenarios, keys.Keys, KeyChecks = scenes.fake_keys() {
+  with_server(() => {
+    anna = join("anna")
+    _ = anna.grow("acquired")
+    for entry in Entry.all {
+      for blank in ["", " \u{a0}", "\u{200b}", " \u{ad}", "\u{feff}\t\u{3164}", "\u{7}\u{2800}"] {
+        refused = entry.send(anna, ",\"{entry.field}\":{json.encode(blank)}")
+        expect refused.status() == 400 and refused.text_at("field") == entry.field
+
+        // A quotation mark can be seen, though it wouldn't make a variety.
+        typed = "{blank}'{blank}"
+        expect entry.send(anna, ",\"{entry.field}\":{json.encode(typed)}").text_at(entry.field)
+          == typed
+      }
+
+      missing = entry.send(anna, ",\"{entry.field}\":null")
+      expect missing.status() == 400 and missing.text_at("field") == entry.field
+    }
+  })
+}
+
+test "invisible text that's already stored fails no read, and blocks no edit of another field"
+    with scenarios, keys.Keys, KeyChecks = scenes.fake_keys() {
+  with_server(() => {
+    (anna, blank) = (join("anna"), "\u{200b}")
+    _ = join("bruno", has_room: true)
+    _ = anna.grow("cutting", anna.grow("acquired"), scenes.spare)
+    for entry in Entry.all.filter(entry => entry.method == "PATCH") {
+      for refusal in [
+        refusal_of(
+          "update household set name = {blank}, neighborhood = {blank}, contact = {blank}"
+        ),
+        refusal_of("update member set name = {blank}"),
+        refusal_of("update plant set label = {blank}"),
+      ] {
+        expect refusal is none
+      }
+
+      for (method, pattern) in scenarios.served_routes() {
+        if method == "GET" {
+          expect anna.client.get(pattern.replace(":id", "1")).status() == 200
+        }
+      }
+
+      expect entry.send(anna, "").text_at(entry.field) == blank
+      expect entry.send(anna, ",\"{entry.field}\":{json.encode(blank)}").status() == 400
+      expect entry.send(anna, ",\"{entry.field}\":\"seen\"").text_at(entry.field) == "seen"
     }
   })
 }
