@@ -21,9 +21,9 @@ pub fn add_routes(edit router: http.Router<access.Bearer>) {
 
 pub data Household is Json, Row {
   id: HouseholdId,
-  name: Name,
-  neighborhood: Name,
-  contact: Name,
+  name: Text,
+  neighborhood: Text,
+  contact: Text,
   has_room: Bool,  // It's willing to take in a line that's at risk.
   has_left: Bool,
 }
@@ -46,22 +46,32 @@ fn show_household(_: Reader, edit tx: Tx, id: HouseholdId) -> Household {
   error.found(tx.find<Household>(access.households(), id))
 }
 
+data Changes {
+  name: Name? = none,
+  neighborhood: Name? = none,
+  contact: Name? = none,
+  has_room: Bool? = none,
+}
+
+Changes is Json { null_is_none = false }
+
 fn edit_household(
   member: Member,
   edit tx: Tx,
   id: HouseholdId,
-  patch: http.Patch<Details>,
+  body: http.Later<Changes>,
 ) -> Household {
   own = access.own_household(member)
   before = error.found(tx.find<Household>(own, id))
-  Details { name, neighborhood, contact, has_room } = patch.applied_to(Details {
-    name: before.name,
-    neighborhood: before.neighborhood,
-    contact: before.contact,
-    has_room: before.has_room,
-  })
+  changes = body.read()
+  after = Household {
+    ..before,
+    name: changes.name else before.name,
+    neighborhood: changes.neighborhood else before.neighborhood,
+    contact: changes.contact else before.contact,
+    has_room: changes.has_room else before.has_room,
+  }
 
-  after = Household { ..before, name, neighborhood, contact, has_room }
   tx.save(own, before, after)
   after
 }

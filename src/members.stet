@@ -46,17 +46,23 @@ fn show_caller(member: Member, edit tx: Tx) -> Profile {
   row.required(tx.find<Profile>(access.profiles(), member.id))
 }
 
-data Details is Json { name: Name, is_expert: Bool }
+data Changes { name: Name? = none, is_expert: Bool? = none }
+Changes is Json { null_is_none = false }
 
 fn edit_member(
   organizer: Organizer,
   edit tx: Tx,
   id: MemberId,
-  patch: http.Patch<Details>,
+  body: http.Later<Changes>,
 ) -> Profile {
   before = error.found(tx.find<Profile>(access.profiles(), id))
-  details = patch.applied_to(Details { name: before.name, is_expert: before.is_expert })
-  after = Profile { ..before, name: details.name, is_expert: details.is_expert }
+  changes = body.read()
+  after = Profile {
+    ..before,
+    name: changes.name else before.name,
+    is_expert: changes.is_expert else before.is_expert,
+  }
+
   tx.save(access.managed_members(organizer), before, after)
   after
 }

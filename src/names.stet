@@ -1,12 +1,22 @@
 // The short texts that people type.
 import unicode
 
+// It's for what a request sends. Read a row's as a Text, since an old one may be blank.
 pub type Name = Text
   where it.char_count() <= 200, "must have at most 200 characters",
-    not unicode.trim(it).is_empty(), "can't be blank"
+    it.chars.any(c => can_be_seen(c)), "can't be blank"
 
 // What a household or an expert says that a plant is.
 pub type Variety = Name where not key_of(it).is_empty(), "can't be blank"
+
+const empty_braille_cell = '\u{2800}'
+
+fn can_be_seen(c: Char) -> Bool {
+  not (c.is_space()
+    or unicode.is_default_ignorable(c)
+    or unicode.category(c) is :control
+    or c == empty_braille_cell)
+}
 
 // Unicode's, and the two accents that people type in their place.
 fn is_quotation_mark(c: Char) -> Bool {

@@ -172,19 +172,29 @@ fn change_plant(
   after
 }
 
-data Details is Json { label: Name, variety: Variety?, started_on: Date?, can_spare: Bool }
+// A null clears the variety or the date.
+data Changes {
+  label: Name? = none,
+  variety: Variety?? = none,
+  started_on: Date?? = none,
+  can_spare: Bool? = none,
+}
 
-fn edit_plant(member: Member, edit tx: Tx, id: PlantId, patch: http.Patch<Details>) -> Plant {
+Changes is Json { null_is_none = false }
+
+fn edit_plant(member: Member, edit tx: Tx, id: PlantId, body: http.Later<Changes>) -> Plant {
   change_plant(member, edit tx, id, plant => {
-    Details { label, variety, started_on, can_spare } = patch.applied_to(Details {
-      label: plant.label,
-      variety: Variety.of(plant.variety else ""),  // An old row's may be blank, which is none.
-      started_on: plant.started_on,
-      can_spare: plant.can_spare,
-    })
+    changes = body.read()
+    plant = Plant {
+      ..plant,
+      label: changes.label else plant.label,
+      // An old row's may be blank, which is none.
+      variety: changes.variety else Variety.of(plant.variety else ""),
+      started_on: changes.started_on else plant.started_on,
+      can_spare: changes.can_spare else plant.can_spare,
+    }
 
-    check_not_future("started_on", started_on)
-    plant = Plant { ..plant, label, variety, started_on, can_spare }
+    check_not_future("started_on", plant.started_on)
   })
 }
 

@@ -69,6 +69,17 @@ test "only its own household changes a plant" {
   })
 }
 
+test "an edit keeps a date that it leaves out, and a null clears only what's optional" {
+  with_server(() => {
+    anna = join("anna")
+    path = "/plants/{anna.grow("acquired", more: `"started_on":"2026-05-10"`)}"
+    expect anna.client.patch(path, `{"label":"Menta"}`).text_at("started_on") == "2026-05-10"
+    expect anna.client.patch(path, `{"can_spare":null}`).text_at("field") == "can_spare"
+    cleared = anna.client.patch(path, `{"started_on":null}`)
+    expect cleared.json_at("started_on") == "null" and cleared.text_at("label") == "Menta"
+  })
+}
+
 test "a plant that was saved with a blank variety can still be edited" {
   with_server(() => {
     anna = join("anna")
