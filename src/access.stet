@@ -1,5 +1,5 @@
 // Who is calling, and which rows they may reach. A statement takes each table from one of these
-// functions. Whoever is signed in may read everything, so the rules here are about writing.
+// functions. Whoever is signed in may read nearly everything, so most rules here are about writing.
 
 import error
 import json { Json }
@@ -41,7 +41,7 @@ data Membership is Row { id: MemberId, household_id: HouseholdId, is_expert: Boo
 fn holder_of(hash: [u8; 32]) -> sql.Statement<Membership> {
   """
     select member.id, household_id, is_expert
-    from {Members.rows()} join {households()} on household.id = member.household_id
+    from {Members.rows()} join {Households.rows()} on household.id = member.household_id
     where token_hash = {hash} and not has_left
     """
 }
@@ -133,7 +133,26 @@ pub Households is row_ids.Table {
   fn column() -> row_ids.Column { Households.whole().ids_in("id") }
 }
 
-pub fn households() -> sql.Rows<Households> { Households.rows().read_only() }
+pub data Household is Row {
+  id: HouseholdId,
+  name: Text,
+  neighborhood: Text,
+  contact: Text?,  // It's none if the reader may not see it.
+  has_room: Bool,  // It's willing to take in a line that's at risk.
+  has_left: Bool,
+}
+
+pub Household is Json { writes_null = true }
+
+// Only the organizer sees the contact of a household that has left.
+pub fn households(reader: Reader) -> sql.Rows<Household> {
+  is_organizer = reader.id is :organizer
+  """
+    select id, name, neighborhood, has_room, has_left,
+      case when {is_organizer} or not has_left then contact end as contact
+    from {Households.rows()}
+    """
+}
 
 pub fn own_household(member: Member) -> sql.Writable<Households, sql.Everyone> {
   Households.rows().restrict_to("id = {member.household_id}")

@@ -28,7 +28,7 @@ fn set_up(name: Str) -> Customer {
 
   // One loses their token, and the other's whole household leaves.
   expect organizer().delete("/members/{leaver.id}/token").status() == 204
-  emigrant = join("{name}-emigrant", is_expert: true)
+  emigrant = join("{name}-emigrant", has_room: true, is_expert: true)
   _ = emigrant.identify(emigrant.grow("cutting", mother, spare), name)
   expect organizer().put("/households/{emigrant.household_id}/departure", "").status() == 204
 
@@ -52,6 +52,7 @@ fn set_up(name: Str) -> Customer {
     never_sees: [
       (people, "select encode(token_hash, 'hex') from member"),
       (people, "select encode(token_hash, 'base64') from member"),
+      (people, "select contact from household where has_left"),
     ],
   }
 }

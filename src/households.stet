@@ -1,13 +1,12 @@
 // A household is one balcony, however many members share it.
 import error
 import json { Json }
-import sql { Row }
 import server/db { Page, Tx }
 import server/http { Created }
 import server/owned
 import server/row
 import server/verbs { Verbs }
-import ./access { HouseholdId, Member, Organizer, Reader }
+import ./access { Household, HouseholdId, Member, Organizer, Reader }
 import ./names { Name }
 
 pub fn add_routes(edit router: http.Router<access.Bearer>) {
@@ -17,15 +16,6 @@ pub fn add_routes(edit router: http.Router<access.Bearer>) {
   router.change("PATCH /households/:id", edit_household)
   router.change("PUT /households/:id/departure", record_departure)
   router.change("DELETE /households/:id/departure", undo_departure)
-}
-
-pub data Household is Json, Row {
-  id: HouseholdId,
-  name: Text,
-  neighborhood: Text,
-  contact: Text,
-  has_room: Bool,  // It's willing to take in a line that's at risk.
-  has_left: Bool,
 }
 
 data Details is Json { name: Name, neighborhood: Name, contact: Name, has_room: Bool = false }
@@ -38,12 +28,12 @@ fn add_household(organizer: Organizer, edit tx: Tx, new: Details) -> Created<Hou
     """)))
 }
 
-fn list_households(_: Reader, paging: owned.Wanted<100>) -> Page<Household> {
-  db.page<Household>(access.households(), "id", paging.page())
+fn list_households(reader: Reader, paging: owned.Wanted<100>) -> Page<Household> {
+  db.page<Household>(access.households(reader), "id", paging.page())
 }
 
-fn show_household(_: Reader, edit tx: Tx, id: HouseholdId) -> Household {
-  error.found(tx.find<Household>(access.households(), id))
+fn show_household(reader: Reader, edit tx: Tx, id: HouseholdId) -> Household {
+  error.found(tx.find<Household>(access.households(reader), id))
 }
 
 data Changes {

@@ -89,6 +89,24 @@ test "a household that has left keeps no line safe, but its plants still link th
   })
 }
 
+test "while a household is away, only the organizer sees its contact" {
+  with_server(() => {
+    (rossi, galli) = (join("rossi"), join("galli"))
+    path = "/households/{galli.household_id}"
+    expect organizer().put("{path}/departure", "").status() == 204
+    for (reader, contact) in [(rossi.client, "null"), (organizer(), `"galli@example.org"`)] {
+      (shown, listed) = (reader.get(path), reader.get("/households"))
+      expect shown.text_at("name") == "galli" and shown.json_at("contact") == contact
+      expect listed.json_at("items.1") == shown.body
+      expect listed.text_at("items.0.contact") == "rossi@example.org"
+    }
+
+    expect organizer().delete("{path}/departure").status() == 204
+    expect rossi.client.get(path).text_at("contact") == "galli@example.org"
+    expect rossi.client.get("/households").text_at("items.1.contact") == "galli@example.org"
+  })
+}
+
 test "a plant that's recorded just as its household leaves doesn't stay alive" {
   with_server(() => {
     anna = join("anna")

@@ -7,8 +7,7 @@ import server/http { Created }
 import server/owned
 import server/row
 import server/verbs { Verbs }
-import ./access { HouseholdId, Member, MemberId, Organizer, Profile, Reader }
-import ./households { Household }
+import ./access { Household, HouseholdId, Member, MemberId, Organizer, Profile, Reader }
 import ./names { Name }
 
 pub fn add_routes(edit router: http.Router<access.Bearer>) {
@@ -27,7 +26,7 @@ data NewMember is Json { household_id: HouseholdId, name: Name, is_expert: Bool 
 fn add_member(organizer: Organizer, edit tx: Tx, new: NewMember) -> Created<Profile> {
   household = error.check_field(
     "household_id",
-    tx.find<Household>(access.households(), new.household_id),
+    tx.find<Household>(access.managed_households(organizer), new.household_id),
     "isn't a household",
   )
 

@@ -34,13 +34,13 @@ fn new_keepers_for(copies: [Plant], balconies: [Balcony]) -> NewKeepers {
   }
 }
 
-fn list_new_keepers(_: Reader, edit tx: Tx, id: PlantId) -> NewKeepers {
+fn list_new_keepers(reader: Reader, edit tx: Tx, id: PlantId) -> NewKeepers {
   [line] = lines.load(edit tx, [id]) else fail error.not_found()
   balconies = tx.all<Balcony>("""
     select household.*, (
       select count(*) from {access.plants()}
       where plant.household_id = household.id and plant.status = 'alive') as living_plants
-    from {access.households()}
+    from {access.households(reader)}
     """)
 
   new_keepers_for(line.copies, balconies)

@@ -5,8 +5,7 @@ import server/db { Tx }
 import server/http
 import server/row
 import server/verbs { Verbs }
-import ./access { PlantId, Reader }
-import ./households { Household }
+import ./access { Household, PlantId, Reader }
 import ./offers { offers_for }
 import ./plant { Plant }
 
@@ -18,7 +17,7 @@ data Replacement is Json { plant: Plant, household: Household, via: List<PlantId
 data Replacements is Json { items: List<Replacement> }
 
 // The plant needn't be dead yet, since its owner may want a spare while it's ailing.
-fn list_replacements(_: Reader, edit tx: Tx, id: PlantId) -> Replacements {
+fn list_replacements(reader: Reader, edit tx: Tx, id: PlantId) -> Replacements {
   // The reply is just what `offers_for` chose, so its claims hold of what's sent.
   claim if succeeds {
     any offers_for(_, _) returned offers {
@@ -40,7 +39,9 @@ fn list_replacements(_: Reader, edit tx: Tx, id: PlantId) -> Replacements {
   Replacements {
     items: offers_for(lost, plants).map(offer => Replacement {
       plant: offer.plant,
-      household: row.required(tx.find<Household>(access.households(), offer.plant.household_id)),
+      household: row.required(
+        tx.find<Household>(access.households(reader), offer.plant.household_id)
+      ),
       via: offer.via.ids,
     }),
   }

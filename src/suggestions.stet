@@ -2,7 +2,7 @@
 import json { Json }
 import sql { Row }
 import unicode
-import ./households { Household }
+import ./access { Household }
 import ./plant { Plant }
 import ./safety { keepers_of, safety_of }
 
