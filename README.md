@@ -38,7 +38,7 @@ Every route but `GET /healthz` takes a bearer token, and whoever has one may rea
 | Route | Who | What |
 |-|-|-|
 | `POST /households` | organizer | `name`, `neighborhood`, `contact`, `has_room?` (it would take in a line at risk) |
-| `PATCH /households/:id` | its members | The same fields |
+| `PATCH /households/:id` | its members, or the organizer while it's away | The same fields, though a household that's away can't have room |
 | `PUT`, `DELETE /households/:id/departure` | organizer | It leaves, or returns. While it's away, its members are signed out and its living plants are `departed`: they still link their relatives, but don't count as living |
 | `POST /members` | organizer | `household_id`, `name`, `is_expert?` |
 | `PATCH /members/:id` | organizer | `name`, `is_expert` |

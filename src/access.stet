@@ -154,8 +154,26 @@ pub fn households(reader: Reader) -> sql.Rows<Household> {
     """
 }
 
-pub fn own_household(member: Member) -> sql.Writable<Households, sql.Everyone> {
-  Households.rows().restrict_to("id = {member.household_id}")
+// The lock makes the household's return wait, so that no change is saved once it's back.
+fn check_is_away(edit tx: Tx, id: HouseholdId) {
+  has_left = tx.one<Bool>("select has_left from {Households.rows()} where id = {id} for share")
+  if not error.found(has_left) {
+    fail error.forbidden("Only its members can do this, unless the household has left.")
+  }
+}
+
+// A member may edit their own household, and the organizer one that's away.
+pub fn editable_household(
+  caller: MemberOrOrganizer,
+  edit tx: Tx,
+  id: HouseholdId,
+) -> sql.Writable<Households, sql.Everyone> {
+  if caller.member is some(member) {
+    return Households.rows().restrict_to("id = {member.household_id}")
+  }
+
+  check_is_away(edit tx, id)
+  Households.rows().restrict_to("id = {id}")
 }
 
 pub fn managed_households(_: Organizer) -> sql.Writable<Households, sql.Everyone> {

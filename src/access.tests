@@ -48,6 +48,13 @@ fn set_up(name: Str) -> Customer {
       (people, "select * from plant where household_id = {neighbor.household_id}"),
       (people, "select * from identification where expert_id = {neighbor.id}"),
       ([member.client], "select * from identification"),
+      (people, "select * from household where has_left"),
+
+      // Only a departure or a return may change the columns that this leaves out.
+      (
+        [organizer()],
+        "select name, neighborhood, contact from household where id = {expert.household_id}",
+      ),
     ],
     never_sees: [
       (people, "select encode(token_hash, 'hex') from member"),

@@ -6,7 +6,7 @@ import server/http { Created }
 import server/owned
 import server/row
 import server/verbs { Verbs }
-import ./access { Household, HouseholdId, Member, Organizer, Reader }
+import ./access { Household, HouseholdId, MemberOrOrganizer, Organizer, Reader }
 import ./names { Name }
 
 pub fn add_routes(edit router: http.Router<access.Bearer>) {
@@ -46,13 +46,13 @@ data Changes {
 Changes is Json { null_is_none = false }
 
 fn edit_household(
-  member: Member,
+  caller: MemberOrOrganizer,
   edit tx: Tx,
   id: HouseholdId,
   body: http.Later<Changes>,
 ) -> Household {
-  own = access.own_household(member)
-  before = error.found(tx.find<Household>(own, id))
+  rows = access.editable_household(caller, edit tx, id)
+  before = error.found(tx.find<Household>(rows, id))
   changes = body.read()
   after = Household {
     ..before,
@@ -62,7 +62,11 @@ fn edit_household(
     has_room: changes.has_room else before.has_room,
   }
 
-  tx.save(own, before, after)
+  if after.has_left and after.has_room {
+    fail error.conflict("A household that has left has no room.", code: "has_left")
+  }
+
+  tx.save(rows, before, after)
   after
 }
 

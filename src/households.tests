@@ -107,6 +107,70 @@ test "while a household is away, only the organizer sees its contact" {
   })
 }
 
+test "the organizer can erase a household's details while it's away, but can't give it room" {
+  with_server(() => {
+    (rossi, galli) = (join("rossi"), join("galli", has_room: true))
+    path = "/households/{galli.household_id}"
+    erase = `{"contact":"erased"}`
+    expect organizer().patch(path, erase).status() == 403
+    expect organizer().patch(path, `{"contact":""}`).status() == 403
+    expect organizer().patch("/households/99", erase).status() == 404
+
+    expect organizer().put("{path}/departure", "").status() == 204
+    erased = organizer().patch(path, erase)
+    expect erased.status() == 200 and erased.text_at("contact") == "erased"
+    roomy = organizer().patch(path, `{"name":"Gone","has_room":true}`)
+    expect roomy.status() == 409 and roomy.text_at("code") == "has_left"
+    expect organizer().patch(path, `{"has_left":false}`).status() == 400
+    expect organizer().patch(path, `{"contact":"\u200b"}`).text_at("field") == "contact"
+    expect rossi.client.patch(path, `{"contact":"rossi"}`).status() == 404
+    expect organizer().get(path).body == erased.body and erased.text_at("name") == "galli"
+    expect organizer().patch(path, `{"name":"-","neighborhood":"?","has_room":false}`).status()
+      == 200
+
+    expect organizer().delete("{path}/departure").status() == 204
+    expect organizer().patch(path, `{"contact":"again"}`).status() == 403
+    expect rossi.client.get(path).body
+      == `{"id":2,"name":"-","neighborhood":"?","contact":"erased","has_room":false,"has_left":false}`
+  })
+}
+
+test "a repeat of a member's edit doesn't show a contact that has since been hidden" {
+  with_server(() => {
+    client = join("galli").client.with_header("idempotency-key", "k")
+    expect client.patch("/households/1", `{}`).text_at("contact") == "galli@example.org"
+    expect organizer().put("/households/1/departure", "").status() == 204
+    expect client.patch("/households/1", `{}`).status() == 401
+  })
+}
+
+test "of two edits by the organizer just as a household returns, each is saved or refused" {
+  with_server(() => {
+    path = "/households/{join("galli").household_id}"
+    expect organizer().put("{path}/departure", "").status() == 204
+    returns_at = each(0..3)
+    fields = ["name", "neighborhood", "contact"]
+    statuses = tasks.map_index(3, at => {
+      if at == returns_at { return organizer().delete("{path}/departure").status() }
+      organizer().patch(path, "\{\"{fields[at]}\":\"erased\"}").status()
+    })
+
+    after = organizer().get(path)
+    expect after.json_at("has_left") == "false"
+    for at, field in fields {
+      expected = if at == returns_at {
+        204
+      } else if after.text_at(field) == "erased" {
+        200
+      } else {
+        403
+      }
+
+      expect statuses[at] == expected
+    }
+  })
+}
+
 test "a plant that's recorded just as its household leaves doesn't stay alive" {
   with_server(() => {
     anna = join("anna")
