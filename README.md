@@ -48,7 +48,7 @@ Every route but `GET /healthz` takes a bearer token, and whoever has one may rea
 | `POST /plants` | member | `label`, `origin`, `parent_id?`, `variety?`, `started_on?`, `can_spare?`. A `cutting` or a `division` needs a parent, a `sowing` may have one, and a plant that's `acquired` from outside has none |
 | `PATCH /plants/:id` | its household | `label`, `variety`, `started_on`, `can_spare` |
 | `PUT`, `DELETE /plants/:id/death` | its household | Records a death, with `died_on?` (today), or undoes it |
-| `PUT /plants/:id/origin` | its household | Corrects `origin` and `parent_id?`, which may split a line or join two |
+| `PUT /plants/:id/origin` | its household, or the organizer while that's away | Corrects `origin` and `parent_id?`, which may split a line or join two |
 | `GET /plants`, `/plants/:id` | all | Each with its line's `safety`, `identified_as` and `has_clash`. Filters: `household_id`, `line_id`, `parent_id`, `status` (`alive`, `dead`, `departed`), `can_spare` |
 | `GET /plants/:id/replacements` | all | The nearest copy that each household can spare, for the 20 with the fewest links between. `via` lists the plants from that one back to this |
 | `PUT /plants/:id/identification` | expert | `name`, `note?` |

@@ -231,6 +231,21 @@ pub fn own_plants(member: Member) -> sql.Writable<Plants, sql.Everyone> {
   Plants.rows().restrict_to("household_id = {member.household_id}")
 }
 
+// A member may correct the origins of their own plants, and the organizer those of a household
+// that's away.
+pub fn correctable_plants(
+  caller: MemberOrOrganizer,
+  edit tx: Tx,
+  id: PlantId,
+) -> sql.Writable<Plants, sql.Everyone> {
+  if caller.member is some(member) { return own_plants(member) }
+  household_id =
+    error.found(tx.one<HouseholdId>("select household_id from {plants()} where id = {id}"))
+
+  check_is_away(edit tx, household_id)
+  Plants.rows().restrict_to("household_id = {household_id}")
+}
+
 pub fn managed_plants(_: Organizer) -> sql.Writable<Plants, sql.Everyone> { Plants.rows() }
 
 // ## Identifications

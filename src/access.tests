@@ -49,11 +49,20 @@ fn set_up(name: Str) -> Customer {
       (people, "select * from identification where expert_id = {neighbor.id}"),
       ([member.client], "select * from identification"),
       (people, "select * from household where has_left"),
+      (people, "select * from plant where household_id = {emigrant.household_id}"),
 
-      // Only a departure or a return may change the columns that this leaves out.
+      // These leave out what a departure changes, and what the organizer may correct after one.
       (
         [organizer()],
         "select name, neighborhood, contact from household where id = {expert.household_id}",
+      ),
+      (
+        [organizer()],
+        "select origin, parent_id from plant where household_id = {expert.household_id} order by id",
+      ),
+      (
+        [organizer()],
+        "select id, household_id, label, variety, started_on, died_on from plant order by id",
       ),
     ],
     never_sees: [

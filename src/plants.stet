@@ -9,7 +9,7 @@ import server/http { Created }
 import server/owned
 import server/row
 import server/verbs { Verbs }
-import ./access { HouseholdId, Member, PlantId, Reader }
+import ./access { HouseholdId, Member, MemberOrOrganizer, PlantId, Reader }
 import ./lines
 import ./names { Name, Variety }
 import ./plant { Origin, Plant, Status }
@@ -232,16 +232,22 @@ data Source is Json { origin: Origin, parent_id: PlantId? = none }
 
 // For a mistake, or for a parent that was recorded after its offspring. This can split a line or
 // join two, and each identification stays with the plant that was examined.
-fn correct_origin(member: Member, edit tx: Tx, id: PlantId, source: Source) -> Plant {
-  own = access.own_plants(member)
-  _ = error.found(tx.find<Plant>(own, id))
+fn correct_origin(
+  caller: MemberOrOrganizer,
+  edit tx: Tx,
+  id: PlantId,
+  body: http.Later<Source>,
+) -> Plant {
+  rows = access.correctable_plants(caller, edit tx, id)
+  source = body.read()
+  _ = error.found(tx.find<Plant>(rows, id))
   line_id = inherited_line(edit tx, source.origin, source.parent_id)
   if source.parent_id is some(parent_id) and descends_from(edit tx, parent_id, id) {
     fail error.conflict("A plant can't be its own ancestor.", code: "own_ancestor")
   }
 
   row.required(tx.execute_one<Plant>("""
-    update {own}
+    update {rows}
     set origin = {source.origin}, parent_id = {source.parent_id}, inherited_line_id = {line_id}
     where id = {id} returning *
     """))

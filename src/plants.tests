@@ -1,7 +1,9 @@
 import keys
 import tasks
 import server/scenarios { wait }
-import ./scenes { ints_in, join, join_household, refusal_of, with_server }
+import ./scenes {
+  Person, correct_as, ints_in, join, join_household, organizer, refusal_of, with_server,
+}
 
 with scenarios
 with keys.Keys, KeyChecks = scenes.fake_keys()
@@ -135,6 +137,63 @@ test "correcting an origin splits a line or joins two, and names follow" {
     recorded_late = elena.grow("cutting", mother)
     expect anna.correct(doubtful, "cutting", recorded_late).int_at("line_id") == mother
     expect anna.client.get("/plants/{grandchild}").text_at("line.identified_as") == "Arp"
+  })
+}
+
+// Rossi has A, which is "Arp". Galli has M, a cutting of it, and has left. Conti can spare Q, a
+// cutting of M.
+data Mistake { rossi: Person, conti: Person, galli: Person, a: Int, m: Int, q: Int }
+
+fn Mistake.left_behind() -> Mistake {
+  (rossi, conti, galli) =
+    (join("Rossi"), join("Conti", is_expert: true), join("Galli", is_expert: true))
+  a = rossi.grow("acquired")
+  _ = conti.identify(a, "Arp")
+  m = galli.grow("cutting", a)
+  q = conti.grow("cutting", m, scenes.spare)
+  expect organizer().put("/households/{galli.household_id}/departure", "").status() == 204
+  Mistake { rossi, conti, galli, a, m, q }
+}
+
+test "the organizer corrects a cutting that was really a seedling, once its household has left" {
+  with_server(() => {
+    Mistake { rossi, galli, a, m, q, .. } = Mistake.left_behind()
+    expect ints_in(rossi.client.get("/plants/{a}/replacements"), "items", "plant.id") == [q]
+
+    corrected = correct_as(organizer(), m, "sowing", a)
+    expect corrected.status() == 200 and corrected.text_at("status") == "departed"
+    expect corrected.int_at("household_id") == galli.household_id
+    for id in [m, q] {
+      plant = rossi.client.get("/plants/{id}")
+      expect plant.int_at("line_id") == m
+      expect plant.json_at("line") == `{"safety":"at_risk","identified_as":null,"has_clash":false}`
+    }
+
+    expect rossi.client.get("/plants/{a}/replacements").int_at("items.size") == 0
+    expect rossi.client.get("/plants/{a}").json_at("line")
+      == `{"safety":"at_risk","identified_as":"Arp","has_clash":false}`
+  })
+}
+
+test "the organizer's correction has a member's checks, and is all that they may do to a plant" {
+  with_server(() => {
+    Mistake { rossi, conti, galli, a, m, q } = Mistake.left_behind()
+    before = rossi.client.get("/plants").body
+    cycle = correct_as(organizer(), m, "cutting", q)
+    expect cycle.status() == 409 and cycle.text_at("code") == "own_ancestor"
+    expect correct_as(organizer(), m, "cutting").text_at("field") == "parent_id"
+    expect correct_as(organizer(), q, "sowing", m).status() == 403
+    expect correct_as(organizer(), q, "grafting", m).status() == 403
+    expect correct_as(organizer(), 99, "sowing", a).status() == 404
+    expect organizer().patch("/plants/{m}", `{"label":"Gone"}`).status() == 403
+    expect organizer().put("/plants/{m}/death", `{}`).status() == 403
+    expect organizer().delete("/plants/{m}/death").status() == 403
+    expect conti.correct(m, "sowing", a).status() == 404
+    expect rossi.client.get("/plants").body == before
+
+    expect organizer().delete("/households/{galli.household_id}/departure").status() == 204
+    expect correct_as(organizer(), m, "sowing", a).status() == 403
+    expect rossi.client.get("/plants/{m}").text_at("origin") == "cutting"
   })
 }
 

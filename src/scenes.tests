@@ -70,9 +70,13 @@ pub fn Person.grow(self, origin: Str, parent_id: Int? = none, more: Str = "") ->
   @record(origin, parent_id, more).int_at("id")
 }
 
-pub fn Person.correct(self, id: Int, origin: Str, parent_id: Int? = none) -> Reply {
+pub fn correct_as(client: TestClient, id: Int, origin: Str, parent_id: Int? = none) -> Reply {
   body = json.object().put("origin", origin).put("parent_id", parent_id).finish()
-  @client.put("/plants/{id}/origin", body)
+  client.put("/plants/{id}/origin", body)
+}
+
+pub fn Person.correct(self, id: Int, origin: Str, parent_id: Int? = none) -> Reply {
+  correct_as(@client, id, origin, parent_id)
 }
 
 pub fn Person.lose(self, id: Int) {
