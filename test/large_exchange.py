@@ -2,80 +2,15 @@
 """Runs the built program on 100,000 plants: first as one line that's a single chain of cuttings
 through 20 households, each at its quota, and then as 100,000 lines of one plant. It also has
 one member store all that they can."""
-import json
-import os
-import subprocess
-import time
-import urllib.error
-import urllib.request
 from concurrent.futures import ThreadPoolExecutor
 
-HOUSEHOLDS, QUOTA = 20, 5000
+from exchange import HOUSEHOLDS, LAST, ORGANIZER, QUOTA, call, fill, fill_one_line, running, send
+
 KEYS_A_DAY = 20_000
-LAST = HOUSEHOLDS * QUOTA
-ORGANIZER = "the-organizers-token-for-this-script"
-LONGEST_NAME = "é" * 200
-
-
-def send(token, method, path, body=None, key=None):
-    data = None if body is None else json.dumps(body).encode()
-    headers = {"authorization": f"Bearer {token}", "content-type": "application/json"}
-    if key is not None:
-        headers["idempotency-key"] = key
-    request = urllib.request.Request(os.environ["URL"] + path, data, headers, method=method)
-    try:
-        reply = urllib.request.urlopen(request, timeout=180)
-    except urllib.error.HTTPError as refusal:
-        reply = refusal
-    return reply.status, reply.read()
-
-
-def call(token, method, path, body=None, status=200, key=None):
-    began = time.monotonic()
-    got, text = send(token, method, path, body, key)
-    print(f"{time.monotonic() - began:6.2f} s  {got} {method} {path}", flush=True)
-    assert got == status, text[:300]
-    return json.loads(text) if text else None
-
-
-def psql(script):
-    command = ["psql", os.environ["DATABASE_URL"], "-q", "-v", "ON_ERROR_STOP=1"]
-    subprocess.run(command, input=script.encode(), check=True)
-
-
-def wait_until_healthy():
-    for _ in range(300):
-        try:
-            return urllib.request.urlopen(os.environ["URL"] + "/healthz")
-        except OSError:
-            time.sleep(0.1)
-    raise SystemExit("the server didn't start")
-
-
-def join(name):
-    details = {"name": name, "neighborhood": "Isola", "contact": name, "has_room": True}
-    household = call(ORGANIZER, "POST", "/households", details, 201)
-    details = {"name": name, "household_id": household["id"], "is_expert": True}
-    member = call(ORGANIZER, "POST", "/members", details, 201)
-    return call(ORGANIZER, "POST", f"/members/{member['id']}/token", status=201)["token"]
-
-
-def fill(origin, parent, line):
-    """Replaces all the plants. Each argument is SQL in terms of the plant's id, n."""
-    psql(f"""
-        truncate plant cascade;
-        insert into plant
-          (id, household_id, label, variety, origin, parent_id, inherited_line_id, can_spare)
-        select n, (n - 1) / {QUOTA} + 1, '{LONGEST_NAME}', '{LONGEST_NAME}',
-          {origin}, {parent}, {line}, true
-        from generate_series(1, {LAST}) n;
-        analyze plant;
-        """)
 
 
 def one_long_line(first, last):
-    fill("case n when 1 then 'acquired' else 'cutting' end", "nullif(n - 1, 0)",
-         "case when n > 1 then 1 end")
+    fill_one_line()
     refusal = call(first, "POST", "/plants", {"label": "one more", "origin": "acquired"}, 409)
     assert refusal["code"] == "too_many_plants"
 
@@ -152,14 +87,8 @@ def many_keys(greedy, other):
     call(other, "PATCH", "/households/2", {}, key="one-more")
 
 
-server = subprocess.Popen([os.environ["PROGRAM"]], env={**os.environ, "ORGANIZER_TOKEN": ORGANIZER})
-try:
-    wait_until_healthy()
-    tokens = [join(f"household {n}") for n in range(HOUSEHOLDS)]
+with running() as tokens:
     one_long_line(tokens[0], tokens[-1])
     many_identifications(tokens[1], tokens[0])
     many_short_lines(tokens[0])
     many_keys(tokens[-1], tokens[1])
-finally:
-    server.terminate()
-    server.wait()
