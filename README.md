@@ -82,6 +82,7 @@ The numbers are those of the rules in NOTES.md.
 - src/model.tests compares the whole server with a plain model, on fixed and generated histories of plants, identifications, experts and departures. They have up to 25 households, which overflow the lists of 20 and 10. A plain `stet test` generates only a few, so run it with `--thorough` after a change to the SQL.
 - src/access.tests tries every route, including new ones, as each kind of caller and as people who have left, or who lose access while their request is arriving.
 - test/large_exchange.py runs the built program on 100,000 plants. With all of them in one line, a read takes about a second, even once an expert has stored all that they can, and a correction that moves them all takes 8 to 15 seconds.
+- test/departures.py has the organizer make that correction, and shows that a household's return waits for one that's under way.
 
 **Where size tells,** as measured by hand:
 - A read gets 507 if its lines have more text than fits in its memory. That takes 25,000 identifications with the largest notes, or 100,000 plants with different names of the largest kind. `GET /lines` loads 100 lines at a time whatever its `limit`, so one such line can fail the pages around it.

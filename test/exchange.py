@@ -11,6 +11,7 @@ HOUSEHOLDS, QUOTA = 20, 5000
 LAST = HOUSEHOLDS * QUOTA
 ORGANIZER = "the-organizers-token-for-this-script"
 LONGEST_NAME = "é" * 200
+PSQL = ["psql", os.environ["DATABASE_URL"], "-qAt", "-v", "ON_ERROR_STOP=1"]
 
 
 def send(token, method, path, body=None, key=None):
@@ -35,8 +36,7 @@ def call(token, method, path, body=None, status=200, key=None):
 
 
 def psql(script):
-    command = ["psql", os.environ["DATABASE_URL"], "-q", "-v", "ON_ERROR_STOP=1"]
-    subprocess.run(command, input=script.encode(), check=True)
+    return subprocess.check_output(PSQL, input=script.encode())
 
 
 def wait_until_healthy():
