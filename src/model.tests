@@ -3,7 +3,7 @@
 import json { Json }
 import keys
 import server/scenarios
-import ./scenes { Person, join, join_household, organizer, with_server }
+import ./scenes { Person, correct_as, join, join_household, organizer, with_server }
 
 with scenarios
 with keys.Keys, KeyChecks = scenes.fake_keys()
@@ -16,10 +16,12 @@ table Regular | neighborhood: Str | has_room: Bool {
   carla       | "ISOLA"           | false
 }
 
-table Word   | typed: Str | meant: Str {
-  arp        | "Arp"      | "arp"
-  quoted_arp | "'ARP'"    | "arp"
-  gorizia    | "Gorizia"  | "gorizia"
+table Word      | typed: Str          | meant: Str {
+  arp           | "Arp"               | "arp"
+  quoted_arp    | "'ARP'"             | "arp"
+  gorizia       | "Gorizia"           | "gorizia"
+  hybrid        | "Mentha × piperita" | "peppermint"
+  hybrid_with_x | "MENTHA X PIPERITA" | "peppermint"
 }
 
 // This stands for one of the pots or identifications so far, counting around.
@@ -37,6 +39,8 @@ type Action =
   | bring(Regular, Outside, Word?)
   | change(Pick, Change)
   | meddle(Regular, Pick, Change)  // The pot needn't be theirs.
+  | step_in(Pick, Change)          // The organizer tries it.
+  | erase_contact(Regular)
   | identify(Regular, Pick, Word)
   | withdraw(Pick, Regular?)  // With nobody named, its author does.
   | name_or_dismiss_expert(Regular)
@@ -56,6 +60,7 @@ data Story { first_pots: [NewPot; 5], crowd: [Newcomer; 21]?, then: List<Action>
 data Home {
   person: Person,
   neighborhood: Text,
+  contact: Text,
   has_room: Bool,
   is_expert: Bool = true,
   is_away: Bool = false,
@@ -194,6 +199,7 @@ fn Model.admit(edit self, name: Str, neighborhood: Str, has_room: Bool) {
   @homes.push(Home {
     person: join(name, neighborhood, has_room, is_expert: true),
     neighborhood,
+    contact: "{name}@example.org",
     has_room,
   })
 }
@@ -211,42 +217,50 @@ fn Model.welcome(edit self, newcomer: Newcomer) {
   @add(Pot { home, origin: "cutting", parent: copies[newcomer.parent % copies.size] })
 }
 
-fn Model.change(edit self, home: Int, at: Int, change: Change) {
-  person = @homes[home].person
+// With no household, the organizer tries it.
+fn Model.change(edit self, by: Int?, at: Int, change: Change) {
+  client = if by is some(home) { @homes[home].person.client } else { organizer() }
   path = "/plants/{at + 1}"
   var pot = copy @pots[at], is_refused = false
   reply = match change {
     :lose => {
       pot = Pot { ..pot, is_dead: true, can_spare: false }
-      person.client.put("{path}/death", `{}`)
+      client.put("{path}/death", `{}`)
     }
     :revive => {
       pot.is_dead = false
-      person.client.delete("{path}/death")
+      client.delete("{path}/death")
     }
     :rename(variety) => {
       pot.variety = variety
-      person.client.patch(path, "\{\"variety\":{variety_json(variety)}}")
+      client.patch(path, "\{\"variety\":{variety_json(variety)}}")
     }
     :spare(can_spare) => {
       pot.can_spare = can_spare
       is_refused = can_spare and pot.is_dead
-      person.client.patch(path, "\{\"can_spare\":{can_spare}}")
+      client.patch(path, "\{\"can_spare\":{can_spare}}")
     }
     :correct(link, pick) => {
       parent = pick % @pots.size
       pot = Pot { ..pot, origin: link.name, parent }
       is_refused = @comes_from(parent, at)
-      person.correct(at + 1, link.name, parent + 1)
+      correct_as(client, at + 1, link.name, parent + 1)
     }
     :detach(origin) => {
       pot = Pot { ..pot, origin: origin.name, parent: none }
-      person.correct(at + 1, origin.name)
+      correct_as(client, at + 1, origin.name)
     }
   }
 
-  usual = if pot.home != home { 404 } else if is_refused { 409 } else { 200 }
-  if @expect_status(home, reply, usual) { @pots[at] = pot }
+  if_allowed = if is_refused { 409 } else { 200 }
+  if by is some(home) {
+    _ = @expect_status(home, reply, if pot.home == home { if_allowed } else { 404 })
+  } else {
+    is_allowed = @homes[pot.home].is_away and change is :correct(_, _) | :detach(_)
+    expect reply.status() == if is_allowed { if_allowed } else { 403 }
+  }
+
+  if reply.status() == 200 { @pots[at] = pot }
 }
 
 fn Model.identify(edit self, expert: Int, pot: Int, word: Word) {
@@ -306,6 +320,13 @@ fn Model.act(edit self, action: Action) {
       @change(@pots[at].home, at, change)
     }
     :meddle(by, pick, change) => @change(Int(by), pick % @pots.size, change)
+    :step_in(pick, change) => @change(none, pick % @pots.size, change)
+    :erase_contact(who) => {
+      edit home = @homes[Int(who)]
+      reply = organizer().patch("/households/{Int(who) + 1}", `{"contact":"erased"}`)
+      expect reply.status() == if home.is_away { 200 } else { 403 }
+      if home.is_away { home.contact = "erased" }
+    }
     :identify(by, pick, word) => @identify(Int(by), pick % @pots.size, word)
     :withdraw(pick, by) => if @opinions.size > 0 {
       at = pick % @opinions.size
@@ -333,6 +354,7 @@ fn Model.act(edit self, action: Action) {
 // The parts of the replies that the model has an answer for.
 
 data WithId is Json { id: Int }
+data Household is Json { contact: Text?, has_room: Bool, has_left: Bool }
 data Summary is Json { safety: Text, identified_as: Text?, has_clash: Bool }
 data Usage is Json { name: Text, expert_ids: List<Int>, plant_ids: List<Int> }
 data Identification is Json { id: Int, plant_id: Int, expert_id: Int, name: Text }
@@ -372,6 +394,17 @@ data NewKeepers is Json { safety: Text, spare_plant_ids: List<Int>, items: List<
 
 fn items_at<T: Json + Owned>(path: Str) -> List<T> {
   json.decode<List<T>>(organizer().get(path).json_at("items"))
+}
+
+fn Model.expect_households(self) {
+  expect items_at<Household>("/households") == @homes.map(home => {
+    Household { contact: home.contact, has_room: home.has_room, has_left: home.is_away }
+  })
+
+  reader = @homes.first_where(home => not home.is_away) else return
+  shown = json.decode<List<Household>>(reader.person.client.get("/households").json_at("items"))
+  expect shown.map(household => household.contact)
+    == @homes.map(home => if home.is_away { none } else { some(home.contact) })
 }
 
 fn Model.expect_plants(self) {
@@ -475,6 +508,7 @@ fn Model.start() -> Model {
 }
 
 fn Model.expect_same(self) {
+  @expect_households()
   @expect_plants()
   for at in 0..@pots.size { @expect_replacements(at) }
   @expect_lines()
@@ -527,7 +561,18 @@ const eventful: List<Action> = [
   :leave_or_return(:carla),
   :grow(NewPot { by: :carla, link: :cutting, parent: 0, variety: none, can_spare: true }),
   :change(1, :lose),
+  :step_in(3, :correct(:sowing, 0)),
+  :step_in(3, :correct(:cutting, 4)),
+  :step_in(3, :rename(:hybrid)),
+  :step_in(4, :detach(:acquired)),
+  :erase_contact(:carla),
+  :erase_contact(:anna),
   :leave_or_return(:carla),
+  :change(3, :rename(:hybrid_with_x)),
+  :identify(:anna, 4, :hybrid),
+  :leave_or_return(:bruno),
+  :step_in(1, :correct(:cutting, 3)),
+  :step_in(1, :revive),
 ]
 
 test "the server agrees with it after each kind of action" {
