@@ -1,7 +1,7 @@
 # Notes
 
 ## Open questions
-None.
+- **How far should erasing someone's details reach?** The organizer can overwrite a household's details and its members' names. Its plants' labels and its experts' notes stay, and may name someone, though a whole identification can be withdrawn. The saved reply to a write with an `Idempotency-Key` keeps the old details for a day, for the caller who sent it.
 
 ## Rules that must always hold
 A *line* is a plant and all of its copies: whatever is joined to it by cuttings and divisions alone.
@@ -40,4 +40,4 @@ A *line* is a plant and all of its copies: whatever is joined to it by cuttings 
 - A member can send 20,000 writes with an `Idempotency-Key` in 24 hours, counting repeats, and then those get 429. Each copy of the server counts for itself, from when it started.
 - When a household returns, its members' tokens work again, unless they were revoked.
 - A member who changes another household's plant or details, or another expert's identification, gets 404.
-- The organizer's change to a household's details or a plant's origin gets 404 for an unknown id, and 403 unless the household is away. Giving it room gets 409, and changes nothing.
+- The organizer's change to a household's details or a plant's origin gets 404 for an unknown id, and 403 unless the household is away. Giving it room gets 409, and changes nothing. A return waits for such a change that's under way.

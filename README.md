@@ -79,7 +79,7 @@ The numbers are those of the rules in NOTES.md.
 - A household that has left has no living plant and no room, and only such a household has departed plants (8).
 
 **Only tested:** loading the rows and sending the replies, which spellings are one name, what each write saves, the lists' filters, who may change what (7) and until when (9), who sees a contact (10), which texts are blank, the limits on what one member can store, that no reply depends on another member's token, and requests that race or repeat.
-- src/model.tests compares the whole server with a plain model, on fixed and generated histories of plants, identifications, experts and departures. They have up to 25 households, which overflow the lists of 20 and 10. A plain `stet test` generates only a few, so run it with `--thorough` after a change to the SQL.
+- src/model.tests compares the whole server with a plain model, on fixed and generated histories of plants, identifications, experts, departures and the organizer's corrections. They have up to 25 households, which overflow the lists of 20 and 10. A plain `stet test` generates only a few, so run it with `--thorough` after a change to the SQL.
 - src/access.tests tries every route, including new ones, as each kind of caller and as people who have left, or who lose access while their request is arriving.
 - test/large_exchange.py runs the built program on 100,000 plants. With all of them in one line, a read takes about a second, even once an expert has stored all that they can, and a correction that moves them all takes 8 to 15 seconds.
 - test/departures.py has the organizer make that correction, and shows that a household's return waits for one that's under way.
