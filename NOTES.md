@@ -1,7 +1,7 @@
 # Notes
 
 ## Open questions
-- **How far should erasing someone's details reach?** The organizer can overwrite a household's details and its members' names. Its plants' labels and its experts' notes stay, and may name someone, though a whole identification can be withdrawn. The saved reply to a write with an `Idempotency-Key` keeps the old details for a day, for the caller who sent it.
+- **Should a rescue that has stalled stop counting?** A request that's never answered, or a piece that nobody reports on, keeps its household a rescuer for good. So its line stays out of `GET /lines?has_rescuers=false`, though nobody may be saving it. Today nothing expires, and only those households can end it, short of a departure.
 
 ## Rules that must always hold
 A *line* is a plant and all of its copies: whatever is joined to it by cuttings and divisions alone.
@@ -10,11 +10,14 @@ A *line* is a plant and all of its copies: whatever is joined to it by cuttings 
 3. An expert's identification reaches every copy, and never crosses a sowing in either direction.
 4. Copies that go by different names are flagged, and no name wins silently.
 5. A line's safety is counted in households. Ten pots on one balcony are one keeper.
-6. A suggested keeper has room, and doesn't keep the line already.
+6. A suggested keeper has room, and neither keeps the line already nor is rescuing it.
 7. While my household is in the exchange, nobody else changes its plants or its details, not even the organizer. Only an expert identifies a plant. The one exception is for a household that's away: the organizer may correct its plants' origins, and change its name, neighborhood and contact.
-8. A household that has left keeps nothing alive and has no room, whatever the organizer corrects. It makes no line safe, and nobody is sent to it.
+8. A household that has left keeps nothing alive or rooting, has no open request on either side and has no room, whatever the organizer corrects. It makes no line safe, and nobody is sent to it.
 9. Once a member's token is revoked or replaced, or their household has left, no write of theirs begins. One that the database is already working on may finish.
 10. While my household is away, no member is shown its contact.
+11. Each received request has made exactly one plant, and only after the giver promised it, however calls race or repeat. No other request has made any.
+12. A rooting piece never makes a line safe, and is never offered as a replacement, until its household says that it has rooted.
+13. A closed request never reopens.
 
 ## Other rules
 - A line is at risk when exactly one household keeps it alive. Two or more make it safe, and with none it's lost.
@@ -27,6 +30,11 @@ A *line* is a plant and all of its copies: whatever is joined to it by cuttings 
 - Anyone may record a cutting from any plant, without its household's approval. The parent may be dead or not marked as spare, since cuttings are often recorded late.
 - Dates are optional and from memory, so a plant's aren't compared with its parent's. None may be after today in Milan, and a plant can't die before it starts.
 - A death or a departure clears `can_spare`, and a departure clears `has_room`. Undoing it doesn't set them again.
+- A rooting plant counts as living nowhere: not in `living_plants`, nor among a suggested keeper's plants, and its variety can't clash. Undoing its death or its household's departure makes it `rooting` again. A plant that has rooted never goes back.
+- A rooting plant stays `rooting` when its origin is corrected, even to a sowing. A household whose piece died before it rooted has lost that line before, when keepers are suggested.
+- A request is open while it's `asked` or `promised`. It lapses when either household leaves. A plant's death lapses only its `asked` requests, since a promised piece may already be cut. Clearing `can_spare` changes none, so the giver can still promise.
+- A request follows its plant into another line. Receiving copies the variety that the plant has then, unless that's blank. Correcting the new plant later doesn't change the request.
+- A bad body gets 400 before a request or its plant is looked up, so before a 404 or the wrong household's 403.
 - Replacements can be asked for while the plant is still alive. The household's own other pots are offered like anyone's, if they're marked as spare.
 - Two names are the same if they differ only in case, spacing, quotation marks (including `` ` `` and `´`) or invisible characters, so "TuscanBlue" is "Tuscan Blue". A hybrid's × counts as the letter x. Names are shown as they were typed. Accents count, and synonyms aren't known, so "Arp" clashes with "Salvia rosmarinus 'Arp'".
 - A label, a contact, a neighborhood or a name of any kind is blank, and is refused, if it has nothing but spaces and invisible characters. Here those include control characters and the empty Braille cell. Blank text that's already stored is shown as it is, and the other fields can still be edited.
@@ -36,8 +44,9 @@ A *line* is a plant and all of its copies: whatever is joined to it by cuttings 
 - An expert has one identification for each plant, and may identify their own. If they give two copies different names, that's a disagreement too.
 - New keepers are suggested even if no copy is marked as spare, and `spare_plant_ids` is then empty.
 - Two households are neighbors if their neighborhoods differ only in case, or in spaces at either end. Of two equally likely keepers, the one that joined first is suggested first.
-- A household can record 5,000 plants, counting the dead, and an expert can have identifications of 5,000. A name, a label or a contact has at most 200 characters, and a note 2,000.
+- A household can record 5,000 plants, counting the dead and the rooting, and make 5,000 requests, counting the closed. An expert can have identifications of 5,000. A name, a label or a contact has at most 200 characters, and a note 2,000.
 - A member can send 20,000 writes with an `Idempotency-Key` in 24 hours, counting repeats, and then those get 429. Each copy of the server counts for itself, from when it started.
 - When a household returns, its members' tokens work again, unless they were revoked.
 - A member who changes another household's plant or details, or another expert's identification, gets 404.
 - The organizer's change to a household's details or a plant's origin gets 404 for an unknown id, and 403 unless the household is away. Giving it room gets 409, and changes nothing. A return waits for such a change that's under way.
+- The organizer erases someone's details by overwriting their household's and its members' names. Plants' and requests' labels and experts' notes stay, though a whole identification can be withdrawn. The saved reply to a write with an `Idempotency-Key` keeps the old details for a day, for the caller who sent it.
