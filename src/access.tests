@@ -4,7 +4,7 @@ import server/access_test { Customer }
 import server/request_search
 import server/scenarios { Call }
 import server/test_db
-import ./scenes { Person, join, join_household, organizer, spare, with_server }
+import ./scenes { Person, join, join_household, organizer, rooting, spare, with_server }
 
 with scenarios
 with keys.Keys, KeyChecks = scenes.fake_keys()
@@ -16,11 +16,12 @@ fn set_up(name: Str) -> Customer {
   neighbor = join("{name}-neighbor", has_room: true, is_expert: true)
   leaver = join_household("{name}-leaver", expert.household_id)
 
-  mother = expert.grow("acquired", more: spare)
+  mother = expert.grow("acquired", more: `"is_rooting":false,` + spare)
   cutting = member.grow("cutting", mother, `"variety":"Arp",` + spare)
   _ = neighbor.identify(neighbor.grow("sowing", mother), "Gorizia")
   _ = expert.identify(mother, name)
   _ = member.correct(cutting, "division", mother)
+  _ = neighbor.grow("cutting", mother, rooting)
   leaver.lose(leaver.grow("division", mother))
   for list in ["/households", "/members", "/plants", "/lines"] {
     _ = member.client.get("{list}?after={member.client.get("{list}?limit=1").text_at("next")}")
@@ -62,7 +63,7 @@ fn set_up(name: Str) -> Customer {
       ),
       (
         [organizer()],
-        "select id, household_id, label, variety, started_on, died_on from plant order by id",
+        "select id, household_id, label, variety, started_on, died_on, has_rooted from plant order by id",
       ),
     ],
     never_sees: [

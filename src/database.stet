@@ -147,5 +147,28 @@ pub Migrations is db.Schema {
       "index_identifications_by_expert",
       "create index concurrently if not exists identification_by_expert on identification (expert_id)",
     ),
+
+    // `has_rooted` outlasts a death or a departure, so that undoing one can't root a piece. An
+    // older build can't read a rooting plant, so it must not start.
+    db.step(
+      "add_rooting",
+      """
+        alter table plant
+          add has_rooted boolean not null default true,
+          add constraint only_the_rooted_are_alive check (
+            status <> case when has_rooted then 'rooting' else 'alive' end) not valid,
+          drop constraint status_is_known,
+          add constraint status_is_known check (
+            status in ('rooting', 'alive', 'dead', 'departed')) not valid
+        """,
+    ).block_rollback(),
+    db.step(
+      "validate_rooting",
+      """
+        alter table plant
+          validate constraint only_the_rooted_are_alive,
+          validate constraint status_is_known
+        """,
+    ),
   ]
 }

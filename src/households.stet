@@ -76,7 +76,7 @@ fn record_departure(organizer: Organizer, edit tx: Tx, id: HouseholdId) {
   tx.must_change("update {households} set has_left = true, has_room = false where id = {id}")
   tx.execute("""
     update {access.managed_plants(organizer)} set status = 'departed', can_spare = false
-    where household_id = {id} and status = 'alive'
+    where household_id = {id} and status in ('rooting', 'alive')
     """)
 }
 
@@ -84,7 +84,8 @@ fn undo_departure(organizer: Organizer, edit tx: Tx, id: HouseholdId) {
   households = access.managed_households(organizer)
   tx.must_change("update {households} set has_left = false where id = {id}")
   tx.execute("""
-    update {access.managed_plants(organizer)} set status = 'alive'
+    update {access.managed_plants(organizer)}
+    set status = case when has_rooted then 'alive' else 'rooting' end
     where household_id = {id} and status = 'departed'
     """)
 }

@@ -2,6 +2,7 @@
 import json { Json }
 import sql { Row }
 import time { Date }
+import server/row_ids
 import ./access { HouseholdId, PlantId }
 
 // A cutting or a division is the same plant as its parent, while a seedling is something new.
@@ -16,9 +17,10 @@ pub table Origin | makes_a_copy: Bool {
 pub Origin is Json
 pub Origin is Row
 
-// A departed plant was alive when its household left the exchange. Like a dead one, it still links
-// its relatives, but nobody can get a piece of it.
-pub type Status = alive | dead | departed
+// A rooting plant is a piece that has no roots yet. A departed one was alive or rooting when its
+// household left the exchange. Like a dead plant, each links its relatives but doesn't count as
+// living, and nobody can get a piece of it.
+pub type Status = rooting | alive | dead | departed
 pub Status is Json
 pub Status is Row
 
@@ -34,8 +36,19 @@ pub data Plant is Row {
   status: Status,
   died_on: Date?,
   can_spare: Bool,
+  has_rooted: Bool = true,  // It says which status a dead or departed plant goes back to.
 }
 
-pub Plant is Json { writes_null = true }
+pub Plant is Json {
+  writes_null = true
+  skip has_rooted
+}
+
+pub Plant is row_ids.Searchable { skip has_rooted }
+
+// The status of a plant that's neither dead nor departed.
+pub fn growing_status(has_rooted: Bool) -> Status {
+  if has_rooted { :alive } else { :rooting }
+}
 
 pub fn Plant.is_on_offer(self) -> Bool { @status is :alive and @can_spare }

@@ -12,7 +12,7 @@ import server/verbs { Verbs }
 import ./access { HouseholdId, Member, MemberOrOrganizer, PlantId, Reader }
 import ./lines
 import ./names { Name, Variety }
-import ./plant { Origin, Plant, Status }
+import ./plant { Origin, Plant, Status, growing_status }
 import ./reports { Report }
 import ./safety { Safety }
 
@@ -21,6 +21,7 @@ pub fn add_routes(edit router: http.Router<access.Bearer>) {
   router.query("GET /plants", list_plants)
   router.query("GET /plants/:id", show_plant)
   router.change("PATCH /plants/:id", edit_plant)
+  router.change("PUT /plants/:id/rooted", record_rooting)
   router.change("PUT /plants/:id/death", record_death)
   router.change("DELETE /plants/:id/death", undo_death)
 
@@ -56,6 +57,12 @@ fn inherited_line(edit tx: Tx, origin: Origin, parent_id: PlantId?) -> PlantId? 
   if origin.makes_a_copy { parent.line_id } else { none }
 }
 
+fn check_is_alive_if_spared(status: Status, can_spare: Bool) {
+  if can_spare and status is not :alive {
+    fail error.conflict("Only a living plant can spare a piece.", code: "not_alive")
+  }
+}
+
 data NewPlant is Json {
   label: Name,
   variety: Variety? = none,
@@ -63,11 +70,19 @@ data NewPlant is Json {
   parent_id: PlantId? = none,
   started_on: Date? = none,
   can_spare: Bool = false,
+  is_rooting: Bool = false,
 }
 
 fn add_plant(member: Member, edit tx: Tx, new: NewPlant) -> Created<Plant> {
   check_not_future("started_on", new.started_on)
+  if new.is_rooting and not new.origin.makes_a_copy {
+    fail error.with_field(error.bad_request("is only for a cutting or a division"), "is_rooting")
+  }
+
   line_id = inherited_line(edit tx, new.origin, new.parent_id)
+  has_rooted = not new.is_rooting
+  status = growing_status(has_rooted)
+  check_is_alive_if_spared(status, new.can_spare)
   own = access.own_plants(member)
   if row.required(tx.one<Int>("select count(*) from {own}")) >= max_plants_per_household {
     fail error.conflict(
@@ -78,9 +93,10 @@ fn add_plant(member: Member, edit tx: Tx, new: NewPlant) -> Created<Plant> {
 
   Created(row.required(tx.execute_one<Plant>("""
     insert into {own}
-      (household_id, label, variety, origin, parent_id, inherited_line_id, started_on, can_spare)
+      (household_id, label, variety, origin, parent_id, inherited_line_id, started_on, can_spare,
+        status, has_rooted)
     values ({member.household_id}, {new.label}, {new.variety}, {new.origin}, {new.parent_id},
-      {line_id}, {new.started_on}, {new.can_spare})
+      {line_id}, {new.started_on}, {new.can_spare}, {status}, {has_rooted})
     returning *
     """)))
 }
@@ -160,10 +176,7 @@ fn change_plant(
   var after = copy before
   change(edit after)
 
-  if after.can_spare and after.status is not :alive {
-    fail error.conflict("Only a living plant can spare a piece.", code: "not_alive")
-  }
-
+  check_is_alive_if_spared(after.status, after.can_spare)
   if after.started_on is some(start) and after.died_on is some(death) and death < start {
     fail error.conflict("A plant can't die before it has started.", code: "dates_out_of_order")
   }
@@ -198,6 +211,17 @@ fn edit_plant(member: Member, edit tx: Tx, id: PlantId, body: http.Later<Changes
   })
 }
 
+fn record_rooting(member: Member, edit tx: Tx, id: PlantId) -> Plant {
+  change_plant(member, edit tx, id, plant => {
+    if plant.status is not :rooting | :alive {
+      fail error.conflict("A dead plant can't root.", code: "not_alive")
+    }
+
+    plant.status = :alive
+    plant.has_rooted = true
+  })
+}
+
 data Death is Json { died_on: Date? = none }
 
 fn record_death(member: Member, edit tx: Tx, id: PlantId, death: Death) -> Plant {
@@ -212,7 +236,7 @@ fn record_death(member: Member, edit tx: Tx, id: PlantId, death: Death) -> Plant
 // For a mistake, or a plant that comes back from its roots.
 fn undo_death(member: Member, edit tx: Tx, id: PlantId) -> Plant {
   change_plant(member, edit tx, id, plant => {
-    plant.status = :alive
+    plant.status = growing_status(plant.has_rooted)
     plant.died_on = none
   })
 }

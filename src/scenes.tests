@@ -56,6 +56,7 @@ pub fn join(
 }
 
 pub const spare: Str = `"can_spare":true`
+pub const rooting: Str = `"is_rooting":true`
 
 // `more` is further members of the JSON body, such as `spare`.
 pub fn Person.record(self, origin: Str, parent_id: Int? = none, more: Str = "") -> Reply {
@@ -79,12 +80,51 @@ pub fn Person.correct(self, id: Int, origin: Str, parent_id: Int? = none) -> Rep
   correct_as(@client, id, origin, parent_id)
 }
 
+pub fn Person.root(self, id: Int) -> Reply { @client.put("/plants/{id}/rooted", "") }
+
+pub fn Person.leave(self) {
+  expect organizer().put("/households/{@household_id}/departure", "").status() == 204
+}
+
+pub fn Person.come_back(self) {
+  expect organizer().delete("/households/{@household_id}/departure").status() == 204
+}
+
 pub fn Person.lose(self, id: Int) {
   expect @client.put("/plants/{id}/death", "\{}").status() == 200
 }
 
 pub fn Person.identify(self, id: Int, name: Str) -> Reply {
   @client.put("/plants/{id}/identification", json.object().put("name", name).finish())
+}
+
+// The households that most cases of requests and rooting start with. All are neighbors, and have
+// room. Conti can spare A, which is "Arp", and Rossi has D, a dead cutting of it.
+pub data Trio { rossi: Person, conti: Person, galli: Person, a: Int, d: Int }
+
+pub fn Trio.new() -> Trio {
+  rossi = join("Rossi", has_room: true)
+  conti = join("Conti", has_room: true, is_expert: true)
+  galli = join("Galli", has_room: true)
+  a = conti.grow("acquired", more: `"variety":"Arp",` + spare)
+  expect conti.identify(a, "Arp").status() == 200
+  d = rossi.grow("cutting", a)
+  rossi.lose(d)
+  Trio { rossi, conti, galli, a, d }
+}
+
+pub fn look_up(path: Str) -> Reply { organizer().get(path) }
+
+// The code of a 409.
+pub fn conflict_in(reply: Reply) -> Text {
+  expect reply.status() == 409
+  reply.text_at("code")
+}
+
+// The field that a 400 names.
+pub fn bad_field_in(reply: Reply) -> Text {
+  expect reply.status() == 400
+  reply.text_at("field")
 }
 
 // Sends a request whose body is slow to arrive, and another while the server waits for that.

@@ -1,0 +1,142 @@
+// A piece that has no roots yet, through all the routes that it meets.
+import keys
+import sql
+import tasks
+import server/db { Schema }
+import server/scenarios
+import server/test_db
+import ./database
+import ./main as server
+import ./scenes {
+  Trio, bad_field_in, conflict_in, ints_in, look_up, organizer, refusal_of, rooting, spare,
+  with_server,
+}
+
+with scenarios
+with keys.Keys, KeyChecks = scenes.fake_keys()
+
+test "a rooting plant makes no keeper and no clash, until its household says that it has rooted" {
+  with_server(() => {
+    Trio { conti, galli, a, .. } = Trio()
+    own = conti.record("cutting", a, rooting)
+    expect own.status() == 201 and own.text_at("status") == "rooting"
+    other = galli.grow("cutting", a, `"variety":"Gorizia",` + rooting)
+    expect ints_in(look_up("/plants?status=rooting"), "items", "id") == [own.int_at("id"), other]
+    expect look_up("/plants/{other}").json_at("line")
+      == `{"safety":"at_risk","identified_as":"Arp","has_clash":false}`
+    expect look_up("/lines/{a}").int_at("living_plants") == 1
+
+    expect conti.root(other).status() == 404 and conti.root(99).status() == 404
+    expect organizer().put("/plants/{other}/rooted", "").status() == 403
+    rooted = galli.root(other)
+    expect rooted.status() == 200 and rooted.text_at("status") == "alive"
+    expect galli.root(other).body == rooted.body
+    expect look_up("/plants/{other}").json_at("line")
+      == `{"safety":"safe","identified_as":"Arp","has_clash":true}`
+  })
+}
+
+test "only a cutting or a division starts out rooting, and it can't be spared" {
+  with_server(() => {
+    Trio { galli, a, .. } = Trio()
+    expect bad_field_in(galli.record("sowing", a, rooting)) == "is_rooting"
+    expect bad_field_in(galli.record("acquired", more: rooting)) == "is_rooting"
+    expect conflict_in(galli.record("cutting", a, "{rooting},{spare}")) == "not_alive"
+    expect galli.record("cutting", a).text_at("status") == "alive"
+    expect galli.record("sowing", a, `"is_rooting":false`).text_at("status") == "alive"
+    path = "/plants/{galli.grow("division", a, rooting)}"
+    expect conflict_in(galli.client.patch(path, `{"can_spare":true}`)) == "not_alive"
+  })
+}
+
+test "an edit, a correction, an identification or an offspring doesn't root a piece" {
+  with_server(() => {
+    Trio { rossi, conti, galli, a, d } = Trio()
+    piece = galli.grow("cutting", a, rooting)
+    path = "/plants/{piece}"
+    expect galli.client.patch(path, `{"label":"Sprig"}`).text_at("status") == "rooting"
+    expect galli.client.patch(path, `{"has_rooted":true}`).status() == 400
+    expect galli.client.delete("{path}/death").text_at("status") == "rooting"
+    expect conti.identify(piece, "Arp").status() == 200
+    offspring = rossi.grow("cutting", piece, spare)
+    expect look_up("/plants/{d}/replacements").json_at("items.1.via")
+      == "[{offspring},{piece},{a},{d}]"
+
+    expect galli.correct(piece, "sowing", a).text_at("status") == "rooting"
+    expect look_up("/lines/{piece}").json_at("keepers") == "[{rossi.household_id}]"
+  })
+}
+
+test "undoing a death or a departure brings a piece back with just the roots that it had" {
+  with_server(() => {
+    Trio { galli, a, .. } = Trio()
+    piece = galli.grow("cutting", a, rooting)
+    path = "/plants/{piece}"
+    for status in ["rooting", "alive"] {
+      galli.leave()
+      expect look_up(path).text_at("status") == "departed"
+      galli.come_back()
+      expect look_up(path).text_at("status") == status
+
+      galli.lose(piece)
+      expect conflict_in(galli.root(piece)) == "not_alive"
+      galli.leave()
+      galli.come_back()
+      expect look_up(path).text_at("status") == "dead"
+      expect galli.client.delete("{path}/death").text_at("status") == status
+      expect galli.root(piece).status() == 200
+    }
+  })
+}
+
+test "a piece that roots just as it dies has roots exactly if that was accepted" {
+  with_server(() => {
+    Trio { galli, a, .. } = Trio()
+    piece = galli.grow("cutting", a, rooting)
+    death = "/plants/{piece}/death"
+    dies_at = each(0..2)
+    replies = tasks.map_index(2, at => {
+      if at == dies_at { galli.client.put(death, `{}`) } else { galli.root(piece) }
+    })
+
+    rooted = replies[1 - dies_at]
+    expect rooted.status() == 200 or conflict_in(rooted) == "not_alive"
+    expect look_up("/plants/{piece}").text_at("status") == "dead"
+    expect galli.client.delete(death).text_at("status")
+      == if rooted.status() == 200 { "alive" } else { "rooting" }
+  })
+}
+
+test "the database refuses a living plant that hasn't rooted, and a rooting one that has" {
+  with_server(() => {
+    Trio { galli, a, .. } = Trio()
+    piece = galli.grow("cutting", a, rooting)
+    expect refusal_of("update plant set status = 'alive' where id = {piece}")
+      == "only_the_rooted_are_alive"
+    expect refusal_of("update plant set has_rooted = true where id = {piece}")
+      == "only_the_rooted_are_alive"
+    expect refusal_of("update plant set can_spare = true where id = {piece}")
+      == "only_the_living_are_spared"
+  })
+}
+
+const steps_before_rooting = 15
+
+test "plants that were stored before there was rooting have rooted, even the dead and departed" {
+  old_rows: Sql = """
+    insert into household (name, neighborhood, contact, has_room, has_left)
+    values ('Rossi', 'Isola', 'rossi', true, false), ('Conti', 'Isola', 'conti', false, true);
+    insert into plant
+      (household_id, label, origin, parent_id, inherited_line_id, can_spare, status, died_on)
+    values (2, 'A', 'acquired', null, null, false, 'departed', null),
+      (1, 'D', 'cutting', 1, 1, false, 'dead', '2026-01-01')
+    """
+
+  old_steps = database.Migrations.steps[..steps_before_rooting]
+  test_db.run(server.main, old_steps, inserts: [old_rows], () => {
+    rossi = scenes.join_household("Rossi", 1)
+    expect rossi.client.delete("/plants/2/death").text_at("status") == "alive"
+    expect organizer().delete("/households/2/departure").status() == 204
+    expect look_up("/plants/1").text_at("status") == "alive"
+  })
+}
