@@ -276,3 +276,24 @@ pub fn withdrawal(caller: MemberOrOrganizer, id: IdentificationId) -> sql.Statem
   if caller.member is some(member) { rows = rows.where("expert_id = {member.id}") }
   "delete from {rows} where id = {id}"
 }
+
+// ## Requests
+
+pub type Requests {}
+pub type RequestId = Id<Requests>
+
+Requests is tables.Shared {
+  name = "request"
+  fixed = ["plant_id", "giver_id", "asker_id", "label", "origin"]
+}
+
+pub Requests is row_ids.Table {
+  Key = Int
+  fn column() -> row_ids.Column { Requests.whole().ids_in("id") }
+}
+
+pub fn requests() -> sql.Rows<Requests> { Requests.rows().read_only() }
+
+pub fn requests_made_by(member: Member) -> sql.Writable<Requests, sql.Everyone> {
+  Requests.rows().restrict_to("asker_id = {member.household_id}")
+}

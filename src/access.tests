@@ -23,7 +23,10 @@ fn set_up(name: Str) -> Customer {
   _ = member.correct(cutting, "division", mother)
   _ = neighbor.grow("cutting", mother, rooting)
   leaver.lose(leaver.grow("division", mother))
-  for list in ["/households", "/members", "/plants", "/lines"] {
+  _ = neighbor.ask(mother)
+  _ = member.request(neighbor.grow("acquired", more: spare), `{"label":"Mint","origin":"division"}`)
+  _ = neighbor.grow("acquired", more: spare)
+  for list in ["/households", "/members", "/plants", "/lines", "/requests"] {
     _ = member.client.get("{list}?after={member.client.get("{list}?limit=1").text_at("next")}")
   }
 

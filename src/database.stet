@@ -170,5 +170,27 @@ pub Migrations is db.Schema {
           validate constraint status_is_known
         """,
     ),
+    db.step(
+      "create_request",
+      """
+        create table request (
+          id bigserial primary key,
+          plant_id bigint not null references plant,
+          giver_id bigint not null references household,
+          asker_id bigint not null references household check (asker_id <> giver_id),
+          label text not null,
+          origin text not null check (origin in ('cutting', 'division')),
+          status text not null default 'asked' check (
+            status in ('asked', 'promised', 'declined', 'cancelled', 'received', 'lapsed')),
+          is_open boolean not null generated always as (status in ('asked', 'promised')) stored,
+          new_plant_id bigint unique references plant,
+          constraint only_receiving_makes_a_plant check (
+            (status = 'received') = (new_plant_id is not null)));
+        create unique index one_open_request on request (plant_id, asker_id) where is_open;
+        create index request_by_plant on request (plant_id, id);
+        create index request_by_giver on request (giver_id, id);
+        create index request_by_asker on request (asker_id, id)
+        """,
+    ),
   ]
 }

@@ -22,12 +22,14 @@ import ./members
 import ./new_keepers
 import ./plants
 import ./replacements
+import ./requests
 
 fn add_routes(edit router: http.Router<access.Bearer>) {
   households.add_routes(edit router)
   members.add_routes(edit router)
   plants.add_routes(edit router)
   replacements.add_routes(edit router)
+  requests.add_routes(edit router)
   lines.add_routes(edit router)
   identifications.add_routes(edit router)
   new_keepers.add_routes(edit router)

@@ -174,8 +174,9 @@ test "invisible text that's already stored fails no read, and blocks no edit of 
     with scenarios, keys.Keys, KeyChecks = scenes.fake_keys() {
   with_server(() => {
     (anna, blank) = (join("anna"), "\u{200b}")
-    _ = join("bruno", has_room: true)
+    bruno = join("bruno", has_room: true)
     _ = anna.grow("cutting", anna.grow("acquired"), scenes.spare)
+    _ = anna.ask(bruno.grow("acquired", more: scenes.spare))
     for entry in Entry.all.filter(entry => entry.method == "PATCH") {
       for refusal in [
         refusal_of(

@@ -80,6 +80,13 @@ pub fn Person.correct(self, id: Int, origin: Str, parent_id: Int? = none) -> Rep
   correct_as(@client, id, origin, parent_id)
 }
 
+pub fn Person.request(self, plant_id: Int, body: Str = `{"label":"Second try"}`) -> Reply {
+  @client.post("/plants/{plant_id}/requests", body)
+}
+
+// Asks for a piece, and returns the request's id.
+pub fn Person.ask(self, plant_id: Int) -> Int { @request(plant_id).int_at("id") }
+
 pub fn Person.root(self, id: Int) -> Reply { @client.put("/plants/{id}/rooted", "") }
 
 pub fn Person.leave(self) {

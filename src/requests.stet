@@ -1,0 +1,73 @@
+// The routes by which a household asks for a piece of a plant.
+import error
+import json { Json }
+import server/db { Page, Tx }
+import server/http { Created }
+import server/owned
+import server/row
+import server/verbs { Verbs }
+import ./access { HouseholdId, Member, PlantId, Reader, RequestId }
+import ./names { Name }
+import ./plant { Origin, Plant }
+import ./request { Request, Status }
+
+pub fn add_routes(edit router: http.Router<access.Bearer>) {
+  router.change("POST /plants/:id/requests", ask)
+  router.read("GET /requests", list_requests)
+  router.query("GET /requests/:id", show_request)
+}
+
+// This includes the closed ones.
+const max_requests_per_household = 5000
+
+type Piece = Origin where it.makes_a_copy, "must be cutting or division"
+data NewRequest is Json { label: Name, origin: Piece = :cutting }
+
+fn ask(member: Member, edit tx: Tx, id: PlantId, new: NewRequest) -> Created<Request> {
+  plant = error.found(tx.find<Plant>(access.plants(), id))
+  if plant.household_id == member.household_id {
+    fail error.conflict("That plant is your own household's.", code: "own_plant")
+  }
+
+  if not plant.is_on_offer() {
+    fail error.conflict("That plant can't spare a piece.", code: "not_spare")
+  }
+
+  made = access.requests_made_by(member)
+  if tx.one<RequestId>("select id from {made} where plant_id = {id} and is_open") is not none {
+    fail error.conflict("Your household has an open request for it.", code: "already_asked")
+  }
+
+  if row.required(tx.one<Int>("select count(*) from {made}")) >= max_requests_per_household {
+    fail error.conflict(
+      "A household can make {max_requests_per_household} requests.",
+      code: "too_many_requests",
+    )
+  }
+
+  Created(row.required(tx.execute_one<Request>("""
+    insert into {made} (plant_id, giver_id, asker_id, label, origin)
+    values ({id}, {plant.household_id}, {member.household_id}, {new.label}, {new.origin})
+    returning *
+    """)))
+}
+
+data Filter is http.Query {
+  giver_id: HouseholdId? = none,
+  asker_id: HouseholdId? = none,
+  plant_id: PlantId? = none,
+  status: Status? = none,
+}
+
+fn list_requests(_: Reader, filter: Filter, paging: owned.Wanted<100>) -> Page<Request> {
+  var rows = access.requests()
+  if filter.giver_id is some(id) { rows = rows.where("giver_id = {id}") }
+  if filter.asker_id is some(id) { rows = rows.where("asker_id = {id}") }
+  if filter.plant_id is some(id) { rows = rows.where("plant_id = {id}") }
+  if filter.status is some(status) { rows = rows.where("status = {status}") }
+  db.page<Request>(rows, "id", paging.page())
+}
+
+fn show_request(_: Reader, edit tx: Tx, id: RequestId) -> Request {
+  error.found(tx.find<Request>(access.requests(), id))
+}
