@@ -297,3 +297,8 @@ pub fn requests() -> sql.Rows<Requests> { Requests.rows().read_only() }
 pub fn requests_made_by(member: Member) -> sql.Writable<Requests, sql.Everyone> {
   Requests.rows().restrict_to("asker_id = {member.household_id}")
 }
+
+// Those in which the member's household is the giver or the asker.
+pub fn requests_involving(member: Member) -> sql.Writable<Requests, sql.Everyone> {
+  Requests.rows().where("giver_id = {member.household_id} or asker_id = {member.household_id}")
+}

@@ -23,7 +23,10 @@ fn set_up(name: Str) -> Customer {
   _ = member.correct(cutting, "division", mother)
   _ = neighbor.grow("cutting", mother, rooting)
   leaver.lose(leaver.grow("division", mother))
+  piece = neighbor.receive(neighbor.get_promise(expert, mother))
   _ = neighbor.ask(mother)
+  outsider = join("{name}-outsider")
+  _ = outsider.get_promise(neighbor, neighbor.grow("acquired", more: spare))
   _ = member.request(neighbor.grow("acquired", more: spare), `{"label":"Mint","origin":"division"}`)
   _ = neighbor.grow("acquired", more: spare)
   for list in ["/households", "/members", "/plants", "/lines", "/requests"] {
@@ -52,6 +55,11 @@ fn set_up(name: Str) -> Customer {
       (people, "select * from plant where household_id = {neighbor.household_id}"),
       (people, "select * from identification where expert_id = {neighbor.id}"),
       ([member.client], "select * from identification"),
+      (people, "select * from request where asker_id = {outsider.household_id}"),
+      (
+        [expert.client, member.client, organizer()],
+        "select * from request where new_plant_id = {piece}",
+      ),
       (people, "select * from household where has_left"),
       (people, "select * from plant where household_id = {emigrant.household_id}"),
 

@@ -192,5 +192,20 @@ pub Migrations is db.Schema {
         create index request_by_asker on request (asker_id, id)
         """,
     ),
+
+    // Only a promise can be received, and a closed request never changes.
+    db_rules.on_insert(
+      "request_starts_unpromised",
+      "request",
+      "new.status not in ('promised', 'received')",
+    ),
+    db_rules.on_update(
+      "request_moves_forward",
+      "request",
+      """
+        (old.status = 'asked' and new.status <> 'received')
+          or (old.status = 'promised' and new.status <> 'asked')
+        """,
+    ),
   ]
 }

@@ -14,6 +14,7 @@ import ./lines
 import ./names { Name, Variety }
 import ./plant { Origin, Plant, Status, growing_status }
 import ./reports { Report }
+import ./request { Request }
 import ./safety { Safety }
 
 pub fn add_routes(edit router: http.Router<access.Bearer>) {
@@ -63,6 +64,16 @@ fn check_is_alive_if_spared(status: Status, can_spare: Bool) {
   }
 }
 
+fn check_is_under_limit(member: Member, edit tx: Tx) {
+  own = access.own_plants(member)
+  if row.required(tx.one<Int>("select count(*) from {own}")) >= max_plants_per_household {
+    fail error.conflict(
+      "A household can record {max_plants_per_household} plants.",
+      code: "too_many_plants",
+    )
+  }
+}
+
 data NewPlant is Json {
   label: Name,
   variety: Variety? = none,
@@ -83,22 +94,30 @@ fn add_plant(member: Member, edit tx: Tx, new: NewPlant) -> Created<Plant> {
   has_rooted = not new.is_rooting
   status = growing_status(has_rooted)
   check_is_alive_if_spared(status, new.can_spare)
-  own = access.own_plants(member)
-  if row.required(tx.one<Int>("select count(*) from {own}")) >= max_plants_per_household {
-    fail error.conflict(
-      "A household can record {max_plants_per_household} plants.",
-      code: "too_many_plants",
-    )
-  }
-
+  check_is_under_limit(member, edit tx)
   Created(row.required(tx.execute_one<Plant>("""
-    insert into {own}
+    insert into {access.own_plants(member)}
       (household_id, label, variety, origin, parent_id, inherited_line_id, started_on, can_spare,
         status, has_rooted)
     values ({member.household_id}, {new.label}, {new.variety}, {new.origin}, {new.parent_id},
       {line_id}, {new.started_on}, {new.can_spare}, {status}, {has_rooted})
     returning *
     """)))
+}
+
+// Records the piece that the member's household has received.
+pub fn add_piece(member: Member, edit tx: Tx, request: Request) -> PlantId {
+  check_is_under_limit(member, edit tx)
+  parent = row.required(tx.find<Plant>(access.plants(), request.plant_id))
+  variety = Variety.of(parent.variety else "")  // An old row's may be blank, which is none.
+  row.required(tx.execute_one<PlantId>("""
+    insert into {access.own_plants(member)}
+      (household_id, label, variety, origin, parent_id, inherited_line_id, started_on, can_spare,
+        status, has_rooted)
+    values ({member.household_id}, {request.label}, {variety}, {request.origin}, {parent.id},
+      {parent.line_id}, {today()}, false, 'rooting', false)
+    returning id
+    """))
 }
 
 // What's true of all of a line's plants. Only reads show it, so that a write needn't load the line.

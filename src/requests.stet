@@ -1,4 +1,4 @@
-// The routes by which a household asks for a piece of a plant.
+// The routes by which a household asks for a piece of a plant, and both households follow it up.
 import error
 import json { Json }
 import server/db { Page, Tx }
@@ -9,10 +9,12 @@ import server/verbs { Verbs }
 import ./access { HouseholdId, Member, PlantId, Reader, RequestId }
 import ./names { Name }
 import ./plant { Origin, Plant }
-import ./request { Request, Status }
+import ./plants
+import ./request { Answer, Request, Status }
 
 pub fn add_routes(edit router: http.Router<access.Bearer>) {
   router.change("POST /plants/:id/requests", ask)
+  router.change("PUT /requests/:id/status", answer)
   router.read("GET /requests", list_requests)
   router.query("GET /requests/:id", show_request)
 }
@@ -50,6 +52,27 @@ fn ask(member: Member, edit tx: Tx, id: PlantId, new: NewRequest) -> Created<Req
     values ({id}, {plant.household_id}, {member.household_id}, {new.label}, {new.origin})
     returning *
     """)))
+}
+
+data NewStatus is Json { status: Answer }
+
+fn answer(member: Member, edit tx: Tx, id: RequestId, new: NewStatus) -> Request {
+  rows = access.requests_involving(member)
+  before = error.found(tx.find<Request>(rows, id))
+  match before.verdict_on(new.status, member.household_id) {
+    :wrong_household => fail error.forbidden("Only the other household can send that status.")
+    :wrong_status => fail error.conflict("That can't follow its status.", code: "wrong_status")
+    :repeated => return before
+    :accepted => {}
+  }
+
+  var after = Request { ..before, status: new.status.status }
+  if after.status is :received {
+    after.new_plant_id = plants.add_piece(member, edit tx, before)
+  }
+
+  tx.save(rows, before, after)
+  after
 }
 
 data Filter is http.Query {

@@ -1,6 +1,6 @@
 import keys
 import tasks
-import server/scenarios { anonymous }
+import server/scenarios { anonymous, wait }
 import ./scenes {
   Trio, bad_field_in, conflict_in, ints_in, join_household, look_up, organizer, refusal_of, rooting,
   spare, with_server,
@@ -16,8 +16,9 @@ const as_division: Str = `{"label":"Half","origin":"division"}`
 test "a member asks for a piece, and anyone who is signed in can read the request" {
   with_server(() => {
     Trio { rossi, galli, a, .. } = Trio()
+    plants_before = look_up("/plants").body
     asked = rossi.request(a)
-    expect asked.status() == 201
+    expect asked.status() == 201 and look_up("/plants").body == plants_before
     expect asked.body
       == `{"id":1,"plant_id":1,"giver_id":2,"asker_id":1,"label":"Second try",`
         + `"origin":"cutting","status":"asked","new_plant_id":null}`
@@ -113,5 +114,184 @@ test "a retry with an idempotency key gets the request that it made, even if a r
     rossi.client = rossi.client.with_header("idempotency-key", "k")
     _ = simulate(only: [:lost_reply], () => rossi.request(trio.a))
     expect rossi.request(trio.a).status() == 201 and ids_of("").size == 1
+  })
+}
+
+// ## Answering
+
+fn status_of(id: Int) -> Text { look_up("/requests/{id}").text_at("status") }
+
+fn plant_count() -> Int { look_up("/plants").int_at("items.size") }
+
+test "each household sends only its own statuses, and may ask again after a refusal" {
+  with_server(() => {
+    Trio { rossi, conti, galli, a, .. } = Trio()
+    id = rossi.ask(a)
+    expect rossi.answer(id, "promised").status() == 403
+    expect conflict_in(rossi.answer(id, "received")) == "wrong_status"
+    for status in ["lapsed", "asked", "rooted"] {
+      expect bad_field_in(conti.answer(id, status)) == "status"
+    }
+
+    expect galli.answer(id, "cancelled").status() == 404
+    expect conti.answer(99, "declined").status() == 404
+    expect organizer().put("/requests/{id}/status", `{"status":"declined"}`).status() == 403
+    expect status_of(id) == "asked"
+
+    for _ in 0..2 {
+      expect conti.answer(id, "declined").text_at("status") == "declined"
+    }
+
+    expect rossi.answer(id, "declined").status() == 403
+    expect conflict_in(conti.answer(id, "promised")) == "wrong_status"
+    again = rossi.ask(a)
+    expect again != id and ids_of("giver_id={conti.household_id}&status=asked") == [again]
+    expect plant_count() == 2
+  })
+}
+
+// The reply to each status, when the household that may send it does.
+table Stage | on_promised: Int | on_declined: Int | on_cancelled: Int | on_received: Int {
+  asked     | 200              | 200              | 200               | 409
+  promised  | 200              | 200              | 200               | 200
+  declined  | 409              | 200              | 409               | 409
+  cancelled | 409              | 409              | 200               | 409
+  received  | 409              | 409              | 409               | 200
+}
+
+test "every status gets the ticket's reply at every stage, from either household" {
+  stage = each(Stage.all)
+  with_server(() => {
+    Trio { rossi, conti, a, .. } = Trio()
+    for (status, sender, other, expected) in [
+      ("promised", conti, rossi, stage.on_promised),
+      ("declined", conti, rossi, stage.on_declined),
+      ("cancelled", rossi, conti, stage.on_cancelled),
+      ("received", rossi, conti, stage.on_received),
+    ] {
+      plant = conti.grow("cutting", a, spare)
+      id = if stage is :asked { rossi.ask(plant) } else { rossi.get_promise(conti, plant) }
+      if stage is :declined { _ = conti.answer(id, "declined") }
+      if stage is :cancelled | :received { _ = rossi.answer(id, stage.name) }
+
+      expect other.answer(id, status).status() == 403 and status_of(id) == stage.name
+      expect sender.answer(id, status).status() == expected
+      expect status_of(id) == if expected == 200 { status } else { stage.name }
+      expect look_up("/plants?parent_id={plant}").int_at("items.size")
+        == if status_of(id) == "received" { 1 } else { 0 }
+    }
+  })
+}
+
+test "a piece has its parent's variety and line as they are when it's received, and starts that day" {
+  with_server(() => {
+    Trio { rossi, conti, a, .. } = Trio()
+    id = rossi.request(a, as_division).int_at("id")
+    expect conti.answer(id, "promised").json_at("new_plant_id") == "null"
+    _ = conti.client.patch("/plants/{a}", `{"variety":"Gorizia"}`)
+    mother = conti.grow("acquired")
+    _ = conti.correct(a, "cutting", mother)
+    wait(14h + 30m)  // It's now tomorrow in Milan.
+    expect look_up("/plants/{rossi.receive(id)}").body
+      == `{"id":4,"household_id":1,"label":"Half","variety":"Gorizia","origin":"division",`
+        + `"parent_id":1,"line_id":3,"started_on":"2027-03-02","status":"rooting","died_on":null,`
+        + `"can_spare":false,"line":{"safety":"at_risk","identified_as":"Arp","has_clash":true}}`
+  })
+}
+
+test "a piece doesn't inherit a blank variety that was stored" {
+  with_server(() => {
+    Trio { rossi, conti, a, .. } = Trio()
+    expect refusal_of("update plant set variety = '«»' where id = {a}") is none
+    expect look_up("/plants/{rossi.receive(rossi.get_promise(conti, a))}").json_at("variety")
+      == "null"
+  })
+}
+
+test "two members who receive a piece at once get one plant" {
+  with_server(() => {
+    Trio { rossi, conti, a, .. } = Trio()
+    id = rossi.request(a, as_division).int_at("id")
+    _ = conti.answer(id, "promised")
+    people = [rossi, join_household("Aldo", rossi.household_id)]
+    replies = tasks.map_index(2, at => people[at].answer(id, "received"))
+    expect replies.map(reply => reply.status()) == [200, 200] and replies[0].body == replies[1].body
+    expect plant_count() == 3
+    expect look_up("/plants/{replies[0].int_at("new_plant_id")}").text_at("origin") == "division"
+  })
+}
+
+test "a piece that's received just as it's declined makes a plant exactly if it ends as received" {
+  with_server(() => {
+    Trio { conti, galli, a, .. } = Trio()
+    id = galli.get_promise(conti, a)
+    receives_at = each(0..2)
+    replies = tasks.map_index(2, at => {
+      if at == receives_at { galli.answer(id, "received") } else { conti.answer(id, "declined") }
+    })
+
+    is_received = status_of(id) == "received"
+    winner = if is_received { receives_at } else { 1 - receives_at }
+    expect replies[winner].status() == 200 and conflict_in(replies[1 - winner]) == "wrong_status"
+    expect plant_count() == if is_received { 3 } else { 2 }
+  })
+}
+
+test "receiving again without a key makes no second plant, even if a reply is lost" {
+  with_server(() => {
+    Trio { rossi, conti, a, .. } = Trio()
+    id = rossi.get_promise(conti, a)
+    _ = simulate(only: [:lost_reply], () => rossi.answer(id, "received"))
+    expect look_up("/plants/{rossi.receive(id)}").text_at("status") == "rooting"
+    expect plant_count() == 3
+  })
+}
+
+test "a household's last free place goes to one piece, and the other promises stand" {
+  with_server(() => {
+    Trio { conti, galli, a, .. } = Trio()
+    expect refusal_of("""
+      insert into plant (household_id, label, origin, can_spare)
+      select {galli.household_id}, 'rosemary', 'acquired', false from generate_series(1, 4999)
+      """)
+      is none
+
+    ids = List.filled_by(3, _ => galli.get_promise(conti, conti.grow("cutting", a, spare)))
+    replies = tasks.map_index(3, at => galli.answer(ids[at], "received"))
+    refused = replies.filter(reply => reply.status() != 200)
+    expect refused.map(reply => conflict_in(reply)) == ["too_many_plants", "too_many_plants"]
+    expect ids_of("status=promised").size == 2
+    expect galli.answer(ids_of("status=received")[0], "received").status() == 200
+    expect conflict_in(galli.record("acquired")) == "too_many_plants"
+  })
+}
+
+test "the database refuses a piece that wasn't promised, a second piece and a reopening" {
+  with_server(() => {
+    Trio { rossi, conti, galli, a, d } = Trio()
+    received = rossi.get_promise(conti, a)
+    piece = rossi.receive(received)
+    (asked, promised) = (rossi.ask(a), galli.get_promise(conti, a))
+    for refusal in [
+      refusal_of("update request set status = 'received', new_plant_id = {d} where id = {asked}"),
+      refusal_of("update request set status = 'asked' where id = {promised}"),
+      refusal_of("update request set new_plant_id = {d} where id = {received}"),
+      refusal_of("update request set status = 'lapsed', new_plant_id = null where id = {received}"),
+    ] {
+      expect refusal == "request_moves_forward"
+    }
+
+    expect refusal_of("update request set status = 'received' where id = {promised}")
+      == "only_receiving_makes_a_plant"
+    expect refusal_of("update request set new_plant_id = {d} where id = {promised}")
+      == "only_receiving_makes_a_plant"
+    expect refusal_of(
+      "update request set status = 'received', new_plant_id = {piece} where id = {promised}"
+    ) == "request_new_plant_id_key"
+    expect refusal_of("""
+      insert into request (plant_id, giver_id, asker_id, label, origin, status, new_plant_id)
+      values ({a}, {conti.household_id}, {rossi.household_id}, 'D', 'cutting', 'received', {d})
+      """)
+      == "request_starts_unpromised"
   })
 }

@@ -87,6 +87,22 @@ pub fn Person.request(self, plant_id: Int, body: Str = `{"label":"Second try"}`)
 // Asks for a piece, and returns the request's id.
 pub fn Person.ask(self, plant_id: Int) -> Int { @request(plant_id).int_at("id") }
 
+pub fn Person.answer(self, request_id: Int, status: Str) -> Reply {
+  @client.put("/requests/{request_id}/status", json.object().put("status", status).finish())
+}
+
+// Asks for a piece, which `giver` promises. Returns the request's id.
+pub fn Person.get_promise(self, giver: Person, plant_id: Int) -> Int {
+  id = @ask(plant_id)
+  expect giver.answer(id, "promised").status() == 200
+  id
+}
+
+// Returns the new plant's id.
+pub fn Person.receive(self, request_id: Int) -> Int {
+  @answer(request_id, "received").int_at("new_plant_id")
+}
+
 pub fn Person.root(self, id: Int) -> Reply { @client.put("/plants/{id}/rooted", "") }
 
 pub fn Person.leave(self) {
@@ -159,7 +175,7 @@ pub fn refusal_of(statement: sql.Statement) -> Text? {
   with db.Pool = db.new_pool(), db.Db = test_db.of_scene() {
     db.transaction(tx => tx.execute(statement)) catch e {
       if e.cause is :rejected { return "{e.log_tag()}" }
-      :constraint(name) | :foreign_key(name) = e.cause else fail e
+      :constraint(name) | :foreign_key(name) | :duplicate(name) = e.cause else fail e
       return name
     }
   }
