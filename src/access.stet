@@ -302,3 +302,5 @@ pub fn requests_made_by(member: Member) -> sql.Writable<Requests, sql.Everyone> 
 pub fn requests_involving(member: Member) -> sql.Writable<Requests, sql.Everyone> {
   Requests.rows().where("giver_id = {member.household_id} or asker_id = {member.household_id}")
 }
+
+pub fn managed_requests(_: Organizer) -> sql.Writable<Requests, sql.Everyone> { Requests.rows() }

@@ -24,6 +24,7 @@ fn set_up(name: Str) -> Customer {
   _ = neighbor.grow("cutting", mother, rooting)
   leaver.lose(leaver.grow("division", mother))
   piece = neighbor.receive(neighbor.get_promise(expert, mother))
+  _ = expert.answer(neighbor.ask(mother), "declined")
   _ = neighbor.ask(mother)
   outsider = join("{name}-outsider")
   _ = outsider.get_promise(neighbor, neighbor.grow("acquired", more: spare))

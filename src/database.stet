@@ -207,5 +207,14 @@ pub Migrations is db.Schema {
           or (old.status = 'promised' and new.status <> 'asked')
         """,
     ),
+    db_rules.always(
+      "requests_lapse_with_a_departure",
+      "request",
+      """
+        not is_open or not (
+          (select has_left from household where id = request.giver_id)
+            or (select has_left from household where id = request.asker_id))
+        """,
+    ),
   ]
 }

@@ -78,6 +78,11 @@ fn record_departure(organizer: Organizer, edit tx: Tx, id: HouseholdId) {
     update {access.managed_plants(organizer)} set status = 'departed', can_spare = false
     where household_id = {id} and status in ('rooting', 'alive')
     """)
+
+  tx.execute("""
+    update {access.managed_requests(organizer)} set status = 'lapsed'
+    where is_open and (giver_id = {id} or asker_id = {id})
+    """)
 }
 
 fn undo_departure(organizer: Organizer, edit tx: Tx, id: HouseholdId) {

@@ -245,11 +245,19 @@ data Death is Json { died_on: Date? = none }
 
 fn record_death(member: Member, edit tx: Tx, id: PlantId, death: Death) -> Plant {
   check_not_future("died_on", death.died_on)
-  change_plant(member, edit tx, id, plant => {
+  dead = change_plant(member, edit tx, id, plant => {
     plant.status = :dead
     plant.died_on = death.died_on else plant.died_on else today()
     plant.can_spare = false
   })
+
+  // Promises stand, since the piece may already be cut.
+  tx.execute("""
+    update {access.requests_involving(member)} set status = 'lapsed'
+    where plant_id = {id} and status = 'asked'
+    """)
+
+  dead
 }
 
 // For a mistake, or a plant that comes back from its roots.

@@ -295,3 +295,155 @@ test "the database refuses a piece that wasn't promised, a second piece and a re
       == "request_starts_unpromised"
   })
 }
+
+// ## Lapsing
+
+test "a death lapses what was only asked for, and a promised piece replaces once it has rooted" {
+  with_server(() => {
+    Trio { rossi, conti, galli, a, d } = Trio()
+    (asked, promised) = (rossi.ask(a), galli.get_promise(conti, a))
+    other = rossi.ask(conti.grow("acquired", more: spare))
+    expect conti.client.patch("/plants/{a}", `{"can_spare":false}`).status() == 200
+    expect rossi.client.put("/plants/{a}/death", `{}`).status() == 404
+    expect status_of(asked) == "asked" and status_of(promised) == "promised"
+    conti.lose(a)
+    expect [asked, promised, other].map(id => status_of(id)) == ["lapsed", "promised", "asked"]
+
+    n = galli.receive(promised)
+    expect look_up("/lines/{a}").text_at("safety") == "lost"
+    expect look_up("/plants/{d}/replacements").int_at("items.size") == 0
+    expect conflict_in(galli.client.patch("/plants/{n}", `{"can_spare":true}`)) == "not_alive"
+    expect galli.root(n).status() == 200
+    expect galli.client.patch("/plants/{n}", `{"can_spare":true}`).status() == 200
+    expect look_up("/lines/{a}").text_at("safety") == "at_risk"
+    offers = look_up("/plants/{d}/replacements")
+    expect offers.int_at("items.size") == 1 and offers.json_at("items.0.via") == "[{n},{a},{d}]"
+
+    expect conti.client.delete("/plants/{a}/death").status() == 200
+    for (sender, status) in [
+      (conti, "promised"),
+      (conti, "declined"),
+      (rossi, "cancelled"),
+      (rossi, "received"),
+    ] {
+      expect conflict_in(sender.answer(asked, status)) == "wrong_status"
+    }
+
+    expect status_of(asked) == "lapsed"
+  })
+}
+
+test "open requests lapse when either household leaves, and stay so when it returns" {
+  with_server(() => {
+    Trio { rossi, conti, galli, a, .. } = Trio()
+    first = galli.get_promise(conti, a)
+    n = galli.receive(first)
+    ids = [first, galli.get_promise(conti, a), rossi.ask(a)]
+    galli.leave()
+    expect look_up("/plants/{n}").text_at("status") == "departed"
+    expect ids.map(id => status_of(id)) == ["received", "lapsed", "asked"]
+    galli.come_back()
+    expect look_up("/plants/{n}").text_at("status") == "rooting"
+    expect ids.map(id => status_of(id)) == ["received", "lapsed", "asked"]
+
+    galli.lose(n)
+    expect conflict_in(galli.root(n)) == "not_alive"
+    expect galli.client.delete("/plants/{n}/death").text_at("status") == "rooting"
+    expect look_up("/lines/{a}").text_at("safety") == "at_risk"
+    expect rossi.root(n).status() == 404
+
+    again = galli.get_promise(conti, a)
+    conti.leave()
+    expect status_of(ids[2]) == "lapsed" and status_of(again) == "lapsed"
+    expect conflict_in(rossi.request(a)) == "not_spare"
+  })
+}
+
+type Mishap = plant_dies | giver_leaves | asker_leaves
+
+// Rossi is the asker, Conti the giver, and A the plant.
+fn Mishap.befall(self, trio: Trio) {
+  match self {
+    :plant_dies => trio.conti.lose(trio.a)
+    :giver_leaves => trio.conti.leave()
+    :asker_leaves => trio.rossi.leave()
+  }
+}
+
+// Sends a call just as the mishap happens, trying each of the two as the first.
+fn Mishap.race(self, trio: Trio, call: scenarios.Call) -> scenarios.Reply {
+  sent_at = each(0..2)
+  replies = tasks.map_index(2, at => {
+    if at == sent_at { return some(call.send()) }
+    @befall(trio)
+    none
+  })
+
+  replies[sent_at] else panic("it was sent")
+}
+
+test "a request that's made just as its plant dies or a household leaves doesn't stay open" {
+  mishap = each(Mishap.all)
+  with_server(() => {
+    trio = Trio()
+    call = trio.rossi.client.new_request("POST", "/plants/{trio.a}/requests", as_division)
+    reply = mishap.race(trio, call)
+    if reply.status() == 201 {
+      expect status_of(reply.int_at("id")) == "lapsed"
+    } else {
+      expect if mishap is :asker_leaves {
+        reply.status() == 401
+      } else {
+        conflict_in(reply) == "not_spare"
+      }
+
+      expect ids_of("").is_empty()
+    }
+  })
+}
+
+test "a promise that's made just as the plant dies stands exactly if it was accepted" {
+  with_server(() => {
+    trio = Trio()
+    id = trio.rossi.ask(trio.a)
+    call = trio.conti.client.new_request("PUT", "/requests/{id}/status", `{"status":"promised"}`)
+    reply = Mishap.plant_dies.race(trio, call)
+    expect reply.status() == 200 or conflict_in(reply) == "wrong_status"
+    expect status_of(id) == if reply.status() == 200 { "promised" } else { "lapsed" }
+  })
+}
+
+test "a piece that's received during a mishap makes a plant exactly if it ends as received" {
+  mishap = each(Mishap.all)
+  with_server(() => {
+    trio = Trio()
+    id = trio.rossi.get_promise(trio.conti, trio.a)
+    call = trio.rossi.client.new_request("PUT", "/requests/{id}/status", `{"status":"received"}`)
+    reply = mishap.race(trio, call)
+    if reply.status() == 200 {
+      expect status_of(id) == "received" and plant_count() == 3
+      expect look_up("/plants/{reply.int_at("new_plant_id")}").text_at("status")
+        == if mishap is :asker_leaves { "departed" } else { "rooting" }
+    } else {
+      expect mishap is not :plant_dies and status_of(id) == "lapsed" and plant_count() == 2
+      expect if mishap is :asker_leaves {
+        reply.status() == 401
+      } else {
+        conflict_in(reply) == "wrong_status"
+      }
+    }
+  })
+}
+
+test "the database refuses a departure that leaves a request open" {
+  with_server(() => {
+    Trio { conti, galli, a, .. } = Trio()
+    _ = galli.get_promise(conti, a)
+    conti.lose(a)
+    for person in [conti, galli] {
+      expect refusal_of(
+        "update household set has_left = true, has_room = false where id = {person.household_id}"
+      ) == "requests_lapse_with_a_departure"
+    }
+  })
+}
