@@ -4,7 +4,7 @@ import sql { Row }
 import server/db { Page, Tx }
 import server/http
 import server/verbs { Verbs }
-import ./access { PlantId, Reader }
+import ./access { HouseholdId, PlantId, Reader }
 import ./lineage { Line }
 import ./naming { Identification }
 import ./plant { Plant }
@@ -29,6 +29,29 @@ pub fn load(edit tx: Tx, ids: [PlantId]) -> List<Line> {
   })
 }
 
+data Asking is Row { line_id: PlantId, asker_id: HouseholdId }
+
+// Each open request, under the line that its plant is in now.
+fn open_requests() -> sql.Rows<Asking> {
+  """
+    select line_id, asker_id
+    from {access.requests()} join {access.plants()} on plant.id = request.plant_id
+    where is_open
+    """
+}
+
+// For each of these lines that has open requests, the households that made them.
+fn askers_by_line(edit tx: Tx, ids: [PlantId]) -> Map<PlantId, List<HouseholdId>> {
+  var askers = Map<PlantId, List<HouseholdId>>()
+  for found in tx.all<Asking>(
+    "select distinct * from {open_requests()} where line_id = any({ids})"
+  ) {
+    askers.get_or_insert(found.line_id, []).push(found.asker_id)
+  }
+
+  askers
+}
+
 data InLine is Row { line_id: PlantId, identification: Identification }
 
 pub fn reports_on(edit tx: Tx, ids: [PlantId]) -> List<Report> {
@@ -39,9 +62,11 @@ pub fn reports_on(edit tx: Tx, ids: [PlantId]) -> List<Report> {
     """)
     .group_by(found => found.line_id)
 
+  askers = askers_by_line(edit tx, ids)
   load(edit tx, ids).map(line => {
-    made = by_line.get(line.copies[0].id) else []
-    report_on(line, made.map(found => found.identification))
+    id = line.copies[0].id
+    made = by_line.get(id) else []
+    report_on(line, made.map(found => found.identification), askers.get(id) else [])
   })
 }
 
@@ -50,14 +75,28 @@ fn show_line(_: Reader, edit tx: Tx, id: PlantId) -> Report {
   report
 }
 
-data Filter is http.Query { safety: Safety? = none, has_clash: Bool? = none }
+data Filter is http.Query {
+  safety: Safety? = none,
+  has_clash: Bool? = none,
+  has_rescuers: Bool? = none,
+}
 
 fn Filter.admits(self, report: Report) -> Bool {
   (@safety is none or @safety == report.safety)
     and (@has_clash is none or @has_clash == report.has_clash)
+    and (@has_rescuers is none or @has_rescuers == (report.rescuers.size > 0))
 }
 
 data Candidate is Row { id: PlantId }
+
+fn lines_with_rescuers() -> sql.Rows<Candidate> {
+  """
+    select line_id as id from (
+      select line_id, asker_id from {open_requests()}
+      union select line_id, household_id from {access.plants()} where status = 'rooting'
+      except select line_id, household_id from {access.plants()} where status = 'alive') rescuer
+    """
+}
 
 // The lines that the filter may admit, so that the rest needn't be loaded. It has some that only
 // seem to clash, since the database doesn't know which spellings are one name.
@@ -69,10 +108,18 @@ fn Filter.candidates(self) -> sql.Rows<Candidate> {
     some(:safe) => "> 1"
   }
 
-  rows: sql.Rows<Candidate> = """
+  var rows: sql.Rows<Candidate> = """
     select line_id as id from {access.plants()} group by line_id
     having count(distinct household_id) filter (where status = 'alive') {keepers}
     """
+
+  if @has_rescuers == true {
+    rows = "select id from {rows} intersect select id from {lines_with_rescuers()}"
+  }
+
+  if @has_rescuers == false {
+    rows = "select id from {rows} except select id from {lines_with_rescuers()}"
+  }
 
   if @has_clash != true { return rows }
   rows.where("""

@@ -7,13 +7,14 @@ import ./naming {
   Identification, Usage, agreed_name, carried_across, has_clash, lists_the_names, usages_of,
 }
 import ./plant { Plant }
-import ./safety { Safety, keepers_of, safety_of }
+import ./safety { Safety, is_rescuer, keepers_of, rescuers_of, safety_of }
 
 pub data Report {
   id: PlantId,
   label: Text,  // The founder's.
   safety: Safety,
   keepers: List<HouseholdId>,
+  rescuers: List<HouseholdId>,
   living_plants: Int,
   identified_as: Text?,
   identifications: List<Identification>,
@@ -37,8 +38,9 @@ spec fn is_across_a_sowing(id: PlantId, line: Line, plants: [Plant]) -> Bool {
   }
 }
 
-// `made` may have any identifications, of this line or of others.
-pub fn report_on(line: Line, made: [Identification]) -> Report {
+// `made` may have any identifications, of this line or of others. `askers` have an open request for
+// one of its plants.
+pub fn report_on(line: Line, made: [Identification], askers: [HouseholdId]) -> Report {
   claim result.id == line.copies[0].id and result.label == line.copies[0].label
   claim result.living_plants == line.copies.count(pot => pot.status is :alive)
 
@@ -51,6 +53,25 @@ pub fn report_on(line: Line, made: [Identification]) -> Report {
 
   claim (result.safety is :lost) == (result.keepers.size == 0)
   claim (result.safety is :safe) == (result.keepers.size >= 2)
+
+  // Its rescuers are listed once each, in ascending order.
+  claim every id: HouseholdId {
+    result.rescuers.has(id) == is_rescuer(id, line.copies, askers)
+  }
+
+  claim every at in 1..result.rescuers.size {
+    result.rescuers[at - 1].value < result.rescuers[at].value
+  }
+
+  // However many are rescuing it, it isn't safe while one household has all its rooted, living
+  // pots.
+  claim every id: HouseholdId {
+    if every pot in line.copies {
+      pot.household_id == id or pot.status is :rooting | :dead | :departed
+    } {
+      result.safety is not :safe
+    }
+  }
 
   // It has just the identifications of its own plants, and has their name if they all agree.
   claim every one: Identification {
@@ -99,6 +120,7 @@ pub fn report_on(line: Line, made: [Identification]) -> Report {
     label: founder.label,
     safety: safety_of(line.copies),
     keepers: keepers_of(line.copies).keys().sorted_by(id => id.value),
+    rescuers: rescuers_of(line.copies, askers).keys().sorted_by(id => id.value),
     living_plants: line.copies.count(plant => plant.status is :alive),
     identified_as: agreed_name(identifications),
     identifications,
@@ -108,12 +130,17 @@ pub fn report_on(line: Line, made: [Identification]) -> Report {
 }
 
 // An identification reaches every copy, whatever chain leads there and whoever on it has died.
-pub proof fn no_copy_goes_unnamed(plants: [Plant], made: [Identification], chain: [Plant]) {
+pub proof fn no_copy_goes_unnamed(
+  plants: [Plant],
+  made: [Identification],
+  askers: [HouseholdId],
+  chain: [Plant],
+) {
   require has_unique_ids(plants) and is_chain(chain), every link in chain { plants.has(link) }
   require chain.size > 0
   claim every one in made {
     if one.plant_id == chain[chain.size - 1].id {
-      report_on(Line.around(chain[0], plants), made).identifications.has(one)
+      report_on(Line.around(chain[0], plants), made, askers).identifications.has(one)
     }
   }
 

@@ -1,4 +1,4 @@
-// How near a line is to being lost.
+// How near a line is to being lost, and who is saving it.
 import json { Json }
 import ./access { HouseholdId }
 import ./plant { Plant }
@@ -30,4 +30,18 @@ pub fn safety_of(copies: [Plant]) -> Safety {
     1 => :at_risk
     else => :safe
   }
+}
+
+pub spec fn is_rescuer(id: HouseholdId, copies: [Plant], askers: [HouseholdId]) -> Bool {
+  (askers.has(id) or any pot in copies { pot.status is :rooting and pot.household_id == id })
+    and every pot in copies { pot.status is not :alive or pot.household_id != id }
+}
+
+// The households that may become keepers. `askers` have an open request for one of the copies.
+pub fn rescuers_of(copies: [Plant], askers: [HouseholdId]) -> Set<HouseholdId> {
+  claim every id: HouseholdId { result.has(id) == is_rescuer(id, copies, askers) }
+
+  rooting = copies.filter_map(pot => if pot.status is :rooting { pot.household_id } else { none })
+  keepers = keepers_of(copies)
+  Set.of((rooting + askers).filter(id => not keepers.has(id)))
 }
