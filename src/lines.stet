@@ -41,7 +41,7 @@ fn open_requests() -> sql.Rows<Asking> {
 }
 
 // For each of these lines that has open requests, the households that made them.
-fn askers_by_line(edit tx: Tx, ids: [PlantId]) -> Map<PlantId, List<HouseholdId>> {
+pub fn askers_by_line(edit tx: Tx, ids: [PlantId]) -> Map<PlantId, List<HouseholdId>> {
   var askers = Map<PlantId, List<HouseholdId>>()
   for found in tx.all<Asking>(
     "select distinct * from {open_requests()} where line_id = any({ids})"

@@ -4,7 +4,7 @@ import json { Json }
 import server/db { Tx }
 import server/http
 import server/verbs { Verbs }
-import ./access { PlantId, Reader }
+import ./access { HouseholdId, PlantId, Reader }
 import ./lines
 import ./plant { Plant }
 import ./safety { Safety, safety_of }
@@ -20,8 +20,9 @@ data NewKeepers is Json {
   items: List<Suggestion>,
 }
 
-fn new_keepers_for(copies: [Plant], balconies: [Balcony]) -> NewKeepers {
-  claim result.safety == safety_of(copies) and result.items == suggestions_for(copies, balconies)
+fn new_keepers_for(copies: [Plant], askers: [HouseholdId], balconies: [Balcony]) -> NewKeepers {
+  claim result.safety == safety_of(copies)
+    and result.items == suggestions_for(copies, askers, balconies)
   claim every id: PlantId {
     result.spare_plant_ids.has(id)
       == any pot in copies { pot.id == id and pot.status is :alive and pot.can_spare }
@@ -30,7 +31,7 @@ fn new_keepers_for(copies: [Plant], balconies: [Balcony]) -> NewKeepers {
   NewKeepers {
     safety: safety_of(copies),
     spare_plant_ids: copies.filter(pot => pot.is_on_offer()).map(pot => pot.id),
-    items: suggestions_for(copies, balconies),
+    items: suggestions_for(copies, askers, balconies),
   }
 }
 
@@ -43,5 +44,6 @@ fn list_new_keepers(reader: Reader, edit tx: Tx, id: PlantId) -> NewKeepers {
     from {access.households(reader)}
     """)
 
-  new_keepers_for(line.copies, balconies)
+  askers = lines.askers_by_line(edit tx, [id])
+  new_keepers_for(line.copies, askers.get(id) else [], balconies)
 }

@@ -1,12 +1,16 @@
 // Who is saving a line, as requests are made and pieces root.
 import keys
 import server/scenarios
-import ./scenes { Person, Trio, ints_in, look_up, rooting, spare, with_server }
+import ./scenes { Person, Trio, ints_in, join, look_up, rooting, spare, with_server }
 
 with scenarios
 with keys.Keys, KeyChecks = scenes.fake_keys()
 
 fn lines_where(query: Str) -> List<Int> { ints_in(look_up("/lines?{query}"), "items", "id") }
+
+fn new_keepers_of(id: Int) -> List<Int> {
+  ints_in(look_up("/lines/{id}/new-keepers"), "items", "household.id")
+}
 
 // Checks the line's report, and that the filter agrees with it.
 fn expect_line(id: Int, safety: Str, rescuers: [Person]) {
@@ -19,10 +23,12 @@ fn expect_line(id: Int, safety: Str, rescuers: [Person]) {
 
 test "a household is a rescuer from its request until its piece has rooted" {
   with_server(() => {
-    Trio { rossi, conti, a, .. } = Trio()
+    Trio { rossi, conti, galli, a, .. } = Trio()
     expect_line(a, "at_risk", [])
+    expect new_keepers_of(a) == [galli.household_id, rossi.household_id]
     id = rossi.ask(a)
     expect_line(a, "at_risk", [rossi])
+    expect new_keepers_of(a) == [galli.household_id]
     _ = conti.answer(id, "promised")
     expect_line(a, "at_risk", [rossi])
 
@@ -33,6 +39,7 @@ test "a household is a rescuer from its request until its piece has rooted" {
         + `"can_spare":false,"line":{"safety":"at_risk","identified_as":"Arp","has_clash":false}}`
     expect_line(a, "at_risk", [rossi])
     expect look_up("/lines/{a}").int_at("living_plants") == 1
+    expect new_keepers_of(a) == [galli.household_id]
 
     _ = rossi.root(n)
     expect_line(a, "safe", [])
@@ -107,5 +114,25 @@ test "a rescue follows its plant into another line" {
     _ = rossi.root(n)
     expect rossi.client.patch("/plants/{n}", `{"can_spare":true}`).status() == 200
     expect ints_in(look_up("/plants/{d}/replacements"), "items", "plant.id") == [a]
+  })
+}
+
+test "the next best household takes a rescuer's place among the suggested keepers" {
+  with_server(() => {
+    Trio { conti, galli, a, .. } = Trio()
+    others = List.filled_by(10, at => join("H{at + 1}", has_room: true).household_id)
+    with_galli = [galli.household_id] + others[..9]
+    expect new_keepers_of(a) == with_galli
+    id = galli.ask(a)
+    expect new_keepers_of(a) == others
+    _ = galli.answer(id, "cancelled")
+    expect new_keepers_of(a) == with_galli
+
+    // A rescue of another line makes no difference, and its piece isn't one of Galli's living
+    // plants.
+    mint = conti.grow("acquired", more: spare)
+    _ = galli.receive(galli.get_promise(conti, mint))
+    _ = galli.ask(mint)
+    expect new_keepers_of(a) == with_galli
   })
 }

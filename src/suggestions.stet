@@ -2,9 +2,9 @@
 import json { Json }
 import sql { Row }
 import unicode
-import ./access { Household }
+import ./access { Household, HouseholdId }
 import ./plant { Plant }
-import ./safety { keepers_of, safety_of }
+import ./safety { keepers_of, rescuers_of, safety_of }
 
 const max_suggestions = 10
 
@@ -18,9 +18,11 @@ pub data Suggestion is Json {
   living_plants: Int,
 }
 
-spec fn could_take(household: Household, copies: [Plant]) -> Bool {
-  household.has_room
-    and every pot in copies { pot.status is not :alive or pot.household_id != household.id }
+// It has room, and has no living copy, no rooting piece and no request for one.
+spec fn could_take(household: Household, copies: [Plant], askers: [HouseholdId]) -> Bool {
+  household.has_room and not askers.has(household.id) and every pot in copies {
+    pot.status is :dead | :departed or pot.household_id != household.id
+  }
 }
 
 spec fn is_near_keeper(household: Household, copies: [Plant], balconies: [Balcony]) -> Bool {
@@ -61,10 +63,15 @@ fn Suggestion.rank(self) -> (Bool, Bool, Int, Int) {
   (@has_lost_it_before, not @is_near_keeper, @living_plants, @household.id.value)
 }
 
-// `balconies` includes the keeper's. There are no suggestions unless the line is at risk.
-pub fn suggestions_for(copies: [Plant], balconies: [Balcony]) -> List<Suggestion> {
+// `balconies` includes the keeper's, and `askers` have an open request for one of the copies. There
+// are no suggestions unless the line is at risk.
+pub fn suggestions_for(
+  copies: [Plant],
+  askers: [HouseholdId],
+  balconies: [Balcony],
+) -> List<Suggestion> {
   claim if safety_of(copies) is not :at_risk { result.is_empty() }
-  claim every suggestion in result { could_take(suggestion.household, copies) }
+  claim every suggestion in result { could_take(suggestion.household, copies, askers) }
 
   claim every suggestion in result { is_accurate(suggestion, copies, balconies) }
 
@@ -75,7 +82,7 @@ pub fn suggestions_for(copies: [Plant], balconies: [Balcony]) -> List<Suggestion
   // Unless the list is full, nobody who could help is left out.
   claim if safety_of(copies) is :at_risk and result.size < 10 {
     every balcony in balconies {
-      if could_take(balcony.household, copies) {
+      if could_take(balcony.household, copies, askers) {
         any suggestion in result { suggestion.household == balcony.household }
       }
     }
@@ -89,7 +96,7 @@ pub fn suggestions_for(copies: [Plant], balconies: [Balcony]) -> List<Suggestion
   claim every other: Suggestion {
     if has_no_repeats(balconies)
         and is_accurate(other, copies, balconies)
-        and could_take(other.household, copies)
+        and could_take(other.household, copies, askers)
         and not result.has(other) {
       every listed in result { not is_likelier(other, listed) }
     }
@@ -101,9 +108,13 @@ pub fn suggestions_for(copies: [Plant], balconies: [Balcony]) -> List<Suggestion
     else panic("the keeper is one of the households")
 
   neighborhood = unicode.name_key(keeper.household.neighborhood)
+  rescuers = rescuers_of(copies, askers)
   have_had_it = Set.of(copies.map(pot => pot.household_id))
   var suggestions = balconies
-    .filter(balcony => balcony.household.has_room and not keepers.has(balcony.household.id))
+    .filter(balcony => {
+      Household { id, has_room, .. } = balcony.household
+      has_room and not keepers.has(id) and not rescuers.has(id)
+    })
     .map(balcony => Suggestion {
       household: balcony.household,
       has_lost_it_before: have_had_it.has(balcony.household.id),
@@ -114,7 +125,7 @@ pub fn suggestions_for(copies: [Plant], balconies: [Balcony]) -> List<Suggestion
   prove every other: Suggestion {
     if has_no_repeats(balconies)
         and is_accurate(other, copies, balconies)
-        and could_take(other.household, copies) {
+        and could_take(other.household, copies, askers) {
       suggestions.has(other)
     }
   } by {
