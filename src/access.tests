@@ -28,7 +28,9 @@ fn set_up(name: Str) -> Customer {
   _ = neighbor.ask(mother)
   outsider = join("{name}-outsider")
   _ = outsider.get_promise(neighbor, neighbor.grow("acquired", more: spare))
-  _ = member.request(neighbor.grow("acquired", more: spare), `{"label":"Mint","origin":"division"}`)
+  mint = neighbor.grow("acquired", more: spare)
+  _ = member.answer(member.ask(mint), "cancelled")
+  _ = member.request(mint, `{"label":"Mint","origin":"division"}`)
   _ = neighbor.grow("acquired", more: spare)
   for list in ["/households", "/members", "/plants", "/lines", "/requests"] {
     _ = member.client.get("{list}?after={member.client.get("{list}?limit=1").text_at("next")}")

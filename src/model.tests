@@ -1,4 +1,4 @@
-// Compares the whole server with a slow model, which is written from SPEC.md and NOTES.md and calls
+// Compares the whole server with a slow model, which is written from the owner's words and calls
 // none of the program's code. This is what checks the SQL around the proved functions.
 import json { Json }
 import keys
@@ -24,7 +24,7 @@ table Word      | typed: Str          | meant: Str {
   hybrid_with_x | "MENTHA X PIPERITA" | "peppermint"
 }
 
-// This stands for one of the pots or identifications so far, counting around.
+// This stands for one of the pots, identifications or requests so far, counting around.
 type Pick = Int where 0 <= it < 36
 
 type Link = cutting | division | sowing
@@ -32,10 +32,27 @@ type Outside = acquired | sowing  // It has no parent in the exchange.
 
 data NewPot { by: Regular, link: Link, parent: Pick, variety: Word?, can_spare: Bool }
 
-type Change = lose | revive | rename(Word?) | spare(Bool) | correct(Link, Pick) | detach(Outside)
+type Piece = cutting | division
+type Answer = promised | declined | cancelled | received
+
+// A request, which may go on to be promised and then received.
+data Wish { by: Regular, pot: Pick, piece: Piece, gets_to: Progress }
+type Progress = asked | promised | received
+
+type Change =
+  | lose
+  | revive
+  | root
+  | rename(Word?)
+  | spare(Bool)
+  | correct(Link, Pick)
+  | detach(Outside)
 
 type Action =
   | grow(NewPot)
+  | strike(NewPot)  // It's recorded as rooting.
+  | ask(Wish)
+  | answer(Pick, Answer, Regular?)  // With nobody named, the right household sends it.
   | bring(Regular, Outside, Word?)
   | change(Pick, Change)
   | meddle(Regular, Pick, Change)  // The pot needn't be theirs.
@@ -51,11 +68,15 @@ type Action =
 data Newcomer { lives_near: Regular, parent: Pick }
 
 // With a crowd, there are more households than fit in a list of replacements or of suggestions.
-data Story { first_pots: [NewPot; 5], crowd: [Newcomer; 21]?, then: List<Action> }
-  where then.size <= 16
+data Story {
+  first_pots: [NewPot; 5],
+  crowd: [Newcomer; 21]?,
+  first_wishes: [Wish; 4],
+  then: List<Action>,
+} where then.size <= 16
 
 // ## The model
-// A household's id and a pot's are their position plus one.
+// A household's id, a pot's and a request's are their position plus one.
 
 data Home {
   person: Person,
@@ -73,15 +94,29 @@ data Pot {
   variety: Word? = none,
   can_spare: Bool = true,
   is_dead: Bool = false,
+  has_roots: Bool = true,
 }
 
 data Opinion { id: Int, expert: Int, pot: Int, word: Word }
 
-data Model { homes: List<Home> = [], pots: List<Pot> = [], opinions: List<Opinion> = [] }
+data Ask { home: Int, pot: Int, origin: Text, status: Text = "asked", new_pot: Int? = none }
 
-fn Model.is_kept(self, at: Int) -> Bool {
-  not @pots[at].is_dead and not @homes[@pots[at].home].is_away
+fn Ask.is_open(self) -> Bool { @status == "asked" or @status == "promised" }
+
+data Model {
+  homes: List<Home> = [],
+  pots: List<Pot> = [],
+  opinions: List<Opinion> = [],
+  asks: List<Ask> = [],
 }
+
+fn Model.status_of(self, at: Int) -> Text {
+  if @pots[at].is_dead { return "dead" }
+  if @homes[@pots[at].home].is_away { return "departed" }
+  if @pots[at].has_roots { "alive" } else { "rooting" }
+}
+
+fn Model.is_kept(self, at: Int) -> Bool { @status_of(at) == "alive" }
 
 // Two pots are the same plant if their cuttings and divisions go back to the same one.
 fn Model.first_of(self, at: Int) -> Int {
@@ -121,8 +156,16 @@ fn Model.safety_of(self, at: Int) -> Text {
   }
 }
 
-fn Model.status_of(self, at: Int) -> Text {
-  if @pots[at].is_dead { "dead" } else if @is_kept(at) { "alive" } else { "departed" }
+fn Model.rescuers_of(self, at: Int) -> List<Int> {
+  copies = @copies_of(at)
+  keepers = @keepers_of(at)
+  positions(@homes.size)
+    .filter(home => {
+      copies.any(pot => @pots[pot].home == home and @status_of(pot) == "rooting")
+        or @asks.any(ask => ask.home == home and ask.is_open() and copies.has(ask.pot))
+    })
+    .map(home => home + 1)
+    .filter(id => not keepers.has(id))
 }
 
 fn Model.spares_in(self, at: Int) -> List<Int> {
@@ -173,8 +216,9 @@ fn Model.has_clash(self, at: Int) -> Bool { @names_of(at).size > 1 }
 fn Model.suggestions_for(self, at: Int) -> List<Suggestion> {
   [keeper_id] = @keepers_of(at) else return []
   near = @homes[keeper_id - 1].neighborhood.lower_ascii()
+  rescuers = @rescuers_of(at)
   positions(@homes.size)
-    .filter(home => @homes[home].has_room and home + 1 != keeper_id)
+    .filter(home => @homes[home].has_room and home + 1 != keeper_id and not rescuers.has(home + 1))
     .map(home => Suggestion {
       household: WithId { id: home + 1 },
       has_lost_it_before: @copies_of(at).any(pot => @pots[pot].home == home),
@@ -206,8 +250,19 @@ fn Model.admit(edit self, name: Str, neighborhood: Str, has_room: Bool) {
 
 fn Model.add(edit self, pot: Pot) {
   more = "\"variety\":{variety_json(pot.variety)},\"can_spare\":{pot.can_spare}"
+    + if pot.has_roots { "" } else { ",{scenes.rooting}" }
   reply = @homes[pot.home].person.record(pot.origin, pot.parent.map(at => at + 1), more)
-  if @expect_status(pot.home, reply, 201) { @pots.push(pot) }
+  usual = if pot.has_roots {
+    201
+  } else if pot.origin == "sowing" {
+    400
+  } else if pot.can_spare {
+    409
+  } else {
+    201
+  }
+
+  if @expect_status(pot.home, reply, usual) { @pots.push(pot) }
 }
 
 fn Model.welcome(edit self, newcomer: Newcomer) {
@@ -231,13 +286,18 @@ fn Model.change(edit self, by: Int?, at: Int, change: Change) {
       pot.is_dead = false
       client.delete("{path}/death")
     }
+    :root => {
+      pot.has_roots = true
+      is_refused = pot.is_dead
+      client.put("{path}/rooted", "")
+    }
     :rename(variety) => {
       pot.variety = variety
       client.patch(path, "\{\"variety\":{variety_json(variety)}}")
     }
     :spare(can_spare) => {
       pot.can_spare = can_spare
-      is_refused = can_spare and pot.is_dead
+      is_refused = can_spare and (pot.is_dead or not pot.has_roots)
       client.patch(path, "\{\"can_spare\":{can_spare}}")
     }
     :correct(link, pick) => {
@@ -260,7 +320,66 @@ fn Model.change(edit self, by: Int?, at: Int, change: Change) {
     expect reply.status() == if is_allowed { if_allowed } else { 403 }
   }
 
-  if reply.status() == 200 { @pots[at] = pot }
+  if reply.status() != 200 { return }
+  for edit ask in @asks {
+    if pot.is_dead and ask.pot == at and ask.status == "asked" { ask.status = "lapsed" }
+  }
+
+  @pots[at] = pot
+}
+
+// Returns true if the request was made.
+fn Model.ask(edit self, home: Int, pot: Int, piece: Piece) -> Bool {
+  body = json.object().put("label", "sprig").put("origin", piece.name).finish()
+  reply = @homes[home].person.request(pot + 1, body)
+  refusal: Str? = if @pots[pot].home == home {
+    "own_plant"
+  } else if not @spares_in(pot).has(pot) {
+    "not_spare"
+  } else if @asks.any(ask => ask.home == home and ask.pot == pot and ask.is_open()) {
+    "already_asked"
+  } else {
+    none
+  }
+
+  if reply.status() == 409 { expect refusal == reply.text_at("code") }
+  if not @expect_status(home, reply, if refusal is none { 201 } else { 409 }) { return false }
+  @asks.push(Ask { home, pot, origin: piece.name })
+  true
+}
+
+fn Model.answer(edit self, at: Int, answer: Answer, by: Int? = none) {
+  ask = copy @asks[at]
+  giver = @pots[ask.pot].home
+  (sender, is_in_time) = match answer {
+    :promised => (giver, ask.status == "asked")
+    :declined => (giver, ask.is_open())
+    :cancelled => (ask.home, ask.is_open())
+    :received => (ask.home, ask.status == "promised")
+  }
+
+  home = by else sender
+  is_repeat = ask.status == answer.name
+  usual = if home == sender {
+    if is_in_time or is_repeat { 200 } else { 409 }
+  } else {
+    if home == giver or home == ask.home { 403 } else { 404 }
+  }
+
+  reply = @homes[home].person.answer(at + 1, answer.name)
+  if not @expect_status(home, reply, usual) or is_repeat { return }
+  @asks[at].status = answer.name
+  if answer is not :received { return }
+  @asks[at].new_pot = @pots.size
+  variety = @pots[ask.pot].variety
+  @pots.push(Pot {
+    home,
+    origin: ask.origin,
+    parent: ask.pot,
+    variety,
+    can_spare: false,
+    has_roots: false,
+  })
 }
 
 fn Model.identify(edit self, expert: Int, pot: Int, word: Word) {
@@ -294,29 +413,40 @@ fn Model.leave_or_return(edit self, home: Int) {
   for edit pot in @pots {
     if pot.home == home { pot.can_spare = false }
   }
+
+  for edit ask in @asks {
+    if ask.is_open() and (ask.home == home or @pots[ask.pot].home == home) { ask.status = "lapsed" }
+  }
 }
 
 fn Model.act(edit self, action: Action) {
   match action {
-    :grow(NewPot { by, link, parent, variety, can_spare }) => {
+    :grow(new) | :strike(new) => {
+      NewPot { by, link, parent, variety, can_spare } = new
       @add(Pot {
         home: Int(by),
         origin: link.name,
         parent: parent % @pots.size,
         variety,
         can_spare,
+        has_roots: action is :grow(_),
       })
+    }
+    :ask(wish) => if @ask(Int(wish.by), wish.pot % @pots.size, wish.piece) {
+      if wish.gets_to is not :asked { @answer(@asks.size - 1, :promised) }
+      if wish.gets_to is :received { @answer(@asks.size - 1, :received) }
+    }
+    :answer(pick, answer, by) => if @asks.size > 0 {
+      @answer(pick % @asks.size, answer, by.map(regular => Int(regular)))
     }
     :bring(by, origin, variety) => @add(Pot { home: Int(by), origin: origin.name, variety })
     :change(pick, change) => {
-      // By chance alone, few revivals would find a dead pot.
-      dead = positions(@pots.size).filter(at => @pots[at].is_dead)
-      at = if change is :revive and dead.size > 0 {
-        dead[pick % dead.size]
-      } else {
-        pick % @pots.size
-      }
+      // By chance alone, few revivals would find a dead pot, and few rootings one without roots.
+      fitting = positions(@pots.size).filter(at => {
+        (change is :revive and @pots[at].is_dead) or (change is :root and not @pots[at].has_roots)
+      })
 
+      at = if fitting.size > 0 { fitting[pick % fitting.size] } else { pick % @pots.size }
       @change(@pots[at].home, at, change)
     }
     :meddle(by, pick, change) => @change(Int(by), pick % @pots.size, change)
@@ -376,11 +506,22 @@ data Line is Json {
   id: Int,
   safety: Text,
   keepers: List<Int>,
+  rescuers: List<Int>,
   living_plants: Int,
   identified_as: Text?,
   identifications: List<Identification>,
   has_clash: Bool,
   names: List<Usage>,
+}
+
+data Request is Json {
+  id: Int,
+  plant_id: Int,
+  giver_id: Int,
+  asker_id: Int,
+  origin: Text,
+  status: Text,
+  new_plant_id: Int?,
 }
 
 data Suggestion is Json {
@@ -429,6 +570,21 @@ fn Model.expect_plants(self) {
   }
 }
 
+fn Model.expect_requests(self) {
+  expect items_at<Request>("/requests") == positions(@asks.size).map(at => {
+    ask = @asks[at]
+    Request {
+      id: at + 1,
+      plant_id: ask.pot + 1,
+      giver_id: @pots[ask.pot].home + 1,
+      asker_id: ask.home + 1,
+      origin: ask.origin,
+      status: ask.status,
+      new_plant_id: ask.new_pot.map(pot => pot + 1),
+    }
+  })
+}
+
 // Nothing says which of two equally near copies comes first, so either will do.
 fn Model.expect_replacements(self, lost: Int) {
   ways = @spares_in(lost).filter(spare => spare != lost).map(spare => @way(spare, lost))
@@ -459,6 +615,7 @@ fn Model.expect_line(self, first: Int, line: Line) {
     id: first + 1,
     safety: @safety_of(first),
     keepers: @keepers_of(first),
+    rescuers: @rescuers_of(first),
     living_plants: @copies_of(first).count(at => @is_kept(at)),
     identified_as: @identified_as(first),
     identifications: @opinions_of(first).map(one => Identification {
@@ -484,11 +641,14 @@ fn Model.expect_lines(self) {
 
   for safety in ["", "lost", "at_risk", "safe"] {
     for has_clash in ["", "true", "false"] {
-      expect items_at<Line>("/lines?safety={safety}&has_clash={has_clash}")
-        == listed.filter(line => {
+      for has_rescuers in ["", "true", "false"] {
+        query = "safety={safety}&has_clash={has_clash}&has_rescuers={has_rescuers}"
+        expect items_at<Line>("/lines?{query}") == listed.filter(line => {
           (safety == "" or safety == line.safety)
             and (has_clash == "" or has_clash == "{line.has_clash}")
+            and (has_rescuers == "" or has_rescuers == "{line.rescuers.size > 0}")
         })
+      }
     }
   }
 }
@@ -510,6 +670,7 @@ fn Model.start() -> Model {
 fn Model.expect_same(self) {
   @expect_households()
   @expect_plants()
+  @expect_requests()
   for at in 0..@pots.size { @expect_replacements(at) }
   @expect_lines()
 }
@@ -523,6 +684,7 @@ test "the server agrees with a plain list of pots" (story: Story) {
       for newcomer in crowd { model.welcome(newcomer) }
     }
 
+    for wish in story.first_wishes { model.act(:ask(wish)) }
     for action in story.then {
       model.expect_plants()
       model.act(action)
@@ -532,7 +694,7 @@ test "the server agrees with a plain list of pots" (story: Story) {
   })
 }
 
-// A plain `stet test` generates only a few histories, so this one has every kind of action.
+// A plain `stet test` generates only a few histories, so these two have every kind of action.
 const eventful: List<Action> = [
   :grow(NewPot { by: :bruno, link: :cutting, parent: 0, variety: :arp, can_spare: true }),
   :grow(NewPot { by: :carla, link: :division, parent: 1, variety: :quoted_arp, can_spare: true }),
@@ -575,11 +737,48 @@ const eventful: List<Action> = [
   :step_in(1, :revive),
 ]
 
+const rescues: List<Action> = [
+  :change(0, :rename(:arp)),
+  :ask(Wish { by: :anna, pot: 0, piece: :cutting, gets_to: :asked }),
+  :ask(Wish { by: :bruno, pot: 0, piece: :division, gets_to: :asked }),
+  :ask(Wish { by: :bruno, pot: 0, piece: :cutting, gets_to: :asked }),
+  :answer(0, :promised, :bruno),
+  :answer(0, :cancelled, :carla),
+  :answer(0, :received, none),
+  :answer(0, :promised, none),
+  :ask(Wish { by: :carla, pot: 0, piece: :cutting, gets_to: :asked }),
+  :change(0, :lose),
+  :answer(0, :received, none),
+  :answer(0, :received, none),
+  :change(0, :revive),
+  :change(1, :rename(:gorizia)),
+  :change(1, :spare(true)),
+  :ask(Wish { by: :carla, pot: 1, piece: :cutting, gets_to: :asked }),
+  :step_in(1, :root),
+  :leave_or_return(:bruno),
+  :leave_or_return(:bruno),
+  :change(0, :root),
+  :change(1, :spare(true)),
+  :ask(Wish { by: :anna, pot: 1, piece: :cutting, gets_to: :promised }),
+  :change(1, :correct(:sowing, 0)),
+  :answer(2, :declined, none),
+  :ask(Wish { by: :carla, pot: 1, piece: :cutting, gets_to: :received }),
+  :ask(Wish { by: :anna, pot: 1, piece: :cutting, gets_to: :promised }),
+  :change(2, :lose),
+  :change(0, :root),
+  :leave_or_return(:bruno),
+  :strike(NewPot { by: :carla, link: :sowing, parent: 0, variety: none, can_spare: false }),
+  :strike(NewPot { by: :carla, link: :cutting, parent: 0, variety: none, can_spare: true }),
+  :strike(NewPot { by: :carla, link: :cutting, parent: 0, variety: :hybrid, can_spare: false }),
+  :change(3, :detach(:acquired)),
+]
+
 test "the server agrees with it after each kind of action" {
   set_time_limit(5m)
+  actions = if each(false, true) { rescues } else { eventful }
   with_server(() => {
     var model = Model.start()
-    for action in eventful {
+    for action in actions {
       model.act(action)
       model.expect_same()
     }
