@@ -76,6 +76,9 @@ def many_keys(greedy, other):
         ("PATCH", f"/plants/{LAST}", {}, 200),
         ("PATCH", f"/households/{HOUSEHOLDS}", {}, 200),
         ("POST", "/plants", {"label": "one more", **acquired}, 409),
+        ("POST", f"/plants/{QUOTA + 1}/requests", {"label": "sprig"}, 201),
+        ("PUT", "/requests/1/status", {"status": "cancelled"}, 200),
+        ("PUT", f"/plants/{LAST}/rooted", None, 200),
         ("PUT", f"/plants/{LAST}/death", {}, 200),
         ("DELETE", f"/plants/{LAST}/death", None, 200),
         ("PUT", f"/plants/{LAST}/origin", acquired, 200),
