@@ -30,6 +30,7 @@ pub table Answer | status: Status | is_the_givers: Bool {
 }
 
 pub Answer is Json
+claim every answer: Answer { answer.status.name == answer.name }
 
 table may_follow(answer: Answer, current: Status) -> Bool {
   :promised               | :asked              => true

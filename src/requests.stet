@@ -57,6 +57,17 @@ fn ask(member: Member, edit tx: Tx, id: PlantId, new: NewRequest) -> Created<Req
 data NewStatus is Json { status: Answer }
 
 fn answer(member: Member, edit tx: Tx, id: RequestId, new: NewStatus) -> Request {
+  // A call makes at most one plant, for the asker of a request that it found promised.
+  claim plants.add_piece.calls.size <= 1
+  claim before plants.add_piece(by, _, found) {
+    new.status is :received and found.status is :promised and found.asker_id == by.household_id
+  }
+
+  claim if succeeds {
+    result.status == new.status.status
+      and every plants.add_piece(_, _, _) returned piece { result.new_plant_id == some(piece) }
+  }
+
   rows = access.requests_involving(member)
   before = error.found(tx.find<Request>(rows, id))
   match before.verdict_on(new.status, member.household_id) {

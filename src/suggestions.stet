@@ -122,6 +122,10 @@ pub fn suggestions_for(
       living_plants: balcony.living_plants,
     })
 
+  prove if has_no_repeats(balconies) {
+    suggestions.all_distinct(suggestion => suggestion.household.id)
+  }
+
   prove every other: Suggestion {
     if has_no_repeats(balconies)
         and is_accurate(other, copies, balconies)
