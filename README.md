@@ -1,6 +1,6 @@
 # Balcony Cutting Exchange
 
-An HTTP service on Postgres that follows herb cuttings from balcony to balcony. Members record cuttings, divisions, sowings and deaths. It finds a living copy of a lost plant, carries an expert's identification across all the copies, flags clashing names, and suggests new keepers for lines that are down to one household.
+An HTTP service on Postgres that follows herb cuttings from balcony to balcony. Members record cuttings, divisions, sowings and deaths. It finds a living copy of a lost plant, follows a request for a piece until that has rooted, carries an expert's identification across all the copies, flags clashing names, and suggests new keepers for lines that are down to one household.
 
 A *line* is a plant and everything that's joined to it by cuttings and divisions. A seedling founds a new one. A line's id is its founder's, and every plant shows it as `line_id`.
 
@@ -10,7 +10,7 @@ It needs Postgres 14 or later. `stet run` builds it and serves it at http://127.
     export ORGANIZER_TOKEN=$(openssl rand -hex 16)
     stet run
 
-`stet release` builds it into out/ for production. That takes the same token, DATABASE_URL, and optionally HOST, PORT and HOSTS (the names that it answers to).
+`stet release` builds it into out/ for production. That takes the same token, DATABASE_URL, and optionally HOST, PORT and HOSTS (the names that it answers to). A build from before requests and rooting can't read a rooting plant. So stop its copies before you upgrade, after which it won't start.
 
 With the same ORGANIZER_TOKEN in another shell, and an empty database:
 
@@ -32,6 +32,12 @@ With the same ORGANIZER_TOKEN in another shell, and an empty database:
     api $anna PATCH /households/1 --json '{"has_room":true}'
     api $anna GET /lines/1/new-keepers       # the Rossi household
 
+    api $anna POST /plants/2/requests --json '{"label":"Second try"}'
+    api $bruno PUT /requests/1/status --json '{"status":"promised"}'
+    api $anna PUT /requests/1/status --json '{"status":"received"}'
+    api $anna GET /lines/1                   # Still at risk, with Rossi as its rescuer
+    api $anna PUT /plants/3/rooted           # Now it's safe
+
 ## Routes
 Every route but `GET /healthz` takes a bearer token, and whoever has one may read everything, except that a member gets `null` as the `contact` of a household that has left. Bodies are JSON, and `?` marks an optional field. A PATCH takes just the fields to change. An error is `{"error": …}`, sometimes with a `code` or a `field`. A write that's repeated with the same `Idempotency-Key` header is done once, except for issuing a token. NOTES.md has the limits on what one member can store.
 
@@ -39,24 +45,28 @@ Every route but `GET /healthz` takes a bearer token, and whoever has one may rea
 |-|-|-|
 | `POST /households` | organizer | `name`, `neighborhood`, `contact`, `has_room?` (it would take in a line at risk) |
 | `PATCH /households/:id` | its members, or the organizer while it's away | The same fields, though a household that's away can't have room |
-| `PUT`, `DELETE /households/:id/departure` | organizer | It leaves, or returns. While it's away, its members are signed out and its living plants are `departed`: they still link their relatives, but don't count as living |
+| `PUT`, `DELETE /households/:id/departure` | organizer | It leaves, or returns. While it's away, its members are signed out and its living and rooting plants are `departed`: they still link their relatives, but don't count as living. Open requests to it or from it lapse |
 | `POST /members` | organizer | `household_id`, `name`, `is_expert?` |
 | `PATCH /members/:id` | organizer | `name`, `is_expert` |
 | `POST`, `DELETE /members/:id/token` | organizer | Replaces the member's token, or revokes it |
 | `GET /households`, `/households/:id`, `/members` | all | The directory |
 | `GET /me` | member | The caller |
-| `POST /plants` | member | `label`, `origin`, `parent_id?`, `variety?`, `started_on?`, `can_spare?`. A `cutting` or a `division` needs a parent, a `sowing` may have one, and a plant that's `acquired` from outside has none |
+| `POST /plants` | member | `label`, `origin`, `parent_id?`, `variety?`, `started_on?`, `can_spare?`, `is_rooting?`. A `cutting` or a `division` needs a parent, a `sowing` may have one, and a plant that's `acquired` from outside has none. Only a cutting or a division can start out `rooting`, and it can't be spared or count as living until it has rooted |
 | `PATCH /plants/:id` | its household | `label`, `variety`, `started_on`, `can_spare` |
-| `PUT`, `DELETE /plants/:id/death` | its household | Records a death, with `died_on?` (today), or undoes it |
+| `PUT /plants/:id/rooted` | its household | Makes a `rooting` plant `alive`. It takes no body |
+| `PUT`, `DELETE /plants/:id/death` | its household | Records a death, with `died_on?` (today), or undoes it. A death lapses the plant's `asked` requests |
 | `PUT /plants/:id/origin` | its household, or the organizer while that's away | Corrects `origin` and `parent_id?`, which may split a line or join two |
-| `GET /plants`, `/plants/:id` | all | Each with its line's `safety`, `identified_as` and `has_clash`. Filters: `household_id`, `line_id`, `parent_id`, `status` (`alive`, `dead`, `departed`), `can_spare` |
+| `GET /plants`, `/plants/:id` | all | Each with its line's `safety`, `identified_as` and `has_clash`. Filters: `household_id`, `line_id`, `parent_id`, `status` (`rooting`, `alive`, `dead`, `departed`), `can_spare` |
 | `GET /plants/:id/replacements` | all | The nearest copy that each household can spare, for the 20 with the fewest links between. `via` lists the plants from that one back to this |
+| `POST /plants/:id/requests` | member | Asks for a piece: `label` for the new pot, `origin?` (`cutting`, or `division`). It's refused with the first of `own_plant`, `not_spare`, `already_asked` and `too_many_requests` that applies |
+| `PUT /requests/:id/status` | its giver or asker | `status`. The giver sends `promised` while it's `asked`, or `declined` while it's open (`asked` or `promised`). The asker sends `cancelled` while it's open, or `received` once it's `promised`, which records a `rooting` plant and sets `new_plant_id`. A repeat changes nothing, and any other move gets `wrong_status` |
+| `GET /requests`, `/requests/:id` | all | Filters: `giver_id`, `asker_id`, `plant_id`, `status` (those five, or `lapsed`) |
 | `PUT /plants/:id/identification` | expert | `name`, `note?` |
 | `DELETE /identifications/:id` | its author, organizer | Withdraws it |
-| `GET /lines`, `/lines/:id` | all | Its keepers, its identifications, and who uses which of its `names`. Filters: `safety` (`safe`, `at_risk`, `lost`), `has_clash` |
-| `GET /lines/:id/new-keepers` | all | For a line at risk, up to 10 households with room. First come those that haven't lost it before, then the keeper's neighbors, then those with the fewest plants |
+| `GET /lines`, `/lines/:id` | all | Its keepers, its `rescuers` (other households that have a rooting plant in it, or an open request for one of its plants), its identifications, and who uses which of its `names`. Filters: `safety` (`safe`, `at_risk`, `lost`), `has_clash`, `has_rescuers` |
+| `GET /lines/:id/new-keepers` | all | For a line at risk, up to 10 households with room that aren't rescuing it. First come those that haven't lost it before, then the keeper's neighbors, then those with the fewest plants |
 
-The lists of households, members, plants and lines come as `items`, up to `limit` (100) at a time. Pass a page's `next` as `after` to get the following one.
+The lists of households, members, plants, requests and lines come as `items`, up to `limit` (100) at a time. Pass a page's `next` as `after` to get the following one.
 
 ## How sure it is
 The numbers are those of the rules in NOTES.md.
@@ -68,21 +78,27 @@ The numbers are those of the rules in NOTES.md.
 - A line's report has just the identifications that were made of its own plants. So one reaches every copy, and never gets from a seedling to its parent or back. The line has a name exactly when it has some and they all agree (3).
 - Its `names` has each name once, with just the experts and the living plants that use it. It's flagged exactly when there are two or more, so if it has a name and no flag, no living plant goes by another (4).
 - Its keepers are the households that have a living copy, each once. It's safe exactly when there are two or more, and lost exactly when there are none (5). A plant is shown with the safety, the name and the flag of the report for its `line_id`.
-- Keepers are suggested only for a line at risk. They're at most 10 different households of those given, each with room and no living copy, in the order that Routes describes. No other such household is missing, unless 10 that are at least as likely are suggested. `spare_plant_ids` has just the living copies that can be spared (2, 6).
+- A plant whose status is `rooting` is never a replacement, and makes no keeper and no clash (12). That it keeps that status until its household says otherwise is only tested.
+- A line's rescuers are just the households that aren't its keepers, and have a rooting plant in it or are among those given as asking for one of its plants. Each is listed once, in ascending order. Finding who is asking is only tested.
+- The rule for a request's new status accepts it just from the household and at the stages that Routes gives, so never once it's closed (13). That the route saves only what the rule accepts is only tested. One call records at most one plant, and only when the asker sends `received` for a request that it found promised (11). What happens across calls is left to the database and the tests.
+- Keepers are suggested only for a line at risk. They're at most 10 different households of those given, each with room, no living copy and no part in its rescue, in the order that Routes describes. No other such household is missing, unless 10 that are at least as likely are suggested. `spare_plant_ids` has just the living copies that can be spared (2, 6).
 
 **Where the proofs stop.** They don't see what a SQL statement returns, or the JSON that's sent, and they say nothing of a call that panics or runs out of time. They suppose that ids are unique and that no plant is its own ancestor, which the database checks. They take as given which spellings are one name or one neighborhood, and each household's count of living plants. They allow a report to repeat an identification, or a list of plant ids to repeat one. They leave out which household's contact is sent with a replacement, and how ties between suggestions are broken.
 
 **Checked by the database on every write,** and not proved:
 - A cutting or a division is in its parent's line, and any other plant founds its own. So the rows with one `line_id` are all that a walk needs.
 - No plant is its own ancestor, whether it's new or corrected.
-- A plant is alive, dead or departed, and only a living one can be spared.
-- A household that has left has no living plant and no room, and only such a household has departed plants (8).
+- A plant is rooting, alive, dead or departed, and only a living one can be spared. One that's stored as not having rooted can't be alive (12).
+- A household that has left has no living or rooting plant, no open request and no room, and only such a household has departed plants (8).
+- A request names a new plant exactly if it's received, and no two name the same one. It's only received after being promised, and never changes once it's closed (11, 13).
+- A household has at most one open request for a plant.
 
-**Only tested:** loading the rows and sending the replies, which spellings are one name, what each write saves, the lists' filters, who may change what (7) and until when (9), who sees a contact (10), which texts are blank, the limits on what one member can store, that no reply depends on another member's token, and requests that race or repeat.
-- src/model.tests compares the whole server with a plain model, on fixed and generated histories of plants, identifications, experts, departures and the organizer's corrections. They have up to 25 households, which overflow the lists of 20 and 10. A plain `stet test` generates only a few, so run it with `--thorough` after a change to the SQL.
+**Only tested:** loading the rows and sending the replies, which spellings are one name, what each write saves, when asking is refused, what a death lapses, the lists' filters, who may change what (7) and until when (9), who sees a contact (10), which texts are blank, the limits on what one member can store, that no reply depends on another member's token, and calls that race or repeat.
+- src/model.tests compares the whole server with a plain model, on fixed and generated histories of plants, requests, rooting, identifications, experts, departures and the organizer's corrections. They have up to 25 households, which overflow the lists of 20 and 10. A plain `stet test` generates only a few, so run it with `--thorough` after a change to the SQL.
 - src/access.tests tries every route, including new ones, as each kind of caller and as people who have left, or who lose access while their request is arriving.
 - test/large_exchange.py runs the built program on 100,000 plants. With all of them in one line, a read takes about a second, even once an expert has stored all that they can, and a correction that moves them all takes 8 to 15 seconds.
 - test/departures.py has the organizer make that correction, and shows that a household's return waits for one that's under way.
+- test/rescues.py runs it on 100,000 open requests. Reads take under a second, and a departure that lapses them all about 3 seconds.
 
 **Where size tells,** as measured by hand:
 - A read gets 507 if its lines have more text than fits in its memory. That takes 25,000 identifications with the largest notes, or 100,000 plants with different names of the largest kind. `GET /lines` loads 100 lines at a time whatever its `limit`, so one such line can fail the pages around it.
