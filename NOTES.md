@@ -1,11 +1,11 @@
 # Notes
 
 ## Open questions
-- **Should a rescue that has stalled stop counting?** A request that's never answered, or a piece that nobody reports on, keeps its household a rescuer for good. So its line stays out of `GET /lines?has_rescuers=false`, though nobody may be saving it. Today nothing expires, and only those households can end it, short of a departure.
+- **Should a different plant be able to make good a loss?** The ticket for `replaces_id` asks only for a dead plant of the asker's household, but the brief and rule 1 say that a replacement is always a copy. Today rule 1 wins. A `replaces_id` from another line than the plant that's asked for gets 400, and `replaced_by` passes over a piece while a correction has it in another line than the lost plant. So a loss that a seedling or another variety has filled still shows `null`.
 
 ## Rules that must always hold
 A *line* is a plant and all of its copies: whatever is joined to it by cuttings and divisions alone.
-1. A replacement is the same plant as the one I lost: only cuttings and divisions lie between them.
+1. A replacement is the same plant as the one I lost: only cuttings and divisions lie between them. That goes for one that I'm offered, and for one that's shown as `replaced_by`.
 2. If somebody can spare a piece of a living copy, I'm told, even if every plant between ours has died. I'm never sent after a dead plant, or one that can't be spared.
 3. An expert's identification reaches every copy, and never crosses a sowing in either direction.
 4. Copies that go by different names are flagged, and no name wins silently.
@@ -18,6 +18,8 @@ A *line* is a plant and all of its copies: whatever is joined to it by cuttings 
 11. Each received request has made exactly one plant, and only after the giver promised it, however calls race or repeat. No other request has made any.
 12. A rooting piece never makes a line safe, and is never offered as a replacement, until its household says that it has rooted.
 13. A closed request never reopens.
+14. Only a dead plant shows a replacement, and that's always a living plant of its own household.
+15. Naming a lost plant in a request changes no plant's parent, and no line's safety, rescuers or names.
 
 ## Other rules
 - A line is at risk when exactly one household keeps it alive. Two or more make it safe, and with none it's lost.
@@ -33,8 +35,11 @@ A *line* is a plant and all of its copies: whatever is joined to it by cuttings 
 - A rooting plant counts as living nowhere: not in `living_plants`, nor among a suggested keeper's plants, and its variety can't clash. Undoing its death or its household's departure makes it `rooting` again. A plant that has rooted never goes back.
 - A rooting plant stays `rooting` when its origin is corrected, even to a sowing. A household whose piece died before it rooted has lost that line before, when keepers are suggested.
 - A request is open while it's `asked` or `promised`. It lapses when either household leaves. A plant's death lapses only its `asked` requests, since a promised piece may already be cut. Clearing `can_spare` changes none, so the giver can still promise.
+- Nothing expires. A rescuer stays one however long its request or its rooting plant has stalled, since the lists of those show whom to remind.
+- A request's `replaces_id` is checked only when it's made, and never changes. The request is answered, received and lapsed as any other, even if the lost plant's death is undone or a correction parts the two lines. Several requests may name one lost plant.
+- A replacement's own replacement isn't passed back to the first plant. A cutting that's recorded without a request replaces nothing.
 - A request follows its plant into another line. Receiving copies the variety that the plant has then, unless that's blank. Correcting the new plant later doesn't change the request.
-- A bad body gets 400 before a request or its plant is looked up, so before a 404 or the wrong household's 403.
+- A bad body gets 400 before a request or its plant is looked up, so before a 404 or the wrong household's 403. That includes a `replaces_id` that isn't an integer.
 - Replacements can be asked for while the plant is still alive. The household's own other pots are offered like anyone's, if they're marked as spare.
 - Two names are the same if they differ only in case, spacing, quotation marks (including `` ` `` and `´`) or invisible characters, so "TuscanBlue" is "Tuscan Blue". A hybrid's × counts as the letter x. Names are shown as they were typed. Accents count, and synonyms aren't known, so "Arp" clashes with "Salvia rosmarinus 'Arp'".
 - A label, a contact, a neighborhood or a name of any kind is blank, and is refused, if it has nothing but spaces and invisible characters. Here those include control characters and the empty Braille cell. Blank text that's already stored is shown as it is, and the other fields can still be edited.
