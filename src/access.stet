@@ -284,7 +284,7 @@ pub type RequestId = Id<Requests>
 
 Requests is tables.Shared {
   name = "request"
-  fixed = ["plant_id", "giver_id", "asker_id", "label", "origin"]
+  fixed = ["plant_id", "giver_id", "asker_id", "label", "origin", "replaces_id"]
 }
 
 pub Requests is row_ids.Table {

@@ -29,7 +29,9 @@ fn set_up(name: Str) -> Customer {
   outsider = join("{name}-outsider")
   _ = outsider.get_promise(neighbor, neighbor.grow("acquired", more: spare))
   mint = neighbor.grow("acquired", more: spare)
-  _ = member.answer(member.ask(mint), "cancelled")
+  lost_mint = member.grow("cutting", mint)
+  member.lose(lost_mint)
+  _ = member.answer(member.request_to_replace(mint, lost_mint).int_at("id"), "cancelled")
   _ = member.request(mint, `{"label":"Mint","origin":"division"}`)
   _ = neighbor.grow("acquired", more: spare)
   for list in ["/households", "/members", "/plants", "/lines", "/requests"] {

@@ -216,5 +216,6 @@ pub Migrations is db.Schema {
             or (select has_left from household where id = request.asker_id))
         """,
     ),
+    db.step("add_replaces_id", "alter table request add replaces_id bigint references plant"),
   ]
 }

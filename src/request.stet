@@ -17,6 +17,7 @@ pub data Request is Row {
   origin: Origin,
   status: Status,
   new_plant_id: PlantId?,
+  replaces_id: PlantId?,  // The asker's lost plant, which the piece is to replace.
 }
 
 pub Request is Json { writes_null = true }

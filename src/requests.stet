@@ -23,7 +23,24 @@ pub fn add_routes(edit router: http.Router<access.Bearer>) {
 const max_requests_per_household = 5000
 
 type Piece = Origin where it.makes_a_copy, "must be cutting or division"
-data NewRequest is Json { label: Name, origin: Piece = :cutting }
+data NewRequest is Json { label: Name, origin: Piece = :cutting, replaces_id: PlantId? = none }
+
+// A replacement is the same plant as the one that was lost, so the piece has to come from its line.
+fn check_can_replace(member: Member, edit tx: Tx, lost_id: PlantId, source: Plant) {
+  lost = error.check_field(
+    "replaces_id",
+    tx.find<Plant>(access.own_plants(member), lost_id),
+    "isn't a plant of your household's",
+  )
+
+  if lost.status is not :dead {
+    fail error.with_field(error.bad_request("isn't dead"), "replaces_id")
+  }
+
+  if lost.line_id != source.line_id {
+    fail error.with_field(error.bad_request("isn't a copy of the plant asked for"), "replaces_id")
+  }
+}
 
 fn ask(member: Member, edit tx: Tx, id: PlantId, new: NewRequest) -> Created<Request> {
   plant = error.found(tx.find<Plant>(access.plants(), id))
@@ -47,9 +64,11 @@ fn ask(member: Member, edit tx: Tx, id: PlantId, new: NewRequest) -> Created<Req
     )
   }
 
+  if new.replaces_id is some(lost_id) { check_can_replace(member, edit tx, lost_id, plant) }
   Created(row.required(tx.execute_one<Request>("""
-    insert into {made} (plant_id, giver_id, asker_id, label, origin)
-    values ({id}, {plant.household_id}, {member.household_id}, {new.label}, {new.origin})
+    insert into {made} (plant_id, giver_id, asker_id, label, origin, replaces_id)
+    values ({id}, {plant.household_id}, {member.household_id}, {new.label}, {new.origin},
+      {new.replaces_id})
     returning *
     """)))
 }

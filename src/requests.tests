@@ -21,7 +21,7 @@ test "a member asks for a piece, and anyone who is signed in can read the reques
     expect asked.status() == 201 and look_up("/plants").body == plants_before
     expect asked.body
       == `{"id":1,"plant_id":1,"giver_id":2,"asker_id":1,"label":"Second try",`
-        + `"origin":"cutting","status":"asked","new_plant_id":null}`
+        + `"origin":"cutting","status":"asked","new_plant_id":null,"replaces_id":null}`
     for reader in [galli.client, organizer()] {
       expect reader.get("/requests/1").body == asked.body
     }
@@ -103,6 +103,7 @@ test "a household's last request goes to one plant, even if several are asked fo
     expect refused.map(reply => conflict_in(reply)) == ["too_many_requests", "too_many_requests"]
     won = replies.first_where(reply => reply.status() == 201) else panic("one wasn't refused")
     expect conflict_in(rossi.request(won.int_at("plant_id"))) == "already_asked"
+    expect conflict_in(rossi.request_to_replace(a, 99)) == "too_many_requests"
     expect galli.request(a).status() == 201
   })
 }

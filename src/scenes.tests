@@ -84,6 +84,11 @@ pub fn Person.request(self, plant_id: Int, body: Str = `{"label":"Second try"}`)
   @client.post("/plants/{plant_id}/requests", body)
 }
 
+pub fn Person.request_to_replace(self, plant_id: Int, lost_id: Int?) -> Reply {
+  body = json.object().put("label", "Second try").put("replaces_id", lost_id).finish()
+  @request(plant_id, body)
+}
+
 // Asks for a piece, and returns the request's id.
 pub fn Person.ask(self, plant_id: Int) -> Int { @request(plant_id).int_at("id") }
 
