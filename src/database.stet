@@ -217,5 +217,12 @@ pub Migrations is db.Schema {
         """,
     ),
     db.step("add_replaces_id", "alter table request add replaces_id bigint references plant"),
+    db.step(
+      "index_requests_by_lost_plant",
+      """
+        create index concurrently if not exists request_by_lost_plant on request (replaces_id)
+        where replaces_id is not null
+        """,
+    ),
   ]
 }

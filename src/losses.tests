@@ -1,12 +1,13 @@
 // A lost plant, from the request that names it to the piece that replaces it.
 import keys
 import sql
+import tasks
 import server/db { Schema }
 import server/scenarios
 import server/test_db
 import ./database
 import ./main as server
-import ./scenes { Person, bad_field_in, conflict_in, join, look_up, spare, with_server }
+import ./scenes { Person, bad_field_in, conflict_in, ints_in, join, look_up, spare, with_server }
 
 with scenarios
 with keys.Keys, KeyChecks = scenes.fake_keys()
@@ -125,5 +126,160 @@ test "a request that was stored before this names no plant, and can be promised 
     expect look_up("/requests/1").json_at("replaces_id") == "null"
     expect conti.answer(1, "promised").status() == 200
     expect look_up("/plants/{rossi.receive(1)}").int_at("parent_id") == 1
+  })
+}
+
+// ## Showing its replacement
+
+// Asks for a piece of `source` to replace `lost`, which `giver` promises. Returns the request's id.
+fn Person.get_promise_for(self, lost: Int?, giver: Person, source: Int) -> Int {
+  id = @request_to_replace(source, lost).int_at("id")
+  expect giver.answer(id, "promised").status() == 200
+  id
+}
+
+// Goes on to receive and root the piece. Returns its id.
+fn Person.make_good(self, lost: Int?, giver: Person, source: Int) -> Int {
+  piece = @receive(@get_promise_for(lost, giver, source))
+  expect @root(piece).status() == 200
+  piece
+}
+
+// Expects these plants to show these replacements, and every other `null`, listed or read alone.
+fn expect_replaced(pairs: [(Int, Int)]) {
+  listed = look_up("/plants")
+  for at, id in ints_in(listed, "items", "id") {
+    expected = pairs.first_where(pair => pair.0 == id).map(pair => "{pair.1}") else "null"
+    expect listed.json_at("items.{at}.replaced_by") == expected
+    expect look_up("/plants/{id}").json_at("replaced_by") == expected
+  }
+}
+
+test "a lost plant shows its replacement once that has rooted, and other replies don't" {
+  with_server(() => {
+    Losses { rossi, conti, galli, a, d, g, .. } = Losses()
+    expect_replaced([])
+    n = rossi.receive(rossi.get_promise_for(d, conti, a))
+    expect look_up("/plants/{n}").int_at("parent_id") == a
+    expect_replaced([])
+    rooted = rossi.root(n)
+    expect_replaced([(d, n)])
+    expect galli.client.get("/plants/{d}").int_at("replaced_by") == n
+    expect look_up("/plants?status=dead").int_at("items.0.replaced_by") == n
+
+    offers = look_up("/plants/{d}/replacements")
+    expect ints_in(offers, "items", "plant.id") == [a, g]
+    for reply in [
+      rooted,
+      offers,
+      rossi.record("acquired"),
+      rossi.correct(d, "division", a),
+      rossi.client.patch("/plants/{d}", `{}`),
+      rossi.client.put("/plants/{d}/death", `{}`),
+      rossi.client.delete("/plants/{d}/death"),
+    ] {
+      expect reply.status() < 300 and not reply.contains("replaced_by")
+    }
+  })
+}
+
+test "a piece replaces nothing if its request named nothing" {
+  with_server(() => {
+    Losses { rossi, conti, galli, a, g, .. } = Losses()
+    with_null = `{"label":"Sprig","replaces_id":null}`
+    for (giver, asked) in [(conti, rossi.request(a)), (galli, rossi.request(g, with_null))] {
+      expect asked.status() == 201 and asked.json_at("replaces_id") == "null"
+      expect giver.answer(asked.int_at("id"), "promised").status() == 200
+      expect rossi.root(rossi.receive(asked.int_at("id"))).status() == 200
+    }
+
+    expect_replaced([])
+  })
+}
+
+test "of several replacements, the living one with the lowest id is shown" {
+  with_server(() => {
+    Losses { rossi, conti, galli, a, d, g, .. } = Losses()
+    (from_g, from_a) = (rossi.get_promise_for(d, galli, g), rossi.get_promise_for(d, conti, a))
+    (n1, n2) = (rossi.receive(from_a), rossi.receive(from_g))
+    _ = rossi.root(n2)
+    expect_replaced([(d, n2)])
+    _ = rossi.root(n1)
+    expect_replaced([(d, n1)])
+    rossi.lose(n1)
+    expect_replaced([(d, n2)])
+    rossi.lose(n2)
+    expect_replaced([])
+    rossi.revive(n2)
+    expect_replaced([(d, n2)])
+  })
+}
+
+test "two pieces that are asked for, received and rooted at once leave the lower id shown" {
+  with_server(() => {
+    Losses { rossi, conti, galli, a, d, g, .. } = Losses()
+    partner = scenes.join_household("Aldo", rossi.household_id)
+    pieces = tasks.map_index(2, at => {
+      if at == 0 { rossi.make_good(d, conti, a) } else { partner.make_good(d, galli, g) }
+    })
+
+    expect_replaced([(d, min(pieces[0], pieces[1]))])
+  })
+}
+
+test "a request goes on if the death is undone, and its piece is shown if the plant dies again" {
+  with_server(() => {
+    Losses { rossi, conti, a, d, .. } = Losses()
+    asked = rossi.request_to_replace(a, d)
+    id = asked.int_at("id")
+    rossi.revive(d)
+    expect look_up("/requests/{id}").body == asked.body and asked.text_at("status") == "asked"
+    expect conti.answer(id, "promised").status() == 200
+    n = rossi.receive(id)
+    expect rossi.root(n).status() == 200
+    expect_replaced([])
+    rossi.lose(d)
+    expect_replaced([(d, n)])
+  })
+}
+
+test "a replacement isn't shown while its household is away, and its own isn't passed back" {
+  with_server(() => {
+    Losses { rossi, conti, galli, a, d, g, .. } = Losses()
+    n = rossi.make_good(d, conti, a)
+    rossi.leave()
+    expect_replaced([])
+    rossi.come_back()
+    expect_replaced([(d, n)])
+    rossi.lose(n)
+    m = rossi.make_good(n, galli, g)
+    expect_replaced([(n, m)])
+  })
+}
+
+test "a piece isn't shown while a correction makes it a different plant from the lost one" {
+  with_server(() => {
+    Losses { rossi, conti, galli, a, d, g, .. } = Losses()
+    n1 = rossi.make_good(d, galli, g)
+    n2 = rossi.make_good(d, conti, a)
+    _ = galli.correct(g, "sowing", a)
+    expect_replaced([(d, n2)])
+    _ = rossi.correct(n2, "acquired")
+    expect_replaced([])
+    _ = rossi.correct(d, "cutting", g)
+    expect_replaced([(d, n1)])
+  })
+}
+
+test "a promised piece is still received after a correction has parted it from the lost plant" {
+  with_server(() => {
+    Losses { rossi, galli, a, d, g, .. } = Losses()
+    id = rossi.get_promise_for(d, galli, g)
+    _ = galli.correct(g, "sowing", a)
+    n = rossi.receive(id)
+    expect rossi.root(n).int_at("parent_id") == g
+    expect_replaced([])
+    _ = galli.correct(g, "cutting", a)
+    expect_replaced([(d, n)])
   })
 }

@@ -4,7 +4,8 @@
 // `add_routes` names has one group of routes. The rules about plants are pure functions, with their
 // claims: lineage.stet finds the copies, and offers.stet, naming.stet, safety.stet and
 // suggestions.stet each answer one question about them. reports.stet puts a line's answers
-// together, and request.stet says how a request for a piece may be answered.
+// together, request.stet says how a request for a piece may be answered, and successors.stet says
+// which piece has replaced a lost plant.
 
 import cores
 import keys

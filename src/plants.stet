@@ -16,6 +16,7 @@ import ./plant { Origin, Plant, Status, growing_status }
 import ./reports { Report }
 import ./request { Request }
 import ./safety { Safety }
+import ./successors { Successor, replacement_of }
 
 pub fn add_routes(edit router: http.Router<access.Bearer>) {
   router.change("POST /plants", add_plant)
@@ -124,7 +125,8 @@ pub fn add_piece(member: Member, edit tx: Tx, request: Request) -> PlantId {
 data LineSummary { safety: Safety, identified_as: Text?, has_clash: Bool }
 LineSummary is Json { writes_null = true }
 
-data PlantView is Json { plant: Flat<Plant>, line: LineSummary }
+data PlantView { plant: Flat<Plant>, line: LineSummary, replaced_by: PlantId? }
+PlantView is Json { writes_null = true }
 
 spec fn LineSummary.repeats(self, report: Report) -> Bool {
   @safety == report.safety
@@ -133,7 +135,7 @@ spec fn LineSummary.repeats(self, report: Report) -> Bool {
 }
 
 // `reports` has the line of each plant.
-fn with_their_lines(plants: [Plant], reports: [Report]) -> List<PlantView> {
+fn views_from(plants: [Plant], reports: [Report], successors: [Successor]) -> List<PlantView> {
   claim result.size == plants.size
   claim every at, view in result {
     view.plant == Flat(plants[at]) and any report in reports {
@@ -141,17 +143,32 @@ fn with_their_lines(plants: [Plant], reports: [Report]) -> List<PlantView> {
     }
   }
 
+  claim every at, view in result { view.replaced_by == replacement_of(plants[at], successors) }
+
   summaries = Map.of(reports, report => {
     Report { id, safety, identified_as, has_clash, .. } = report
     (id, LineSummary { safety, identified_as, has_clash })
   })
 
-  plants.map(plant => PlantView { plant: Flat(plant), line: summaries[plant.line_id] })
+  plants.map(plant => PlantView {
+    plant: Flat(plant),
+    line: summaries[plant.line_id],
+    replaced_by: replacement_of(plant, successors),
+  })
+}
+
+fn successors_of(edit tx: Tx, ids: [PlantId]) -> List<Successor> {
+  tx.all<Successor>("""
+    select plant.id, household_id, line_id, plant.status, replaces_id
+    from {access.requests()} join {access.plants()} on plant.id = request.new_plant_id
+    where replaces_id = any({ids})
+    """)
 }
 
 fn views_of(edit tx: Tx, plants: [Plant]) -> List<PlantView> {
   line_ids = Set.of(plants.map(plant => plant.line_id)).keys()
-  with_their_lines(plants, lines.reports_on(edit tx, line_ids))
+  reports = lines.reports_on(edit tx, line_ids)
+  views_from(plants, reports, successors_of(edit tx, plants.map(plant => plant.id)))
 }
 
 data Filter is http.Query {

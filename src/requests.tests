@@ -196,7 +196,8 @@ test "a piece has its parent's variety and line as they are when it's received, 
     expect look_up("/plants/{rossi.receive(id)}").body
       == `{"id":4,"household_id":1,"label":"Half","variety":"Gorizia","origin":"division",`
         + `"parent_id":1,"line_id":3,"started_on":"2027-03-02","status":"rooting","died_on":null,`
-        + `"can_spare":false,"line":{"safety":"at_risk","identified_as":"Arp","has_clash":true}}`
+        + `"can_spare":false,"line":{"safety":"at_risk","identified_as":"Arp","has_clash":true},`
+        + `"replaced_by":null}`
   })
 }
 

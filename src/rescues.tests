@@ -36,7 +36,8 @@ test "a household is a rescuer from its request until its piece has rooted" {
     expect look_up("/plants/{n}").body
       == `{"id":3,"household_id":1,"label":"Second try","variety":"Arp","origin":"cutting",`
         + `"parent_id":1,"line_id":1,"started_on":"2027-03-01","status":"rooting","died_on":null,`
-        + `"can_spare":false,"line":{"safety":"at_risk","identified_as":"Arp","has_clash":false}}`
+        + `"can_spare":false,"line":{"safety":"at_risk","identified_as":"Arp","has_clash":false},`
+        + `"replaced_by":null}`
     expect_line(a, "at_risk", [rossi])
     expect look_up("/lines/{a}").int_at("living_plants") == 1
     expect new_keepers_of(a) == [galli.household_id]
