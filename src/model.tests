@@ -36,7 +36,7 @@ type Piece = cutting | division
 type Answer = promised | declined | cancelled | received
 
 // A request, which may go on to be promised and then received.
-data Wish { by: Regular, pot: Pick, piece: Piece, gets_to: Progress }
+data Wish { by: Regular, pot: Pick, piece: Piece, gets_to: Progress, replaces: Pick? = none }
 type Progress = asked | promised | received
 
 type Change =
@@ -52,6 +52,7 @@ type Action =
   | grow(NewPot)
   | strike(NewPot)  // It's recorded as rooting.
   | ask(Wish)
+  | make_good(Pick, Pick)  // A pot dies, and a piece of a spare copy replaces it and roots.
   | answer(Pick, Answer, Regular?)  // With nobody named, the right household sends it.
   | bring(Regular, Outside, Word?)
   | change(Pick, Change)
@@ -99,7 +100,14 @@ data Pot {
 
 data Opinion { id: Int, expert: Int, pot: Int, word: Word }
 
-data Ask { home: Int, pot: Int, origin: Text, status: Text = "asked", new_pot: Int? = none }
+data Ask {
+  home: Int,
+  pot: Int,
+  origin: Text,
+  replaces: Int?,
+  status: Text = "asked",
+  new_pot: Int? = none,
+}
 
 fn Ask.is_open(self) -> Bool { @status == "asked" or @status == "promised" }
 
@@ -170,6 +178,13 @@ fn Model.rescuers_of(self, at: Int) -> List<Int> {
 
 fn Model.spares_in(self, at: Int) -> List<Int> {
   @copies_of(at).filter(other => @is_kept(other) and @pots[other].can_spare)
+}
+
+fn Model.replacement_of(self, lost: Int) -> Int? {
+  if not @pots[lost].is_dead { return none }
+  @copies_of(lost)
+    .filter(at => @is_kept(at) and @asks.any(ask => ask.new_pot == at and ask.replaces == lost))
+    .min()
 }
 
 // The pots from one copy to another: up to the nearest that both come from, and then down.
@@ -329,8 +344,13 @@ fn Model.change(edit self, by: Int?, at: Int, change: Change) {
 }
 
 // Returns true if the request was made.
-fn Model.ask(edit self, home: Int, pot: Int, piece: Piece) -> Bool {
-  body = json.object().put("label", "sprig").put("origin", piece.name).finish()
+fn Model.ask(edit self, home: Int, pot: Int, piece: Piece, replaces: Int?) -> Bool {
+  body = json.object()
+    .put("label", "sprig")
+    .put("origin", piece.name)
+    .put("replaces_id", replaces.map(lost => lost + 1))
+    .finish()
+
   reply = @homes[home].person.request(pot + 1, body)
   refusal: Str? = if @pots[pot].home == home {
     "own_plant"
@@ -343,8 +363,18 @@ fn Model.ask(edit self, home: Int, pot: Int, piece: Piece) -> Bool {
   }
 
   if reply.status() == 409 { expect refusal == reply.text_at("code") }
-  if not @expect_status(home, reply, if refusal is none { 201 } else { 409 }) { return false }
-  @asks.push(Ask { home, pot, origin: piece.name })
+  if reply.status() == 400 { expect reply.text_at("field") == "replaces_id" }
+  usual = if refusal is not none {
+    409
+  } else if replaces is some(lost)
+      and not (@pots[lost].is_dead and @pots[lost].home == home and @copies_of(pot).has(lost)) {
+    400
+  } else {
+    201
+  }
+
+  if not @expect_status(home, reply, usual) { return false }
+  @asks.push(Ask { home, pot, origin: piece.name, replaces })
   true
 }
 
@@ -380,6 +410,17 @@ fn Model.answer(edit self, at: Int, answer: Answer, by: Int? = none) {
     can_spare: false,
     has_roots: false,
   })
+}
+
+// By chance alone, few requests would name a pot that they can replace.
+fn Model.make_good(edit self, lost: Int, pick: Pick) {
+  home = @pots[lost].home
+  @change(home, lost, :lose)
+  spares = @spares_in(lost).filter(at => @pots[at].home != home)
+  if spares.is_empty() or not @ask(home, spares[pick % spares.size], :cutting, lost) { return }
+  @answer(@asks.size - 1, :promised)
+  @answer(@asks.size - 1, :received)
+  @change(home, @pots.size - 1, :root)
 }
 
 fn Model.identify(edit self, expert: Int, pot: Int, word: Word) {
@@ -432,10 +473,13 @@ fn Model.act(edit self, action: Action) {
         has_roots: action is :grow(_),
       })
     }
-    :ask(wish) => if @ask(Int(wish.by), wish.pot % @pots.size, wish.piece) {
+    :ask(wish) => {
+      replaces = wish.replaces.map(pick => pick % @pots.size)
+      if not @ask(Int(wish.by), wish.pot % @pots.size, wish.piece, replaces) { return }
       if wish.gets_to is not :asked { @answer(@asks.size - 1, :promised) }
       if wish.gets_to is :received { @answer(@asks.size - 1, :received) }
     }
+    :make_good(lost, pick) => @make_good(lost % @pots.size, pick)
     :answer(pick, answer, by) => if @asks.size > 0 {
       @answer(pick % @asks.size, answer, by.map(regular => Int(regular)))
     }
@@ -500,6 +544,7 @@ data Plant is Json {
   can_spare: Bool,
   line_id: Int,
   line: Summary,
+  replaced_by: Int?,
 }
 
 data Line is Json {
@@ -522,6 +567,7 @@ data Request is Json {
   origin: Text,
   status: Text,
   new_plant_id: Int?,
+  replaces_id: Int?,
 }
 
 data Suggestion is Json {
@@ -566,6 +612,7 @@ fn Model.expect_plants(self) {
         identified_as: @identified_as(at),
         has_clash: @has_clash(at),
       },
+      replaced_by: @replacement_of(at).map(piece => piece + 1),
     }
   }
 }
@@ -581,6 +628,7 @@ fn Model.expect_requests(self) {
       origin: ask.origin,
       status: ask.status,
       new_plant_id: ask.new_pot.map(pot => pot + 1),
+      replaces_id: ask.replaces.map(pot => pot + 1),
     }
   })
 }
@@ -684,7 +732,8 @@ test "the server agrees with a plain list of pots" (story: Story) {
       for newcomer in crowd { model.welcome(newcomer) }
     }
 
-    for wish in story.first_wishes { model.act(:ask(wish)) }
+    // These name no lost pot, since none has died yet and they'd all be refused.
+    for wish in story.first_wishes { model.act(:ask(Wish { ..wish, replaces: none })) }
     for action in story.then {
       model.expect_plants()
       model.act(action)
@@ -694,7 +743,7 @@ test "the server agrees with a plain list of pots" (story: Story) {
   })
 }
 
-// A plain `stet test` generates only a few histories, so these two have every kind of action.
+// A plain `stet test` generates only a few histories, so these three have every kind of action.
 const eventful: List<Action> = [
   :grow(NewPot { by: :bruno, link: :cutting, parent: 0, variety: :arp, can_spare: true }),
   :grow(NewPot { by: :carla, link: :division, parent: 1, variety: :quoted_arp, can_spare: true }),
@@ -773,9 +822,31 @@ const rescues: List<Action> = [
   :change(3, :detach(:acquired)),
 ]
 
+const losses: List<Action> = [
+  :change(0, :rename(:arp)),
+  :grow(NewPot { by: :bruno, link: :cutting, parent: 0, variety: :gorizia, can_spare: false }),
+  :grow(NewPot { by: :carla, link: :cutting, parent: 0, variety: none, can_spare: true }),
+  :grow(NewPot { by: :anna, link: :sowing, parent: 0, variety: none, can_spare: true }),
+  :ask(Wish { by: :bruno, pot: 0, piece: :cutting, gets_to: :asked, replaces: 1 }),
+  :change(1, :lose),
+  :ask(Wish { by: :carla, pot: 0, piece: :cutting, gets_to: :asked, replaces: 1 }),
+  :ask(Wish { by: :bruno, pot: 3, piece: :cutting, gets_to: :asked, replaces: 1 }),
+  :ask(Wish { by: :bruno, pot: 2, piece: :division, gets_to: :received, replaces: 1 }),
+  :make_good(1, 0),
+  :change(0, :root),
+  :change(2, :correct(:sowing, 0)),
+  :change(2, :correct(:cutting, 0)),
+  :make_good(4, 0),
+  :leave_or_return(:bruno),
+  :step_in(1, :detach(:acquired)),
+  :leave_or_return(:bruno),
+  :change(1, :correct(:cutting, 2)),
+  :change(0, :revive),
+]
+
 test "the server agrees with it after each kind of action" {
   set_time_limit(5m)
-  actions = if each(false, true) { rescues } else { eventful }
+  actions = [eventful, rescues, losses][each(0..3)]
   with_server(() => {
     var model = Model.start()
     for action in actions {
