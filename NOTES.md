@@ -37,6 +37,7 @@ A *line* is a plant and all of its copies: whatever is joined to it by cuttings 
 - A request is open while it's `asked` or `promised`. It lapses when either household leaves. A plant's death lapses only its `asked` requests, since a promised piece may already be cut. Clearing `can_spare` changes none, so the giver can still promise.
 - Nothing expires. A rescuer stays one however long its request or its rooting plant has stalled, since the lists of those show whom to remind.
 - A request's `replaces_id` is checked only when it's made, and never changes. The request is answered, received and lapsed as any other, even if the lost plant's death is undone or a correction parts the two lines. Several requests may name one lost plant.
+- A write that's repeated with its `Idempotency-Key` gets its first reply. So for a day after the upgrade, one that was first sent before it shows its request without `replaces_id`.
 - A replacement's own replacement isn't passed back to the first plant. A cutting that's recorded without a request replaces nothing.
 - A request follows its plant into another line. Receiving copies the variety that the plant has then, unless that's blank. Correcting the new plant later doesn't change the request.
 - A bad body gets 400 before a request or its plant is looked up, so before a 404 or the wrong household's 403. That includes a `replaces_id` that isn't an integer.

@@ -1,6 +1,6 @@
 # Balcony Cutting Exchange
 
-An HTTP service on Postgres that follows herb cuttings from balcony to balcony. Members record cuttings, divisions, sowings and deaths. It finds a living copy of a lost plant, follows a request for a piece until that has rooted, carries an expert's identification across all the copies, flags clashing names, and suggests new keepers for lines that are down to one household.
+An HTTP service on Postgres that follows herb cuttings from balcony to balcony. Members record cuttings, divisions, sowings and deaths. It finds a living copy of a lost plant, follows a request for a piece until that has rooted, shows which losses have been made good, carries an expert's identification across all the copies, flags clashing names, and suggests new keepers for lines that are down to one household.
 
 A *line* is a plant and everything that's joined to it by cuttings and divisions. A seedling founds a new one. A line's id is its founder's, and every plant shows it as `line_id`.
 
@@ -32,11 +32,12 @@ With the same ORGANIZER_TOKEN in another shell, and an empty database:
     api $anna PATCH /households/1 --json '{"has_room":true}'
     api $anna GET /lines/1/new-keepers       # the Rossi household
 
-    api $anna POST /plants/2/requests --json '{"label":"Second try"}'
+    api $anna POST /plants/2/requests --json '{"label":"Second try","replaces_id":1}'
     api $bruno PUT /requests/1/status --json '{"status":"promised"}'
     api $anna PUT /requests/1/status --json '{"status":"received"}'
     api $anna GET /lines/1                   # Still at risk, with Rossi as its rescuer
     api $anna PUT /plants/3/rooted           # Now it's safe
+    api $anna GET '/plants?status=dead'      # Her rosemary is `replaced_by` plant 3
 
 ## Routes
 Every route but `GET /healthz` takes a bearer token, and whoever has one may read everything, except that a member gets `null` as the `contact` of a household that has left. Bodies are JSON, and `?` marks an optional field. A PATCH takes just the fields to change. An error is `{"error": …}`, sometimes with a `code` or a `field`. A write that's repeated with the same `Idempotency-Key` header is done once, except for issuing a token. NOTES.md has the limits on what one member can store.
@@ -56,11 +57,11 @@ Every route but `GET /healthz` takes a bearer token, and whoever has one may rea
 | `PUT /plants/:id/rooted` | its household | Makes a `rooting` plant `alive`. It takes no body |
 | `PUT`, `DELETE /plants/:id/death` | its household | Records a death, with `died_on?` (today), or undoes it. A death lapses the plant's `asked` requests |
 | `PUT /plants/:id/origin` | its household, or the organizer while that's away | Corrects `origin` and `parent_id?`, which may split a line or join two |
-| `GET /plants`, `/plants/:id` | all | Each with its line's `safety`, `identified_as` and `has_clash`. Filters: `household_id`, `line_id`, `parent_id`, `status` (`rooting`, `alive`, `dead`, `departed`), `can_spare` |
+| `GET /plants`, `/plants/:id` | all | Each with its line's `safety`, `identified_as` and `has_clash`, and with `replaced_by`. For a dead plant, that's the lowest id among the living plants of its line whose requests named it. Otherwise, or with no such plant, it's `null`. Filters: `household_id`, `line_id`, `parent_id`, `status` (`rooting`, `alive`, `dead`, `departed`), `can_spare` |
 | `GET /plants/:id/replacements` | all | The nearest copy that each household can spare, for the 20 with the fewest links between. `via` lists the plants from that one back to this |
-| `POST /plants/:id/requests` | member | Asks for a piece: `label` for the new pot, `origin?` (`cutting`, or `division`). It's refused with the first of `own_plant`, `not_spare`, `already_asked` and `too_many_requests` that applies |
+| `POST /plants/:id/requests` | member | Asks for a piece: `label` for the new pot, `origin?` (`cutting`, or `division`), `replaces_id?` (the lost plant that it's to replace). It's refused with the first of `own_plant`, `not_spare`, `already_asked` and `too_many_requests` that applies. After those, `replaces_id` gets 400 unless it's a dead plant of the asker's household, in the same line |
 | `PUT /requests/:id/status` | its giver or asker | `status`. The giver sends `promised` while it's `asked`, or `declined` while it's open (`asked` or `promised`). The asker sends `cancelled` while it's open, or `received` once it's `promised`, which records a `rooting` plant and sets `new_plant_id`. A repeat changes nothing, and any other move gets `wrong_status` |
-| `GET /requests`, `/requests/:id` | all | Filters: `giver_id`, `asker_id`, `plant_id`, `status` (those five, or `lapsed`) |
+| `GET /requests`, `/requests/:id` | all | Each with its `replaces_id`, or `null`. Filters: `giver_id`, `asker_id`, `plant_id`, `status` (those five, or `lapsed`) |
 | `PUT /plants/:id/identification` | expert | `name`, `note?` |
 | `DELETE /identifications/:id` | its author, organizer | Withdraws it |
 | `GET /lines`, `/lines/:id` | all | Its keepers, its `rescuers` (other households that have a rooting plant in it, or an open request for one of its plants), its identifications, and who uses which of its `names`. Filters: `safety` (`safe`, `at_risk`, `lost`), `has_clash`, `has_rescuers` |
@@ -73,7 +74,7 @@ The numbers are those of the rules in NOTES.md.
 
 **Proved,** of the functions that work out each answer from the rows that they're given:
 - A line has just the plants that chains of cuttings and divisions reach, each once. It never has a seedling together with its parent, another seedling or an acquired plant.
-- A replacement is alive, can be spared, and is joined to the plant that was asked about by such a chain, which is its `via` and crosses no sowing (1, 2).
+- A replacement that's offered is alive, can be spared, and is joined to the plant that was asked about by such a chain, which is its `via` and crosses no sowing (1, 2).
 - At most 20 are offered, from different households, nearest first. Each is its household's nearest. No household with such a copy is missing, however many dead plants lie between, unless 20 that are at least as near are offered (2).
 - A line's report has just the identifications that were made of its own plants. So one reaches every copy, and never gets from a seedling to its parent or back. The line has a name exactly when it has some and they all agree (3).
 - Its `names` has each name once, with just the experts and the living plants that use it. It's flagged exactly when there are two or more, so if it has a name and no flag, no living plant goes by another (4).
@@ -81,6 +82,7 @@ The numbers are those of the rules in NOTES.md.
 - A plant whose status is `rooting` is never a replacement, and makes no keeper and no clash (12). That it keeps that status until its household says otherwise is only tested.
 - A line's rescuers are just the households that aren't its keepers, and have a rooting plant in it or are among those given as asking for one of its plants. Each is listed once, in ascending order. Finding who is asking is only tested.
 - The rule for a request's new status accepts it just from the household and at the stages that Routes gives, so never once it's closed (13). That the route saves only what the rule accepts is only tested. One call records at most one plant, and only when the asker sends `received` for a request that it found promised (11). What happens across calls is left to the database and the tests.
+- A plant shows a `replaced_by` exactly when it's dead, and one of the pieces given as replacing it is alive, in its household and has its `line_id`. It's the lowest id of those (1, 14). Finding the pieces whose requests named it is only tested.
 - Keepers are suggested only for a line at risk. They're at most 10 different households of those given, each with room, no living copy and no part in its rescue, in the order that Routes describes. No other such household is missing, unless 10 that are at least as likely are suggested. `spare_plant_ids` has just the living copies that can be spared (2, 6).
 
 **Where the proofs stop.** They don't see what a SQL statement returns, or the JSON that's sent, and they say nothing of a call that panics or runs out of time. They suppose that ids are unique and that no plant is its own ancestor, which the database checks. They take as given which spellings are one name or one neighborhood, and each household's count of living plants. They allow a report to repeat an identification, or a list of plant ids to repeat one. They leave out which household's contact is sent with a replacement, and how ties between suggestions are broken.
@@ -93,12 +95,13 @@ The numbers are those of the rules in NOTES.md.
 - A request names a new plant exactly if it's received, and no two name the same one. It's only received after being promised, and never changes once it's closed (11, 13).
 - A household has at most one open request for a plant.
 
-**Only tested:** loading the rows and sending the replies, which spellings are one name, what each write saves, when asking is refused, what a death lapses, the lists' filters, who may change what (7) and until when (9), who sees a contact (10), which texts are blank, the limits on what one member can store, that no reply depends on another member's token, and calls that race or repeat.
-- src/model.tests compares the whole server with a plain model, on fixed and generated histories of plants, requests, rooting, identifications, experts, departures and the organizer's corrections. They have up to 25 households, which overflow the lists of 20 and 10. A plain `stet test` generates only a few, so run it with `--thorough` after a change to the SQL.
+**Only tested:** loading the rows and sending the replies, which spellings are one name, what each write saves, when asking is refused, that a request keeps its `replaces_id`, that naming a lost plant changes no parent and no line (15), what a death lapses, the lists' filters, who may change what (7) and until when (9), who sees a contact (10), which texts are blank, the limits on what one member can store, that no reply depends on another member's token, and calls that race or repeat.
+- src/model.tests compares the whole server with a plain model, on fixed and generated histories of plants, requests, rooting, losses made good, identifications, experts, departures and the organizer's corrections. They have up to 25 households, which overflow the lists of 20 and 10. A plain `stet test` generates only a few, so run it with `--thorough` after a change to the SQL.
 - src/access.tests tries every route, including new ones, as each kind of caller and as people who have left, or who lose access while their request is arriving.
 - test/large_exchange.py runs the built program on 100,000 plants. With all of them in one line, a read takes about a second, even once an expert has stored all that they can, and a correction that moves them all takes 8 to 15 seconds.
 - test/departures.py has the organizer make that correction, and shows that a household's return waits for one that's under way.
 - test/rescues.py runs it on 100,000 open requests. Reads take under a second, and a departure that lapses them all about 3 seconds.
+- test/losses.py runs it on a page of 100 dead plants that have 99,899 replacements, all in one line. Reading that takes about a second.
 
 **Where size tells,** as measured by hand:
 - A read gets 507 if its lines have more text than fits in its memory. That takes 25,000 identifications with the largest notes, or 100,000 plants with different names of the largest kind. `GET /lines` loads 100 lines at a time whatever its `limit`, so one such line can fail the pages around it.
