@@ -72,20 +72,38 @@ The lists of households, members, plants, requests and lines come as `items`, up
 ## How sure it is
 The numbers are those of the rules in NOTES.md.
 
-**Proved,** of the functions that work out each answer from the rows that they're given:
-- A line has just the plants that chains of cuttings and divisions reach, each once. It never has a seedling together with its parent, another seedling or an acquired plant.
-- A replacement that's offered is alive, can be spared, and is joined to the plant that was asked about by such a chain, which is its `via` and crosses no sowing (1, 2).
-- At most 20 are offered, from different households, nearest first. Each is its household's nearest. No household with such a copy is missing, however many dead plants lie between, unless 20 that are at least as near are offered (2).
-- A line's report has just the identifications that were made of its own plants. So one reaches every copy, and never gets from a seedling to its parent or back. The line has a name exactly when it has some and they all agree (3).
-- Its `names` has each name once, with just the experts and the living plants that use it. It's flagged exactly when there are two or more, so if it has a name and no flag, no living plant goes by another (4).
-- Its keepers are the households that have a living copy, each once. It's safe exactly when there are two or more, and lost exactly when there are none (5). A plant is shown with the safety, the name and the flag of the report for its `line_id`.
-- A plant whose status is `rooting` is never a replacement, and makes no keeper and no clash (12). That it keeps that status until its household says otherwise is only tested.
-- A line's rescuers are just the households that aren't its keepers, and have a rooting plant in it or are among those given as asking for one of its plants. Each is listed once, in ascending order. Finding who is asking is only tested.
-- The rule for a request's new status accepts it just from the household and at the stages that Routes gives, so never once it's closed (13). That the route saves only what the rule accepts is only tested. One call records at most one plant, and only when the asker sends `received` for a request that it found promised (11). What happens across calls is left to the database and the tests.
-- A plant shows a `replaced_by` exactly when it's dead, and one of the pieces given as replacing it is alive, in its household and has its `line_id`. It's the lowest id of those (1, 14). Finding the pieces whose requests named it is only tested.
-- Keepers are suggested only for a line at risk. They're at most 10 different households of those given, each with room, no living copy and no part in its rescue, in the order that Routes describes. No other such household is missing, unless 10 that are at least as likely are suggested. `spare_plant_ids` has just the living copies that can be spared (2, 6).
+**Proved.** Each answer is worked out from rows of the database, and the proofs are about that step alone. Finding the right rows, handing each line its own, saving changes and sending the reply are only tested.
 
-**Where the proofs stop.** They don't see what a SQL statement returns, or the JSON that's sent, and they say nothing of a call that panics or runs out of time. They suppose that ids are unique and that no plant is its own ancestor, which the database checks. They take as given which spellings are one name or one neighborhood, and each household's count of living plants. They allow a report to repeat an identification, or a list of plant ids to repeat one. They leave out which household's contact is sent with a replacement, and how ties between suggestions are broken.
+*Lines*
+- A line has just the plants that cuttings and divisions join, each once. It never has a seedling together with its parent, another seedling or an acquired plant.
+- Its keepers are the households that have a living copy, each counted once. It's safe with two or more, at risk with one, and lost with none (5).
+- Its rescuers are the other households that have a rooting plant in it, or are asking for one of its plants. Each is listed once, in order of id.
+- A `rooting` plant makes no keeper and no clash, and is never a replacement (12). That it stays `rooting` until its household says otherwise is only tested.
+- Each plant is shown with its line's safety, name and flag.
+
+*Names*
+- An identification reaches every copy, and never passes between a seedling and its parent. A line has a name exactly when it has identifications and they all agree (3).
+- `names` lists each name once, with just the experts and the living plants that use it. A line is flagged exactly when it has two or more (4).
+
+*Replacements*
+- A plant that's offered is alive and can be spared. Only cuttings and divisions lie between it and the lost plant, and `via` lists those steps (1, 2).
+- Each household is offered once, with its nearest such copy, and the nearest come first. The list stops at 20. Until it's full no such household is left out, however many dead plants lie between, and one that's left out is never nearer than one that's listed (2).
+- Only a dead plant shows a `replaced_by`. That's the lowest id among the pieces that were requested to replace it and are alive, in its household and with its `line_id`. It's `null` only if there's no such piece (14). That the same `line_id` means a copy (1) is checked by the database.
+
+*New keepers*
+- They're suggested only for a line at risk. Each has room, and is neither keeping the line nor rescuing it (6).
+- Each is listed once, in the order that Routes gives. The list stops at 10. Until it's full nobody who qualifies is left out, and one who's left out never ranks above one who's listed.
+- `spare_plant_ids` has just the living copies that can be spared (2).
+
+*Requests*
+- The rule for answering accepts a status just from the household, and at the stages, that Routes gives. So it never reopens a closed request (13). That the route obeys the rule is only tested.
+- One answer records at most one plant, and only when the asker sends `received` for a promised request. The rest of rule 11, that each received request has exactly one however calls race or repeat, is left to the database and the tests.
+
+**Where the proofs stop.**
+- They don't say which spellings are one name or one neighborhood. REVIEWS.md has some that look the same and still clash.
+- They go by a plant's stored status, and never ask whether its household has left. They also suppose that ids are unique and that no plant is its own ancestor. The database checks all three.
+- They leave out which household's contact is sent with a replacement, each household's count of living plants, and how ties between suggestions are broken. They allow a report to repeat an identification, or a list of plant ids to repeat one.
+- They say nothing of a call that panics or runs out of time.
 
 **Checked by the database on every write,** and not proved:
 - A cutting or a division is in its parent's line, and any other plant founds its own. So the rows with one `line_id` are all that a walk needs.
