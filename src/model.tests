@@ -10,10 +10,18 @@ with keys.Keys, KeyChecks = scenes.fake_keys()
 
 // ## Histories
 
-table Regular | neighborhood: Str | has_room: Bool {
-  anna        | "Isola"           | true
-  bruno       | "Navigli"         | true
-  carla       | "ISOLA"           | false
+table Place         | typed: Str               | meant: Str {
+  ambrogio          | "Sant'Ambrogio"          | "ambrogio"
+  ambrogio_by_phone | "SANT’ AMBROGIO\u{200b}" | "ambrogio"
+  studi             | "Città Studi"            | "studi"
+  pasted_studi      | "città\u{a0} studi"      | "studi"
+  unaccented        | "Citta Studi"            | "elsewhere"
+}
+
+table Regular | place: Place       | has_room: Bool {
+  anna        | :ambrogio          | true
+  bruno       | :studi             | true
+  carla       | :ambrogio_by_phone | false
 }
 
 table Word      | typed: Str          | meant: Str {
@@ -66,7 +74,7 @@ type Action =
   | leave_or_return(Regular)
 
 // A household that has room, and can spare a cutting of one of the copies of Anna's first plant.
-data Newcomer { lives_near: Regular, parent: Pick }
+data Newcomer { place: Place, parent: Pick }
 
 // With a crowd, there are more households than fit in a list of replacements or of suggestions.
 data Story {
@@ -81,7 +89,7 @@ data Story {
 
 data Home {
   person: Person,
-  neighborhood: Text,
+  place: Place,
   contact: Text,
   has_room: Bool,
   is_expert: Bool = true,
@@ -230,14 +238,14 @@ fn Model.has_clash(self, at: Int) -> Bool { @names_of(at).size > 1 }
 
 fn Model.suggestions_for(self, at: Int) -> List<Suggestion> {
   [keeper_id] = @keepers_of(at) else return []
-  near = @homes[keeper_id - 1].neighborhood.lower_ascii()
+  near = @homes[keeper_id - 1].place.meant
   rescuers = @rescuers_of(at)
   positions(@homes.size)
     .filter(home => @homes[home].has_room and home + 1 != keeper_id and not rescuers.has(home + 1))
     .map(home => Suggestion {
       household: WithId { id: home + 1 },
       has_lost_it_before: @copies_of(at).any(pot => @pots[pot].home == home),
-      is_near_keeper: @homes[home].neighborhood.lower_ascii() == near,
+      is_near_keeper: @homes[home].place.meant == near,
       living_plants: positions(@pots.size).count(pot => @pots[pot].home == home and @is_kept(pot)),
     })
     .sorted_by(one => (one.has_lost_it_before, not one.is_near_keeper, one.living_plants))
@@ -254,10 +262,10 @@ fn Model.expect_status(self, home: Int, reply: scenarios.Reply, usual: Int) -> B
 
 fn variety_json(variety: Word?) -> Text { json.encode(variety.map(word => copy word.typed)) }
 
-fn Model.admit(edit self, name: Str, neighborhood: Str, has_room: Bool) {
+fn Model.admit(edit self, name: Str, place: Place, has_room: Bool) {
   @homes.push(Home {
-    person: join(name, neighborhood, has_room, is_expert: true),
-    neighborhood,
+    person: join(name, place.typed, has_room, is_expert: true),
+    place,
     contact: "{name}@example.org",
     has_room,
   })
@@ -282,7 +290,7 @@ fn Model.add(edit self, pot: Pot) {
 
 fn Model.welcome(edit self, newcomer: Newcomer) {
   home = @homes.size
-  @admit("newcomer{home}", newcomer.lives_near.neighborhood, true)
+  @admit("newcomer{home}", newcomer.place, true)
   copies = @copies_of(0)
   @add(Pot { home, origin: "cutting", parent: copies[newcomer.parent % copies.size] })
 }
@@ -705,7 +713,7 @@ fn Model.expect_lines(self) {
 fn Model.start() -> Model {
   var model = Model {}
   for regular in Regular.all {
-    model.admit(regular.name, regular.neighborhood, regular.has_room)
+    model.admit(regular.name, regular.place, regular.has_room)
 
     // So members' ids aren't households'.
     _ = join_household("{regular.name}'s partner", model.homes.size)
@@ -874,7 +882,7 @@ test "the server agrees with it as a crowd fills the lists, and then overflows t
     // The first are a long chain, far from Carla. So the nearest, and the likeliest, come last.
     for at in 0..22 {
       model.welcome(Newcomer {
-        lives_near: if at < 15 { :bruno } else { :anna },
+        place: if at < 15 { :studi } else { :ambrogio },
         parent: if at < 15 { at } else { at % 3 },
       })
 

@@ -89,6 +89,14 @@ test "every letter, digit or accent that can be seen does" {
   }
 }
 
+// Neighborhoods were once compared by `name_key` alone, and none that matched may be parted.
+test "what Unicode takes as the same text, in any case, is one name" {
+  for c in characters_with(each("Letter", "Number", "Mark", "Punctuation", "Symbol")) {
+    typed = "i{c}\u{307}a"
+    expect key_of(typed) == key_of(unicode.name_key(typed))
+  }
+}
+
 test "every route that takes a variety refuses one that's only filler, and no other"
     with scenarios, keys.Keys, KeyChecks = scenes.fake_keys() {
   with_server(() => {

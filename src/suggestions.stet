@@ -3,6 +3,7 @@ import json { Json }
 import sql { Row }
 import unicode
 import ./access { Household, HouseholdId }
+import ./names { key_of }
 import ./plant { Plant }
 import ./safety { keepers_of, rescuers_of, safety_of }
 
@@ -25,13 +26,13 @@ spec fn could_take(household: Household, copies: [Plant], askers: [HouseholdId])
   }
 }
 
+// Two neighborhoods are the same just when they would be as names of plants.
 spec fn is_near_keeper(household: Household, copies: [Plant], balconies: [Balcony]) -> Bool {
   any keeper in balconies {
     (any pot in copies {
       pot.status is :alive and pot.household_id == keeper.household.id
     })
-      and unicode.name_key(keeper.household.neighborhood)
-        == unicode.name_key(household.neighborhood)
+      and key_of(keeper.household.neighborhood) == key_of(household.neighborhood)
   }
 }
 
