@@ -49,7 +49,7 @@ A *line* is a plant and all of its copies: whatever is joined to it by cuttings 
 - A household's variety never overrides an identification. It only flags the line.
 - An expert has one identification for each plant, and may identify their own. If they give two copies different names, that's a disagreement too.
 - New keepers are suggested even if no copy is marked as spare, and `spare_plant_ids` is then empty.
-- Two households are neighbors if their neighborhoods differ only in case, or in spaces at either end. Of two equally likely keepers, the one that joined first is suggested first.
+- Two households are neighbors if their neighborhoods would be the same as names of plants. Those are shown as typed too. Of two equally likely keepers, the one that joined first is suggested first.
 - A household can record 5,000 plants, counting the dead and the rooting, and make 5,000 requests, counting the closed. An expert can have identifications of 5,000. A name, a label or a contact has at most 200 characters, and a note 2,000.
 - A member can send 20,000 writes with an `Idempotency-Key` in 24 hours, counting repeats, and then those get 429. Each copy of the server counts for itself, from when it started.
 - When a household returns, its members' tokens work again, unless they were revoked.

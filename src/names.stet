@@ -22,6 +22,7 @@ fn can_be_seen(c: Char) -> Bool {
 fn is_quotation_mark(c: Char) -> Bool {
   match c {
     '\'' | '"' | '`' | '´' | '‹' | '›' | '«' | '»' => true
+    '\u{1fef}' | '\u{1ffd}' => true  // Greek, which Unicode takes as those same accents
     '\u{2018}'..='\u{201f}' | '\u{2e42}' => true  // curly
     // East Asian
     '\u{300c}'..='\u{300f}' | '\u{301d}'..='\u{301f}' | '\u{fe41}'..='\u{fe44}' => true
@@ -36,8 +37,8 @@ fn is_filler(c: Char) -> Bool {
   c.is_space() or is_quotation_mark(c) or unicode.is_default_ignorable(c)
 }
 
-// Two names of a variety are the same if their keys are. The key ignores case and fillers, and has
-// x for a hybrid's ×, which few keyboards have.
+// Two names of a variety or of a neighborhood are the same if their keys are. The key ignores case
+// and fillers, and has x for a hybrid's ×, which few keyboards have.
 pub fn key_of(name: Str) -> Text {
   var bare = ""
   for c in name.chars {

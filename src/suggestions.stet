@@ -1,7 +1,6 @@
 // Chooses who should be asked to take a piece of a line that's at risk.
 import json { Json }
 import sql { Row }
-import unicode
 import ./access { Household, HouseholdId }
 import ./names { key_of }
 import ./plant { Plant }
@@ -31,8 +30,7 @@ spec fn is_near_keeper(household: Household, copies: [Plant], balconies: [Balcon
   any keeper in balconies {
     (any pot in copies {
       pot.status is :alive and pot.household_id == keeper.household.id
-    })
-      and key_of(keeper.household.neighborhood) == key_of(household.neighborhood)
+    }) and key_of(keeper.household.neighborhood) == key_of(household.neighborhood)
   }
 }
 
@@ -108,7 +106,7 @@ pub fn suggestions_for(
   keeper = balconies.first_where(balcony => keepers.has(balcony.household.id))
     else panic("the keeper is one of the households")
 
-  neighborhood = unicode.name_key(keeper.household.neighborhood)
+  neighborhood = key_of(keeper.household.neighborhood)
   rescuers = rescuers_of(copies, askers)
   have_had_it = Set.of(copies.map(pot => pot.household_id))
   var suggestions = balconies
@@ -119,7 +117,7 @@ pub fn suggestions_for(
     .map(balcony => Suggestion {
       household: balcony.household,
       has_lost_it_before: have_had_it.has(balcony.household.id),
-      is_near_keeper: unicode.name_key(balcony.household.neighborhood) == neighborhood,
+      is_near_keeper: key_of(balcony.household.neighborhood) == neighborhood,
       living_plants: balcony.living_plants,
     })
 
