@@ -120,6 +120,75 @@ test "the database refuses a living plant that hasn't rooted, and a rooting one 
   })
 }
 
+// ## Taking "rooted" back
+
+test "a piece that's put back to rooting makes no line safe and no loss good, until it roots" {
+  with_server(() => {
+    Trio { rossi, conti, galli, a, d } = Trio()
+    received = rossi.request_to_replace(a, d).int_at("id")
+    expect conti.answer(received, "promised").status() == 200
+    n = rossi.receive(received)
+    path = "/plants/{n}"
+    expect rossi.root(n).status() == 200 and rossi.client.patch(path, "\{{spare}}").status() == 200
+    _ = galli.ask(n)
+    expect look_up("/lines/{a}").text_at("safety") == "safe"
+    expect look_up("/plants/{d}").int_at("replaced_by") == n
+    requests = look_up("/requests")
+    expect requests.text_at("items.0.status") == "received"
+    expect requests.text_at("items.1.status") == "asked"
+
+    undone = rossi.unroot(n)
+    expect undone.status() == 200 and undone.text_at("status") == "rooting"
+    expect undone.json_at("can_spare") == "false"
+    for _ in 0..2 {
+      line = look_up("/lines/{a}")
+      expect line.text_at("safety") == "at_risk"
+      expect line.json_at("keepers") == "[{conti.household_id}]"
+      expect line.json_at("rescuers") == "[{rossi.household_id},{galli.household_id}]"
+      expect look_up("/plants/{d}").json_at("replaced_by") == "null"
+      expect ints_in(look_up("/plants/{d}/replacements"), "items", "plant.id") == [a]
+      expect look_up("/requests").body == requests.body
+      expect rossi.unroot(n).body == undone.body
+    }
+
+    rossi.lose(n)
+    expect rossi.client.delete("{path}/death").text_at("status") == "rooting"
+    rossi.leave()
+    rossi.come_back()
+    expect look_up(path).text_at("status") == "rooting"
+    expect rossi.root(n).json_at("can_spare") == "false"
+    expect look_up("/lines/{a}").text_at("safety") == "safe"
+    expect look_up("/plants/{d}").int_at("replaced_by") == n
+  })
+}
+
+test "only its household puts a plant back to rooting, and only a living cutting or division" {
+  with_server(() => {
+    Trio { rossi, conti, galli, a, d } = Trio()
+    (l, s) = (rossi.grow(each("cutting", "division"), a), rossi.grow("sowing", a))
+    g = galli.grow("cutting", l)
+    before = look_up("/plants").body
+    expect conti.unroot(l).status() == 404 and rossi.unroot(99).status() == 404
+    expect organizer().delete("/plants/{l}/rooted").status() == 403
+    expect conflict_in(rossi.unroot(d)) == "not_alive"
+    expect conflict_in(rossi.unroot(s)) == "not_a_piece"
+    expect conflict_in(conti.unroot(a)) == "not_a_piece"
+    expect look_up("/plants").body == before
+
+    expect rossi.unroot(l).text_at("status") == "rooting"
+    offspring = look_up("/plants/{g}")
+    expect offspring.text_at("status") == "alive" and offspring.int_at("parent_id") == l
+    line = look_up("/lines/{a}")
+    expect line.text_at("safety") == "safe"
+    expect line.json_at("keepers") == "[{conti.household_id},{galli.household_id}]"
+
+    sown = rossi.correct(l, "sowing", a)
+    expect sown.text_at("status") == "rooting" and rossi.unroot(l).body == sown.body
+    rossi.lose(s)
+    expect conflict_in(rossi.unroot(s)) == "not_alive"
+  })
+}
+
 const steps_before_rooting = 15
 
 test "plants that were stored before there was rooting have rooted, even the dead and departed" {

@@ -110,6 +110,8 @@ pub fn Person.receive(self, request_id: Int) -> Int {
 
 pub fn Person.root(self, id: Int) -> Reply { @client.put("/plants/{id}/rooted", "") }
 
+pub fn Person.unroot(self, id: Int) -> Reply { @client.delete("/plants/{id}/rooted") }
+
 pub fn Person.leave(self) {
   expect organizer().put("/households/{@household_id}/departure", "").status() == 204
 }
