@@ -51,6 +51,7 @@ type Change =
   | lose
   | revive
   | root
+  | unroot
   | rename(Word?)
   | spare(Bool)
   | correct(Link, Pick)
@@ -313,6 +314,12 @@ fn Model.change(edit self, by: Int?, at: Int, change: Change) {
       pot.has_roots = true
       is_refused = pot.is_dead
       client.put("{path}/rooted", "")
+    }
+    :unroot => {
+      is_piece = pot.origin == "cutting" or pot.origin == "division"
+      is_refused = pot.is_dead or (pot.has_roots and not is_piece)
+      pot = Pot { ..pot, has_roots: false, can_spare: false }
+      client.delete("{path}/rooted")
     }
     :rename(variety) => {
       pot.variety = variety
@@ -751,7 +758,7 @@ test "the server agrees with a plain list of pots" (story: Story) {
   })
 }
 
-// A plain `stet test` generates only a few histories, so these three have every kind of action.
+// A plain `stet test` generates only a few histories, so these four have every kind of action.
 const eventful: List<Action> = [
   :grow(NewPot { by: :bruno, link: :cutting, parent: 0, variety: :arp, can_spare: true }),
   :grow(NewPot { by: :carla, link: :division, parent: 1, variety: :quoted_arp, can_spare: true }),
@@ -852,9 +859,32 @@ const losses: List<Action> = [
   :change(0, :revive),
 ]
 
+const mistakes: List<Action> = [
+  :grow(NewPot { by: :bruno, link: :division, parent: 0, variety: :gorizia, can_spare: true }),
+  :grow(NewPot { by: :carla, link: :cutting, parent: 1, variety: :arp, can_spare: true }),
+  :make_good(2, 0),
+  :ask(Wish { by: :anna, pot: 1, piece: :cutting, gets_to: :promised }),
+  :ask(Wish { by: :carla, pot: 1, piece: :cutting, gets_to: :asked }),
+  :change(0, :unroot),
+  :change(2, :unroot),
+  :meddle(:anna, 1, :unroot),
+  :change(1, :unroot),
+  :change(3, :unroot),
+  :answer(1, :received, none),
+  :answer(2, :promised, none),
+  :change(1, :spare(true)),
+  :leave_or_return(:bruno),
+  :step_in(1, :unroot),
+  :leave_or_return(:bruno),
+  :change(1, :detach(:sowing)),
+  :change(1, :unroot),
+  :change(0, :root),
+  :change(1, :unroot),
+]
+
 test "the server agrees with it after each kind of action" {
   set_time_limit(5m)
-  actions = [eventful, rescues, losses][each(0..3)]
+  actions = [eventful, rescues, losses, mistakes][each(0..4)]
   with_server(() => {
     var model = Model.start()
     for action in actions {

@@ -189,6 +189,25 @@ test "only its household puts a plant back to rooting, and only a living cutting
   })
 }
 
+test "a plant that's spared just as it's put back to rooting ends up rooting, and isn't offered" {
+  with_server(() => {
+    Trio { galli, a, d, .. } = Trio()
+    piece = galli.grow("cutting", a)
+    path = "/plants/{piece}"
+    partner = scenes.join_household("Gina", galli.household_id)
+    spares_at = each(0..2)
+    replies = tasks.map_index(2, at => {
+      if at == spares_at { partner.client.patch(path, "\{{spare}}") } else { galli.unroot(piece) }
+    })
+
+    expect replies[1 - spares_at].status() == 200
+    expect replies[spares_at].status() == 200 or conflict_in(replies[spares_at]) == "not_alive"
+    after = look_up(path)
+    expect after.text_at("status") == "rooting" and after.json_at("can_spare") == "false"
+    expect ints_in(look_up("/plants/{d}/replacements"), "items", "plant.id") == [a]
+  })
+}
+
 const steps_before_rooting = 15
 
 test "plants that were stored before there was rooting have rooted, even the dead and departed" {
