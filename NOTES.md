@@ -16,7 +16,7 @@ A *line* is a plant and all of its copies: whatever is joined to it by cuttings 
 9. Once a member's token is revoked or replaced, or their household has left, no write of theirs begins. One that the database is already working on may finish.
 10. While my household is away, no member is shown its contact.
 11. Each received request has made exactly one plant, and only after the giver promised it, however calls race or repeat. No other request has made any.
-12. A rooting piece never makes a line safe, and is never offered as a replacement, until its household says that it has rooted.
+12. A rooting piece never makes a line safe, and is never offered or shown as a replacement, until its household says that it has rooted. That goes for one that's put back to rooting too.
 13. A closed request never reopens.
 14. Only a dead plant shows a replacement, and that's always a living plant of its own household.
 15. Naming a lost plant in a request changes no plant's parent, and no line's safety, rescuers or names.
@@ -31,8 +31,9 @@ A *line* is a plant and all of its copies: whatever is joined to it by cuttings 
 - A plant is never deleted, and never moves to another household. A death can be undone, and an origin corrected.
 - Anyone may record a cutting from any plant, without its household's approval. The parent may be dead or not marked as spare, since cuttings are often recorded late.
 - Dates are optional and from memory, so a plant's aren't compared with its parent's. None may be after today in Milan, and a plant can't die before it starts.
-- A death or a departure clears `can_spare`, and a departure clears `has_room`. Undoing it doesn't set them again.
-- A rooting plant counts as living nowhere: not in `living_plants`, nor among a suggested keeper's plants, and its variety can't clash. Undoing its death or its household's departure makes it `rooting` again. A plant that has rooted never goes back.
+- A death, a departure or going back to rooting clears `can_spare`, and a departure clears `has_room`. Undoing it doesn't set them again.
+- A rooting plant counts as living nowhere: not in `living_plants`, nor among a suggested keeper's plants, and its variety can't clash. Undoing its death or its household's departure makes it `rooting` again.
+- Any living cutting or division can be put back to rooting, even one that was recorded as living or has offspring. No request and no other plant changes, so its giver can still promise a piece of it.
 - A rooting plant stays `rooting` when its origin is corrected, even to a sowing. A household whose piece died before it rooted has lost that line before, when keepers are suggested.
 - A request is open while it's `asked` or `promised`. It lapses when either household leaves. A plant's death lapses only its `asked` requests, since a promised piece may already be cut. Clearing `can_spare` changes none, so the giver can still promise.
 - Nothing expires. A rescuer stays one however long its request or its rooting plant has stalled, since the lists of those show whom to remind.

@@ -54,7 +54,7 @@ Every route but `GET /healthz` takes a bearer token, and whoever has one may rea
 | `GET /me` | member | The caller |
 | `POST /plants` | member | `label`, `origin`, `parent_id?`, `variety?`, `started_on?`, `can_spare?`, `is_rooting?`. A `cutting` or a `division` needs a parent, a `sowing` may have one, and a plant that's `acquired` from outside has none. Only a cutting or a division can start out `rooting`, and it can't be spared or count as living until it has rooted |
 | `PATCH /plants/:id` | its household | `label`, `variety`, `started_on`, `can_spare` |
-| `PUT /plants/:id/rooted` | its household | Makes a `rooting` plant `alive`. It takes no body |
+| `PUT`, `DELETE /plants/:id/rooted` | its household | Makes a `rooting` plant `alive`, or puts an `alive` cutting or division back to `rooting` and clears its `can_spare`. Neither takes a body, and a repeat changes nothing. A dead plant gets `not_alive`, and putting back an `alive` one of another origin gets `not_a_piece` |
 | `PUT`, `DELETE /plants/:id/death` | its household | Records a death, with `died_on?` (today), or undoes it. A death lapses the plant's `asked` requests |
 | `PUT /plants/:id/origin` | its household, or the organizer while that's away | Corrects `origin` and `parent_id?`, which may split a line or join two |
 | `GET /plants`, `/plants/:id` | all | Each with its line's `safety`, `identified_as` and `has_clash`, and with `replaced_by`. For a dead plant, that's the lowest id among the living plants of its line whose requests named it. Otherwise, or with no such plant, it's `null`. Filters: `household_id`, `line_id`, `parent_id`, `status` (`rooting`, `alive`, `dead`, `departed`), `can_spare` |

@@ -57,6 +57,7 @@ test "nothing that others are sent depends on a member's token" {
     mother = anna.grow("acquired", more: scenes.spare)
     _ = anna.identify(mother, "Arp")
     bruno.lose(bruno.grow("cutting", mother))
+    _ = bruno.unroot(bruno.grow("cutting", mother))
     _ = worlds.secretly(
       owner: anna.client,
       outsiders: [partner.client, bruno.client, anonymous()],

@@ -24,6 +24,7 @@ pub fn add_routes(edit router: http.Router<access.Bearer>) {
   router.query("GET /plants/:id", show_plant)
   router.change("PATCH /plants/:id", edit_plant)
   router.change("PUT /plants/:id/rooted", record_rooting)
+  router.change("DELETE /plants/:id/rooted", undo_rooting)
   router.change("PUT /plants/:id/death", record_death)
   router.change("DELETE /plants/:id/death", undo_death)
 
@@ -255,6 +256,26 @@ fn record_rooting(member: Member, edit tx: Tx, id: PlantId) -> Plant {
 
     plant.status = :alive
     plant.has_rooted = true
+  })
+}
+
+// For a mistake. Requests for the plant stand, as they do whenever `can_spare` is cleared.
+fn undo_rooting(member: Member, edit tx: Tx, id: PlantId) -> Plant {
+  change_plant(member, edit tx, id, plant => {
+    if plant.status is not :rooting | :alive {
+      fail error.conflict("A dead plant can't go back to rooting.", code: "not_alive")
+    }
+
+    if plant.status is :alive and not plant.origin.makes_a_copy {
+      fail error.conflict(
+        "Only a cutting or a division can go back to rooting.",
+        code: "not_a_piece",
+      )
+    }
+
+    plant.status = :rooting
+    plant.has_rooted = false
+    plant.can_spare = false
   })
 }
 

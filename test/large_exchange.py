@@ -79,6 +79,7 @@ def many_keys(greedy, other):
         ("POST", f"/plants/{QUOTA + 1}/requests", {"label": "sprig"}, 201),
         ("PUT", "/requests/1/status", {"status": "cancelled"}, 200),
         ("PUT", f"/plants/{LAST}/rooted", None, 200),
+        ("DELETE", f"/plants/{LAST}/rooted", None, 409),
         ("PUT", f"/plants/{LAST}/death", {}, 200),
         ("DELETE", f"/plants/{LAST}/death", None, 200),
         ("PUT", f"/plants/{LAST}/origin", acquired, 200),

@@ -55,6 +55,10 @@ def last_piece(giver, asker):
     piece = call(asker, "PUT", path, {"status": "received"})["new_plant_id"]
     call(asker, "PUT", f"/plants/{piece}/rooted")
     assert call(asker, "GET", f"/plants/{PAGE}")["replaced_by"] == 2 * PAGE
+    call(asker, "DELETE", f"/plants/{2 * PAGE}/rooted")
+    assert call(asker, "GET", f"/plants/{PAGE}")["replaced_by"] == 3 * PAGE
+    call(asker, "PUT", f"/plants/{2 * PAGE}/rooted")
+    assert call(asker, "GET", f"/plants/{PAGE}")["replaced_by"] == 2 * PAGE
     call(asker, "PUT", f"/plants/{2 * PAGE}/death", {})
     assert call(asker, "GET", f"/plants/{PAGE}")["replaced_by"] == 3 * PAGE
 
