@@ -20,6 +20,7 @@ A *line* is a plant and all of its copies: whatever is joined to it by cuttings 
 13. A closed request never reopens.
 14. Only a dead plant shows a replacement, and that's always a living plant of its own household.
 15. Naming a lost plant in a request changes no plant's parent, and no line's safety, rescuers or names.
+16. A list never ignores an unknown filter.
 
 ## Other rules
 - A line is at risk when exactly one household keeps it alive. Two or more make it safe, and with none it's lost.
@@ -41,6 +42,7 @@ A *line* is a plant and all of its copies: whatever is joined to it by cuttings 
 - A write that's repeated with its `Idempotency-Key` gets its first reply. So for a day after the upgrade, one that was first sent before it shows its request without `replaces_id`.
 - A replacement's own replacement isn't passed back to the first plant. A cutting that's recorded without a request replaces nothing.
 - A request follows its plant into another line. Receiving copies the variety that the plant has then, unless that's blank. Correcting the new plant later doesn't change the request.
+- A list's unknown query parameter is reported ahead of a bad value of a known one. One with no name, as in `?=1`, gets 400 with no `field`. A known filter that's empty filters nothing.
 - A bad body gets 400 before a request or its plant is looked up, so before a 404 or the wrong household's 403. That includes a `replaces_id` that isn't an integer.
 - Replacements can be asked for while the plant is still alive. The household's own other pots are offered like anyone's, if they're marked as spare.
 - Two names are the same if they differ only in case, spacing, quotation marks (including `` ` `` and `´`) or invisible characters, so "TuscanBlue" is "Tuscan Blue". A hybrid's × counts as the letter x. Names are shown as they were typed. Accents count, and synonyms aren't known, so "Arp" clashes with "Salvia rosmarinus 'Arp'".

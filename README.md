@@ -67,7 +67,7 @@ Every route but `GET /healthz` takes a bearer token, and whoever has one may rea
 | `GET /lines`, `/lines/:id` | all | Its keepers, its `rescuers` (other households that have a rooting plant in it, or an open request for one of its plants), its identifications, and who uses which of its `names`. Filters: `safety` (`safe`, `at_risk`, `lost`), `has_clash`, `has_rescuers` |
 | `GET /lines/:id/new-keepers` | all | For a line at risk, up to 10 households with room that aren't rescuing it. First come those that haven't lost it before, then the keeper's neighbors, then those with the fewest plants |
 
-The lists of households, members, plants, requests and lines come as `items`, up to `limit` (100) at a time. Pass a page's `next` as `after` to get the following one.
+The lists of households, members, plants, requests and lines come as `items`, up to `limit` (100) at a time. Pass a page's `next` as `after` to get the following one. Any query parameter but those two and the list's own filters gets 400, even if it's empty, with its name as `field`.
 
 ## How sure it is
 The numbers are those of the rules in NOTES.md.

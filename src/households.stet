@@ -7,6 +7,7 @@ import server/owned
 import server/row
 import server/verbs { Verbs }
 import ./access { Household, HouseholdId, MemberOrOrganizer, Organizer, Reader }
+import ./lists { NoFilter, Only }
 import ./names { Name }
 
 pub fn add_routes(edit router: http.Router<access.Bearer>) {
@@ -28,7 +29,11 @@ fn add_household(organizer: Organizer, edit tx: Tx, new: Details) -> Created<Hou
     """)))
 }
 
-fn list_households(reader: Reader, paging: owned.Wanted<100>) -> Page<Household> {
+fn list_households(
+  reader: Reader,
+  _query: Only<NoFilter, owned.Wanted<100>>,
+  paging: owned.Wanted<100>,
+) -> Page<Household> {
   db.page<Household>(access.households(reader), "id", paging.page())
 }
 

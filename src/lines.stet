@@ -6,6 +6,7 @@ import server/http
 import server/verbs { Verbs }
 import ./access { HouseholdId, PlantId, Reader }
 import ./lineage { Line }
+import ./lists { Only }
 import ./naming { Identification }
 import ./plant { Plant }
 import ./reports { Report, report_on }
@@ -137,7 +138,13 @@ type PageSize = Int where 1 <= it <= 100
 data Paging is http.Query { after: Int? = none, limit: PageSize = 100 }
 
 // This pages by hand, since it can't tell how many of the candidates it will take to fill a page.
-fn list_lines(_: Reader, edit tx: Tx, filter: Filter, paging: Paging) -> Page<Report> {
+fn list_lines(
+  _: Reader,
+  edit tx: Tx,
+  _query: Only<Filter, Paging>,
+  filter: Filter,
+  paging: Paging,
+) -> Page<Report> {
   after = paging.after else 0
   ids = tx.all<PlantId>("select id from {filter.candidates()} where id > {after} order by id")
   var items = List<Report>()

@@ -61,7 +61,14 @@ fn expect_only_lists_refuse(reader: Person, strays: [(Text, Text)]) {
       if used is some(names) and names.has(name) { continue }
       for query in [copy sent, "limit=1&{sent}", "{sent}&limit=0"] {
         reply = reader.client.get("{path}?{query}")
-        if used is none { expect reply.body == usual } else { expect bad_field_in(reply) == name }
+        if used is none {
+          expect reply.body == usual
+        } else if name.is_empty() {
+          expect reply.status() == 400
+            and reply.body == `{"error":"isn't a parameter of this list"}`
+        } else {
+          expect bad_field_in(reply) == name
+        }
       }
     }
   }
@@ -76,6 +83,8 @@ test "every list refuses the other lists' filters and near misses, and no other 
       ("limit+=1", "limit "),
       ("after", "after"),
       ("page", "page"),
+      ("=1", ""),
+      ("x".repeat(2000), "x".repeat(2000)),
       ("%6cimit=1", "limit"),
       ("%ff=1", "\u{fffd}"),
       ("x;limit=1", "x;limit"),

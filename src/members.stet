@@ -8,6 +8,7 @@ import server/owned
 import server/row
 import server/verbs { Verbs }
 import ./access { Household, HouseholdId, Member, MemberId, Organizer, Profile, Reader }
+import ./lists { NoFilter, Only }
 import ./names { Name }
 
 pub fn add_routes(edit router: http.Router<access.Bearer>) {
@@ -37,7 +38,11 @@ fn add_member(organizer: Organizer, edit tx: Tx, new: NewMember) -> Created<Prof
     """)))
 }
 
-fn list_members(_: Reader, paging: owned.Wanted<100>) -> Page<Profile> {
+fn list_members(
+  _: Reader,
+  _query: Only<NoFilter, owned.Wanted<100>>,
+  paging: owned.Wanted<100>,
+) -> Page<Profile> {
   db.page<Profile>(access.profiles(), "id", paging.page())
 }
 

@@ -11,6 +11,7 @@ import server/row
 import server/verbs { Verbs }
 import ./access { HouseholdId, Member, MemberOrOrganizer, PlantId, Reader }
 import ./lines
+import ./lists { Only }
 import ./names { Name, Variety }
 import ./plant { Origin, Plant, Status, growing_status }
 import ./reports { Report }
@@ -183,6 +184,7 @@ data Filter is http.Query {
 fn list_plants(
   _: Reader,
   edit tx: Tx,
+  _query: Only<Filter, owned.Wanted<100>>,
   filter: Filter,
   paging: owned.Wanted<100>,
 ) -> Page<PlantView> {

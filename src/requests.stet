@@ -7,6 +7,7 @@ import server/owned
 import server/row
 import server/verbs { Verbs }
 import ./access { HouseholdId, Member, PlantId, Reader, RequestId }
+import ./lists { Only }
 import ./names { Name }
 import ./plant { Origin, Plant }
 import ./plants
@@ -112,7 +113,12 @@ data Filter is http.Query {
   status: Status? = none,
 }
 
-fn list_requests(_: Reader, filter: Filter, paging: owned.Wanted<100>) -> Page<Request> {
+fn list_requests(
+  _: Reader,
+  _query: Only<Filter, owned.Wanted<100>>,
+  filter: Filter,
+  paging: owned.Wanted<100>,
+) -> Page<Request> {
   var rows = access.requests()
   if filter.giver_id is some(id) { rows = rows.where("giver_id = {id}") }
   if filter.asker_id is some(id) { rows = rows.where("asker_id = {id}") }
