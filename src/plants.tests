@@ -82,12 +82,14 @@ test "an edit keeps a date that it leaves out, and a null clears only what's opt
   })
 }
 
-test "a plant that was saved with a blank variety can still be edited" {
+test "a plant that was saved with a blank variety can still be edited, and keeps it" {
   with_server(() => {
     anna = join("anna")
     id = anna.grow("acquired")
     expect refusal_of("update plant set variety = '«»' where id = {id}") is none
-    expect anna.client.patch("/plants/{id}", `{"can_spare":true}`).json_at("variety") == "null"
+    expect anna.client.patch("/plants/{id}", `{"can_spare":true}`).text_at("variety") == "«»"
+    expect anna.client.get("/plants/{id}").text_at("variety") == "«»"
+    expect anna.client.patch("/plants/{id}", `{"variety":null}`).json_at("variety") == "null"
   })
 }
 
