@@ -208,3 +208,27 @@ test "invisible text that's already stored fails no read, and blocks no edit of 
     }
   })
 }
+
+test "no write changes a stored variety or identification that it wasn't sent, even a blank one"
+    with scenarios, keys.Keys, KeyChecks = scenes.fake_keys() {
+  stored = each(" ARP ", "«»", "\u{200b}", "'\u{2800}'", "'\u{7}'")
+  with_server(() => {
+    anna = join("anna", is_expert: true)
+    id = anna.grow("cutting", anna.grow("acquired"))
+    expect anna.identify(id, "Arp").status() == 200
+    expect refusal_of("update plant set variety = {stored}") is none
+    expect refusal_of("update identification set name = {stored}") is none
+
+    for (method, pattern) in scenarios.served_routes() {
+      if not pattern.starts_with("/plants/:id") { continue }
+      for body in ["", `{}`, `{"label":"Sprig"}`, `{"origin":"division","parent_id":1}`] {
+        _ = anna.client.new_request(method, pattern.replace(":id", "{id}"), body).send()
+        expect anna.client.get("/plants/{id}").text_at("variety") == stored
+        expect anna.client.get("/lines/1").text_at("identifications.0.name") == stored
+      }
+    }
+
+    edited = anna.client.get("/plants/{id}")
+    expect edited.text_at("label") == "Sprig" and edited.text_at("origin") == "division"
+  })
+}
