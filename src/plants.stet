@@ -240,8 +240,7 @@ fn edit_plant(member: Member, edit tx: Tx, id: PlantId, body: http.Later<Changes
     plant = Plant {
       ..plant,
       label: changes.label else plant.label,
-      // An old row's may be blank, which is none.
-      variety: changes.variety else Variety.of(plant.variety else ""),
+      variety: changes.variety else plant.variety,
       started_on: changes.started_on else plant.started_on,
       can_spare: changes.can_spare else plant.can_spare,
     }
