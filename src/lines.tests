@@ -1,6 +1,9 @@
+import json
 import keys
 import server/scenarios
-import ./scenes { ints_in, join, join_household, with_server }
+import ./scenes {
+  Person, bad_field_in, ints_in, join, join_household, look_up, refusal_of, with_server,
+}
 
 with scenarios
 with keys.Keys, KeyChecks = scenes.fake_keys()
@@ -121,6 +124,58 @@ test "a blank name neither names a line nor flags it, however it's typed" {
     expect anna.record("cutting", mother, `"variety":"\u200b"`).status() == 400
     expect anna.client.get("/plants/{mother}").json_at("line")
       == `{"safety":"at_risk","identified_as":null,"has_clash":false}`
+  })
+}
+
+// Rossi has A, and Conti has B, a cutting of it. Both are experts.
+data Pair { rossi: Person, conti: Person, a: Int, b: Int }
+
+fn Pair.new() -> Pair {
+  (rossi, conti) = (join("Rossi", is_expert: true), join("Conti", is_expert: true))
+  a = rossi.grow("acquired")
+  Pair { rossi, conti, a, b: conti.grow("cutting", a) }
+}
+
+fn expect_one_name(line_id: Int, name: Str) {
+  report = look_up("/lines/{line_id}")
+  expect report.text_at("identified_as") == name and report.int_at("names.size") == 1
+  expect report.json_at("has_clash") == "false"
+  expect look_up("/lines?has_clash=true").json_at("items") == "[]"
+}
+
+test "an empty Braille cell or a control character makes no second name, and no name by itself" {
+  with_server(() => {
+    Pair { rossi, conti, a, b } = Pair()
+    expect rossi.identify(a, "Arp").status() == 200
+    for unseen in ["\u{2800}", "\u{1a}", "\u{1f}", "\u{7f}", "\u{92}"] {
+      expect conti.identify(b, "Arp{unseen}").text_at("name") == "Arp{unseen}"
+      expect_one_name(a, "Arp")
+    }
+
+    for blank in ["'\u{2800}'", "'\u{7}'"] {
+      variety = "\"variety\":{json.encode(blank)}"
+      expect bad_field_in(conti.identify(b, blank)) == "name"
+      expect bad_field_in(conti.record("acquired", more: variety)) == "variety"
+      expect bad_field_in(conti.client.patch("/plants/{b}", "\{{variety}}")) == "variety"
+    }
+  })
+}
+
+test "names that were stored with those characters agree, and a blank one blocks nothing" {
+  with_server(() => {
+    Pair { rossi, conti, a, b } = Pair()
+    _ = (rossi.identify(a, "Arp"), conti.identify(b, "Arp"))
+    c = conti.grow("acquired", more: scenes.spare)
+    (padded, blank) = ("Arp\u{2800}", "'\u{2800}'")
+    expect refusal_of("update identification set name = {padded} where plant_id = {b}") is none
+    expect refusal_of("update plant set variety = {blank} where id = {c}") is none
+
+    expect_one_name(a, "Arp")
+    expect look_up("/plants/{c}").text_at("variety") == blank
+    edited = conti.client.patch("/plants/{c}", `{"label":"Sprig"}`)
+    expect edited.text_at("label") == "Sprig" and edited.text_at("variety") == blank
+    piece = rossi.receive(rossi.get_promise(conti, c))
+    expect look_up("/plants/{piece}").json_at("variety") == "null"
   })
 }
 
