@@ -27,6 +27,7 @@ table Regular | place: Place       | has_room: Bool {
 table Word      | typed: Str          | meant: Str {
   arp           | "Arp"               | "arp"
   quoted_arp    | "'ARP'"             | "arp"
+  padded_arp    | "A\u{1f}rp\u{2800}" | "arp"
   gorizia       | "Gorizia"           | "gorizia"
   hybrid        | "Mentha × piperita" | "peppermint"
   hybrid_with_x | "MENTHA X PIPERITA" | "peppermint"

@@ -135,6 +135,16 @@ test "a text is blank just when none of its characters can be seen" {
   }
 }
 
+test "a name ignores just quotation marks and what's blank by itself, in all of Unicode" {
+  quotes = Set.of(characters_with("Quotation_Mark") + ['`', '´', '\u{1fef}', '\u{1ffd}'])
+  for code in 0..=0x10ffff {
+    c = Char.of(u32(code)) else continue
+    is_ignored = Name.of("{c}") is none or quotes.has(c)
+    expect (key_of("Pepe{c}\u{300}") == "pepè") == is_ignored
+    expect (Variety.of("'{c}'") is none) == is_ignored
+  }
+}
+
 // Each route that saves a short text, with the rest of a body that it accepts.
 table Entry        | method: Str | path: Str       | field: Str     | rest: Str {
   new_name         | "POST"      | "/households"   | "name"         | `"neighborhood":"a","contact":"a"`
