@@ -33,9 +33,7 @@ fn is_quotation_mark(c: Char) -> Bool {
 
 // Spaces, the marks that some people put around a cultivar, and what comes along unseen when a name
 // is pasted, such as a soft hyphen.
-fn is_filler(c: Char) -> Bool {
-  c.is_space() or is_quotation_mark(c) or unicode.is_default_ignorable(c)
-}
+fn is_filler(c: Char) -> Bool { not can_be_seen(c) or is_quotation_mark(c) }
 
 // Two names of a variety or of a neighborhood are the same if their keys are. The key ignores case
 // and fillers, and has x for a hybrid's ×, which few keyboards have.
