@@ -179,6 +179,26 @@ test "names that were stored with those characters agree, and a blank one blocks
   })
 }
 
+test "a Turkish name agrees with itself in capitals, but not without its other accents" {
+  with_server(() => {
+    Pair { rossi, conti, a, b } = Pair()
+    for (name, other) in [
+      ("Kırmızı reyhan", "KIRMIZI REYHAN"),
+      ("Kırmızı reyhan", "Kirmizi reyhan"),
+      ("İzmir kekiği", "izmir kekiği"),
+      ("İzmir kekiği", "İZMİR KEKİĞİ"),
+      ("İzmir kekiği", "i\u{307}zmir kekiği"),
+    ] {
+      expect rossi.identify(a, name).status() == 200 and conti.identify(b, other).status() == 200
+      expect_one_name(a, name)
+    }
+
+    expect conti.identify(b, "izmir kekigi").status() == 200
+    expect look_up("/plants/{a}").json_at("line")
+      == `{"safety":"safe","identified_as":null,"has_clash":true}`
+  })
+}
+
 test "a page of clashes skips the lines whose names only differ in spelling" {
   with_server(() => {
     anna = join("anna")
