@@ -32,6 +32,8 @@ table Piece | lower: Str | upper: Str {
   arp       | "arp"      | "ARP"
   seven     | "7"        | "7"
   cross     | "×"        | "X"
+  i         | "ı"        | "İ"
+  i_grave   | "ì"        | "İ\u{300}"
 }
 
 data Stroke { before: Filler, piece: Piece, is_upper: Bool }
@@ -89,7 +91,29 @@ test "every letter, digit or accent that can be seen does" {
   }
 }
 
-// Neighborhoods were once compared by `name_key` alone, and none that matched may be parted.
+test "every letter is one name with its other cases" {
+  for c in characters_with("Letter") {
+    typed = "{c}"
+    for other in [unicode.upper(typed), unicode.lower(typed), "{unicode.title_char(c)}"] {
+      expect key_of(other) == key_of(typed)
+    }
+  }
+}
+
+test "I, i, İ and ı are one letter, wherever it stands in any name" (start: Text, end: Text) {
+  letter = each("I", "İ", "ı", "i\u{307}", "I\u{200b}\u{307}")
+  expect key_of("{start}{letter}{end}") == key_of("{start}i{end}")
+}
+
+test "that letter keeps any other accent, and any other letter keeps its dot" {
+  for mark in characters_with("Mark") {
+    for letter in ["I", "İ", "ı"] { expect key_of("{letter}{mark}") == key_of("i{mark}") }
+    if mark != '\u{307}' and Name.of("{mark}") is not none { expect key_of("İ{mark}") != "i" }
+  }
+
+  for name in ["Iz", "İj", "ıẹ", "í"] { expect key_of("{name}\u{307}") != key_of(name) }
+}
+
 test "what Unicode takes as the same text, in any case, is one name" {
   for c in characters_with(each("Letter", "Number", "Mark", "Punctuation", "Symbol")) {
     typed = "i{c}\u{307}a"
