@@ -45,7 +45,7 @@ A *line* is a plant and all of its copies: whatever is joined to it by cuttings 
 - A list's unknown query parameter is reported ahead of a bad value of a known one. One with no name, as in `?=1`, gets 400 with no `field`. A known filter that's empty filters nothing.
 - A bad body gets 400 before a request or its plant is looked up, so before a 404 or the wrong household's 403. That includes a `replaces_id` that isn't an integer.
 - Replacements can be asked for while the plant is still alive. The household's own other pots are offered like anyone's, if they're marked as spare.
-- Two names are the same if they differ only in case, spacing, quotation marks (including `` ` `` and `´`) or invisible characters, so "TuscanBlue" is "Tuscan Blue". A hybrid's × counts as the letter x. Names are shown as they were typed. Accents count, and synonyms aren't known, so "Arp" clashes with "Salvia rosmarinus 'Arp'".
+- Two names are the same if they differ only in case, spacing, quotation marks (including `` ` `` and `´`) or invisible characters, so "TuscanBlue" is "Tuscan Blue". A hybrid's × counts as the letter x, and I, i, İ and ı are one letter, with or without a further dot above (U+0307). Names are shown as they were typed. Other accents count, and synonyms aren't known, so "Arp" clashes with "Salvia rosmarinus 'Arp'".
 - A label, a contact, a neighborhood or a name of any kind is blank, and is refused, if it has nothing but spaces and invisible characters. Those include control characters and the empty Braille cell, both here and when names are compared.
 - Stored text is compared by today's rules, and is never rewritten. If it's blank it's still shown as it is, even after an edit of another field. A blank variety or identification that's stored counts as one more name.
 - A variety or an identification that has nothing but spaces, quotation marks and invisible characters is blank, and is refused.

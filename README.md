@@ -4,6 +4,8 @@ An HTTP service on Postgres that follows herb cuttings from balcony to balcony. 
 
 A *line* is a plant and everything that's joined to it by cuttings and divisions. A seedling founds a new one. A line's id is its founder's, and every plant shows it as `line_id`.
 
+Two names of plants, or two neighborhoods, are the same if they differ only in case, spacing, quotation marks or invisible characters. A name doesn't tell its language, so I, i, İ and ı count as one letter, even where Turkish would tell two words apart by them. Other accents still count, and other marks that only look alike, such as the kinds of hyphen, still differ.
+
 ## Running it
 It needs Postgres 14 or later. `stet run` builds it and serves it at http://127.0.0.1:8080, on a development database.
 

@@ -28,8 +28,8 @@ table Word      | typed: Str          | meant: Str {
   arp           | "Arp"               | "arp"
   quoted_arp    | "'ARP'"             | "arp"
   padded_arp    | "A\u{1f}rp\u{2800}" | "arp"
-  thyme | "İzmir kekiği" | "thyme"
-  upper_thyme | "IZMIR KEKİĞİ" | "thyme"
+  thyme         | "İzmir kekiği"      | "thyme"
+  upper_thyme   | "IZMIR KEKİĞİ"      | "thyme"
   gorizia       | "Gorizia"           | "gorizia"
   hybrid        | "Mentha × piperita" | "peppermint"
   hybrid_with_x | "MENTHA X PIPERITA" | "peppermint"

@@ -35,17 +35,39 @@ fn is_quotation_mark(c: Char) -> Bool {
 // is pasted, such as a soft hyphen.
 fn is_filler(c: Char) -> Bool { not can_be_seen(c) or is_quotation_mark(c) }
 
+const dot_above = '\u{307}'
+
+// Whether Unicode puts this mark between a letter and its dot, as it does a mark below.
+fn comes_before_dot(c: Char) -> Bool { unicode.nfd("{dot_above}{c}").starts_with("{c}") }
+
+// Unicode's lower case of İ is an i with a further dot above, which this drops.
+fn without_dots_on_i(key: Str) -> Text {
+  var plain = "", is_on_i = false
+  for c in unicode.nfd(key).chars {
+    if is_on_i and c == dot_above { continue }
+    is_on_i = c == 'i' or (is_on_i and comes_before_dot(c))
+    plain.push_char(c)
+  }
+
+  unicode.nfc(plain)
+}
+
 // Two names of a variety or of a neighborhood are the same if their keys are. The key ignores case
-// and fillers, and has x for a hybrid's ×, which few keyboards have.
+// and fillers, and has x for a hybrid's ×, which few keyboards have. It has i for I, i, İ and ı,
+// since a name doesn't tell whether it's Turkish.
 pub fn key_of(name: Str) -> Text {
   var bare = ""
   for c in name.chars {
-    if not is_filler(c) {
-      bare.push_char(if c == '×' { 'x' } else { c })
-    }
+    if is_filler(c) { continue }
+    bare.push_char(match c {
+      '×' => 'x'
+      'ı' => 'i'
+      else => c
+    })
   }
 
-  unicode.name_key(bare)
+  key = unicode.name_key(bare)
+  if key.contains("{dot_above}") { without_dots_on_i(key) } else { key }
 }
 
 expect key_of(" Salvia  rosmarinus ‘Tuscan Blue’") == key_of("salvia rosmarinus tuscan blue")
