@@ -1,7 +1,7 @@
 # Notes
 
 ## Open questions
-- **Should a different plant be able to make good a loss?** The ticket for `replaces_id` asks only for a dead plant of the asker's household, but the brief and rule 1 say that a replacement is always a copy. Today rule 1 wins. A `replaces_id` from another line than the plant that's asked for gets 400, and `replaced_by` passes over a piece while a correction has it in another line than the lost plant. So a loss that a seedling or another variety has filled still shows `null`.
+- **May rule 17 have one exception?** It concerns a Greek iota subscript, as in ᾳ, that's followed by a space, a quotation mark or an invisible character and then by a loose accent. Such text matches the same text without that character. It can't also go on matching the spelling with a full ι, as it once could, unless "άι" and "αί" were one name. Today accents win.
 
 ## Rules that must always hold
 A *line* is a plant and all of its copies: whatever is joined to it by cuttings and divisions alone.
@@ -21,6 +21,7 @@ A *line* is a plant and all of its copies: whatever is joined to it by cuttings 
 14. Only a dead plant shows a replacement, and that's always a living plant of its own household.
 15. Naming a lost plant in a request changes no plant's parent, and no line's safety, rescuers or names.
 16. A list never ignores an unknown filter.
+17. Names or neighborhoods that differ only in case, spacing, quotation marks or invisible characters are the same, and two that have been the same stay so.
 
 ## Other rules
 - A line is at risk when exactly one household keeps it alive. Two or more make it safe, and with none it's lost.
@@ -38,6 +39,7 @@ A *line* is a plant and all of its copies: whatever is joined to it by cuttings 
 - A rooting plant stays `rooting` when its origin is corrected, even to a sowing. A household whose piece died before it rooted has lost that line before, when keepers are suggested.
 - A request is open while it's `asked` or `promised`. It lapses when either household leaves. A plant's death lapses only its `asked` requests, since a promised piece may already be cut. Clearing `can_spare` changes none, so the giver can still promise.
 - Nothing expires. A rescuer stays one however long its request or its rooting plant has stalled, since the lists of those show whom to remind.
+- A different plant can't make good a loss. A `replaces_id` from another line than the plant that's asked for gets 400, and `replaced_by` passes over a piece while a correction has it in another line than the lost plant.
 - A request's `replaces_id` is checked only when it's made, and never changes. The request is answered, received and lapsed as any other, even if the lost plant's death is undone or a correction parts the two lines. Several requests may name one lost plant.
 - A write that's repeated with its `Idempotency-Key` gets its first reply. So for a day after the upgrade, one that was first sent before it shows its request without `replaces_id`.
 - A replacement's own replacement isn't passed back to the first plant. A cutting that's recorded without a request replaces nothing.

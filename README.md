@@ -80,7 +80,7 @@ The numbers are those of the rules in NOTES.md.
 - A line has just the plants that cuttings and divisions join, each once. It never has a seedling together with its parent, another seedling or an acquired plant.
 - Its keepers are the households that have a living copy, each counted once. It's safe with two or more, at risk with one, and lost with none (5).
 - Its rescuers are the other households that have a rooting plant in it, or are asking for one of its plants. Each is listed once, in order of id.
-- A `rooting` plant makes no keeper and no clash, and is never a replacement (12). That it stays `rooting` until its household says otherwise is only tested.
+- A `rooting` plant makes no keeper and no clash, and is never a replacement (12). Putting a plant back to `rooting`, and that it stays so until its household says otherwise, are only tested.
 - Each plant is shown with its line's safety, name and flag.
 
 *Names*
@@ -102,7 +102,7 @@ The numbers are those of the rules in NOTES.md.
 - One answer records at most one plant, and only when the asker sends `received` for a promised request. The rest of rule 11, that each received request has exactly one however calls race or repeat, is left to the database and the tests.
 
 **Where the proofs stop.**
-- They don't say which spellings are one name or one neighborhood. REVIEWS.md has some that look the same and still clash.
+- They don't say which spellings are one name, though they do show that neighborhoods go by the same rule as names.
 - They go by a plant's stored status, and never ask whether its household has left. They also suppose that ids are unique and that no plant is its own ancestor. The database checks all three.
 - They leave out which household's contact is sent with a replacement, each household's count of living plants, and how ties between suggestions are broken. They allow a report to repeat an identification, or a list of plant ids to repeat one.
 - They say nothing of a call that panics or runs out of time.
@@ -115,9 +115,11 @@ The numbers are those of the rules in NOTES.md.
 - A request names a new plant exactly if it's received, and no two name the same one. It's only received after being promised, and never changes once it's closed (11, 13).
 - A household has at most one open request for a plant.
 
-**Only tested:** loading the rows and sending the replies, which spellings are one name, what each write saves, when asking is refused, that a request keeps its `replaces_id`, that naming a lost plant changes no parent and no line (15), what a death lapses, the lists' filters, who may change what (7) and until when (9), who sees a contact (10), which texts are blank, the limits on what one member can store, that no reply depends on another member's token, and calls that race or repeat.
-- src/model.tests compares the whole server with a plain model, on fixed and generated histories of plants, requests, rooting, losses made good, identifications, experts, departures and the organizer's corrections. They have up to 25 households, which overflow the lists of 20 and 10. A plain `stet test` generates only a few, so run it with `--thorough` after a change to the SQL.
+**Only tested:** loading the rows and sending the replies, which spellings are one name (17), what each write saves, when asking is refused, that a request keeps its `replaces_id`, that naming a lost plant changes no parent and no line (15), what a death lapses, the lists' filters and their refusal of any other (16), who may change what (7) and until when (9), who sees a contact (10), which texts are blank, the limits on what one member can store, that no reply depends on another member's token, and calls that race or repeat.
+- src/model.tests compares the whole server with a plain model, on fixed and generated histories of plants, requests, rooting and its undoing, losses made good, identifications, experts, departures and the organizer's corrections. They have up to 25 households, which overflow the lists of 20 and 10. A plain `stet test` generates only a few, so run it with `--thorough` after a change to the SQL.
 - src/access.tests tries every route, including new ones, as each kind of caller and as people who have left, or who lose access while their request is arriving.
+- src/lists.tests sends stray query parameters to every route that reads, including new ones.
+- src/names.tests checks which characters a name ignores, and each letter's other cases, against the whole of Unicode.
 - test/large_exchange.py runs the built program on 100,000 plants. With all of them in one line, a read takes about a second, even once an expert has stored all that they can, and a correction that moves them all takes 8 to 15 seconds.
 - test/departures.py has the organizer make that correction, and shows that a household's return waits for one that's under way.
 - test/rescues.py runs it on 100,000 open requests. Reads take under a second, and a departure that lapses them all about 3 seconds.
