@@ -4,7 +4,7 @@ import server/access_test { Customer }
 import server/request_search
 import server/scenarios { Call }
 import server/test_db
-import ./scenes { Person, join, join_household, organizer, rooting, spare, with_server }
+import ./scenes { Person, join, join_household, organizer, overtaken, rooting, spare, with_server }
 
 with scenarios
 with keys.Keys, KeyChecks = scenes.fake_keys()
@@ -31,7 +31,7 @@ fn set_up(name: Str) -> Customer {
   mint = neighbor.grow("acquired", more: spare)
   lost_mint = member.grow("cutting", mint)
   member.lose(lost_mint)
-  _ = member.answer(member.request_to_replace(mint, lost_mint).int_at("id"), "cancelled")
+  _ = member.answer(member.ask(mint, to_replace: lost_mint), "cancelled")
   _ = member.request(mint, `{"label":"Mint","origin":"division"}`)
   _ = neighbor.grow("acquired", more: spare)
   for list in ["/households", "/members", "/plants", "/lines", "/requests"] {
@@ -42,7 +42,7 @@ fn set_up(name: Str) -> Customer {
   expect organizer().delete("/members/{leaver.id}/token").status() == 204
   emigrant = join("{name}-emigrant", has_room: true, is_expert: true)
   _ = emigrant.identify(emigrant.grow("cutting", mother, spare), name)
-  expect organizer().put("/households/{emigrant.household_id}/departure", "").status() == 204
+  emigrant.leave()
 
   people = [expert.client, member.client]
   Customer {
@@ -124,7 +124,7 @@ test "no write begins once its caller has lost access, even if it was sent befor
         or pattern.ends_with("/departure")
         or pattern.starts_with("/members")
 
-      expect scenes.overtaken(write, by: loss.befall(person)).status()
+      expect overtaken(write, by: loss.befall(person)).status()
         == if is_for_organizer { 403 } else { 401 }
     }
   })

@@ -2,7 +2,8 @@ import keys
 import tasks
 import server/scenarios { anonymous }
 import ./scenes {
-  household_json, join, join_household, organizer, refusal_of, with_server, with_token,
+  bad_field_in, conflict_in, household_json, ints_in, join, join_household, organizer, refusal_of,
+  spare, with_server, with_token,
 }
 
 with scenarios
@@ -44,7 +45,7 @@ test "a contact, a label or a member's name can't be invisible" {
       ("label", rossi.client.post("/plants", `{"label":" \u00ad","origin":"acquired"}`)),
       ("name", organizer().post("/members", `{"household_id":1,"name":"\u200b"}`)),
     ] {
-      expect refused.status() == 400 and refused.text_at("field") == field
+      expect bad_field_in(refused) == field
     }
 
     expect rossi.client.get(path).text_at("contact") == "Rossi@example.org"
@@ -69,21 +70,20 @@ test "a household that has left keeps no line safe, but its plants still link th
   with_server(() => {
     (anna, bruno, carla) = (join("anna"), join("bruno", has_room: true), join("carla"))
     mother = anna.grow("acquired")
-    between = bruno.grow("cutting", mother, scenes.spare)
+    between = bruno.grow("cutting", mother, spare)
     bruno.lose(bruno.grow("cutting", mother))
-    _ = carla.grow("cutting", between, scenes.spare)
+    _ = carla.grow("cutting", between, spare)
     anna.lose(mother)
-    path = "/households/{bruno.household_id}/departure"
-    expect bruno.client.put(path, "").status() == 403
-    expect organizer().put(path, "").status() == 204
+    expect bruno.client.put("/households/{bruno.household_id}/departure", "").status() == 403
+    bruno.leave()
 
     expect bruno.client.get("/plants").status() == 401
     expect anna.client.get("/lines?safety=at_risk").int_at("items.0.id") == mother
     expect anna.client.get("/lines/{mother}/new-keepers").int_at("items.size") == 0
     offers = anna.client.get("/plants/{mother}/replacements")
-    expect scenes.ints_in(offers, "items", "household.id") == [carla.household_id]
+    expect ints_in(offers, "items", "household.id") == [carla.household_id]
 
-    expect organizer().delete(path).status() == 204
+    bruno.come_back()
     back = bruno.client.get("/lines/{mother}")
     expect back.text_at("safety") == "safe" and back.int_at("living_plants") == 2
   })
@@ -93,7 +93,7 @@ test "while a household is away, only the organizer sees its contact" {
   with_server(() => {
     (rossi, galli) = (join("rossi"), join("galli"))
     path = "/households/{galli.household_id}"
-    expect organizer().put("{path}/departure", "").status() == 204
+    galli.leave()
     for (reader, contact) in [(rossi.client, "null"), (organizer(), `"galli@example.org"`)] {
       (shown, listed) = (reader.get(path), reader.get("/households"))
       expect shown.text_at("name") == "galli" and shown.json_at("contact") == contact
@@ -101,7 +101,7 @@ test "while a household is away, only the organizer sees its contact" {
       expect listed.text_at("items.0.contact") == "rossi@example.org"
     }
 
-    expect organizer().delete("{path}/departure").status() == 204
+    galli.come_back()
     expect rossi.client.get(path).text_at("contact") == "galli@example.org"
     expect rossi.client.get("/households").text_at("items.1.contact") == "galli@example.org"
   })
@@ -116,19 +116,18 @@ test "the organizer can erase a household's details while it's away, but can't g
     expect organizer().patch(path, `{"contact":""}`).status() == 403
     expect organizer().patch("/households/99", erase).status() == 404
 
-    expect organizer().put("{path}/departure", "").status() == 204
+    galli.leave()
     erased = organizer().patch(path, erase)
     expect erased.status() == 200 and erased.text_at("contact") == "erased"
-    roomy = organizer().patch(path, `{"name":"Gone","has_room":true}`)
-    expect roomy.status() == 409 and roomy.text_at("code") == "has_left"
+    expect conflict_in(organizer().patch(path, `{"name":"Gone","has_room":true}`)) == "has_left"
     expect organizer().patch(path, `{"has_left":false}`).status() == 400
-    expect organizer().patch(path, `{"contact":"\u200b"}`).text_at("field") == "contact"
+    expect bad_field_in(organizer().patch(path, `{"contact":"\u200b"}`)) == "contact"
     expect rossi.client.patch(path, `{"contact":"rossi"}`).status() == 404
     expect organizer().get(path).body == erased.body and erased.text_at("name") == "galli"
     expect organizer().patch(path, `{"name":"-","neighborhood":"?","has_room":false}`).status()
       == 200
 
-    expect organizer().delete("{path}/departure").status() == 204
+    galli.come_back()
     expect organizer().patch(path, `{"contact":"again"}`).status() == 403
     expect rossi.client.get(path).body
       == `{"id":2,"name":"-","neighborhood":"?","contact":"erased","has_room":false,"has_left":false}`
@@ -137,17 +136,19 @@ test "the organizer can erase a household's details while it's away, but can't g
 
 test "a repeat of a member's edit doesn't show a contact that has since been hidden" {
   with_server(() => {
-    client = join("galli").client.with_header("idempotency-key", "k")
+    galli = join("galli")
+    client = galli.client.with_header("idempotency-key", "k")
     expect client.patch("/households/1", `{}`).text_at("contact") == "galli@example.org"
-    expect organizer().put("/households/1/departure", "").status() == 204
+    galli.leave()
     expect client.patch("/households/1", `{}`).status() == 401
   })
 }
 
 test "of two edits by the organizer just as a household returns, each is saved or refused" {
   with_server(() => {
-    path = "/households/{join("galli").household_id}"
-    expect organizer().put("{path}/departure", "").status() == 204
+    galli = join("galli")
+    path = "/households/{galli.household_id}"
+    galli.leave()
     returns_at = each(0..3)
     fields = ["name", "neighborhood", "contact"]
     statuses = tasks.map_index(3, at => {
@@ -213,7 +214,7 @@ test "the database keeps a household and its living plants together, whichever i
     anna.lose(anna.grow("acquired"))
     bruno.lose(bruno.grow("acquired"))
     (staying, away) = (anna.household_id, bruno.household_id)
-    expect organizer().put("/households/{away}/departure", "").status() == 204
+    bruno.leave()
 
     for refusal in [
       refusal_of("update household set has_left = true where id = {staying}"),

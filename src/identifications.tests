@@ -1,7 +1,7 @@
 import keys
 import tasks
 import server/scenarios
-import ./scenes { Person, join, organizer, refusal_of, with_server }
+import ./scenes { Person, conflict_in, join, organizer, overtaken, refusal_of, with_server }
 
 with scenarios
 with keys.Keys, KeyChecks = scenes.fake_keys()
@@ -73,7 +73,7 @@ test "an expert whose household leaves while their request is arriving withdraws
     path = "/identifications/{elena.identify(plant, "Arp").int_at("id")}"
     withdrawal = elena.client.new_request("DELETE", path, `{}`)
     departure = organizer().new_request("PUT", "/households/{elena.household_id}/departure", "")
-    expect scenes.overtaken(withdrawal, by: departure).status() == 401
+    expect overtaken(withdrawal, by: departure).status() == 401
     expect anna.name_of(plant) == `"Arp"`
   })
 }
@@ -96,7 +96,7 @@ test "an expert's last free place goes to one plant, and they can still change t
     expect statuses.sorted() == [200, 409, 409]
 
     another = enzo.grow("acquired")
-    expect elena.identify(another, "Arp").text_at("code") == "too_many_identifications"
+    expect conflict_in(elena.identify(another, "Arp")) == "too_many_identifications"
     expect enzo.identify(another, "Arp").status() == 200
     revised = elena.identify(1, "Gorizia")
     expect elena.client.delete("/identifications/{revised.int_at("id")}").status() == 204

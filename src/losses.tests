@@ -7,7 +7,10 @@ import server/scenarios
 import server/test_db
 import ./database
 import ./main as server
-import ./scenes { Person, bad_field_in, conflict_in, ints_in, join, look_up, spare, with_server }
+import ./scenes {
+  Person, bad_field_in, conflict_in, ints_in, join, join_household, look_up, overtaken, rooting,
+  spare, with_server,
+}
 
 with scenarios
 with keys.Keys, KeyChecks = scenes.fake_keys()
@@ -26,8 +29,6 @@ fn Losses.new() -> Losses {
   galli.lose(f)
   Losses { rossi, conti, galli, a, d, e, f, g }
 }
-
-fn Person.revive(self, id: Int) { expect @client.delete("/plants/{id}/death").status() == 200 }
 
 fn request_count() -> Int { look_up("/requests").int_at("items.size") }
 
@@ -50,7 +51,7 @@ test "only a dead plant of the asker's can be named, which is checked after the 
   with_server(() => {
     Losses { rossi, conti, a, d, f, .. } = Losses()
     l = rossi.grow("cutting", a)
-    for unusable in [l, f, 99, 0, -1, rossi.grow("cutting", a, scenes.rooting)] {
+    for unusable in [l, f, 99, 0, -1, rossi.grow("cutting", a, rooting)] {
       expect bad_field_in(rossi.request_to_replace(a, unusable)) == "replaces_id"
     }
 
@@ -83,8 +84,8 @@ test "a piece can't be asked for to replace a plant that it's no copy of" {
 test "a request lapses as usual, and goes on naming its lost plant" {
   with_server(() => {
     Losses { rossi, conti, a, d, g, .. } = Losses()
-    ids = [a, g].map(source => rossi.request_to_replace(source, d).int_at("id"))
-    rossi.revive(d)
+    ids = [a, g].map(source => rossi.ask(source, to_replace: d))
+    _ = rossi.revive(d)
     rossi.lose(d)
     conti.lose(a)
     expect ids.map(id => look_up("/requests/{id}").text_at("status")) == ["lapsed", "asked"]
@@ -100,7 +101,7 @@ test "a plant can't be named if its death is undone while the request is arrivin
   with_server(() => {
     Losses { rossi, a, d, .. } = Losses()
     body = "\{\"label\":\"Sprig\",\"replaces_id\":{d}}"
-    reply = scenes.overtaken(
+    reply = overtaken(
       rossi.client.new_request("POST", "/plants/{a}/requests", body),
       by: rossi.client.new_request("DELETE", "/plants/{d}/death", ""),
     )
@@ -122,7 +123,7 @@ test "a request that was stored before this names no plant, and can be promised 
 
   old_steps = database.Migrations.steps[..steps_before_replaces_id]
   test_db.run(server.main, old_steps, inserts: [old_rows], () => {
-    (rossi, conti) = (scenes.join_household("Rossi", 1), scenes.join_household("Conti", 2))
+    (rossi, conti) = (join_household("Rossi", 1), join_household("Conti", 2))
     expect look_up("/requests/1").json_at("replaces_id") == "null"
     expect conti.answer(1, "promised").status() == 200
     expect look_up("/plants/{rossi.receive(1)}").int_at("parent_id") == 1
@@ -131,16 +132,9 @@ test "a request that was stored before this names no plant, and can be promised 
 
 // ## Showing its replacement
 
-// Asks for a piece of `source` to replace `lost`, which `giver` promises. Returns the request's id.
-fn Person.get_promise_for(self, lost: Int?, giver: Person, source: Int) -> Int {
-  id = @request_to_replace(source, lost).int_at("id")
-  expect giver.answer(id, "promised").status() == 200
-  id
-}
-
-// Goes on to receive and root the piece. Returns its id.
-fn Person.make_good(self, lost: Int?, giver: Person, source: Int) -> Int {
-  piece = @receive(@get_promise_for(lost, giver, source))
+// Asks for a piece of `source` to replace `lost`, and receives and roots it. Returns its id.
+fn Person.make_good(self, lost: Int, giver: Person, source: Int) -> Int {
+  piece = @receive(@get_promise(giver, source, to_replace: lost))
   expect @root(piece).status() == 200
   piece
 }
@@ -159,7 +153,7 @@ test "a lost plant shows its replacement once that has rooted, and other replies
   with_server(() => {
     Losses { rossi, conti, galli, a, d, g, .. } = Losses()
     expect_replaced([])
-    n = rossi.receive(rossi.get_promise_for(d, conti, a))
+    n = rossi.receive(rossi.get_promise(conti, a, to_replace: d))
     expect look_up("/plants/{n}").int_at("parent_id") == a
     expect_replaced([])
     rooted = rossi.root(n)
@@ -176,7 +170,7 @@ test "a lost plant shows its replacement once that has rooted, and other replies
       rossi.correct(d, "division", a),
       rossi.client.patch("/plants/{d}", `{}`),
       rossi.client.put("/plants/{d}/death", `{}`),
-      rossi.client.delete("/plants/{d}/death"),
+      rossi.revive(d),
     ] {
       expect reply.status() < 300 and not reply.contains("replaced_by")
     }
@@ -200,7 +194,8 @@ test "a piece replaces nothing if its request named nothing" {
 test "of several replacements, the living one with the lowest id is shown" {
   with_server(() => {
     Losses { rossi, conti, galli, a, d, g, .. } = Losses()
-    (from_g, from_a) = (rossi.get_promise_for(d, galli, g), rossi.get_promise_for(d, conti, a))
+    (from_g, from_a) =
+      (rossi.get_promise(galli, g, to_replace: d), rossi.get_promise(conti, a, to_replace: d))
     (n1, n2) = (rossi.receive(from_a), rossi.receive(from_g))
     _ = rossi.root(n2)
     expect_replaced([(d, n2)])
@@ -210,7 +205,7 @@ test "of several replacements, the living one with the lowest id is shown" {
     expect_replaced([(d, n2)])
     rossi.lose(n2)
     expect_replaced([])
-    rossi.revive(n2)
+    _ = rossi.revive(n2)
     expect_replaced([(d, n2)])
   })
 }
@@ -218,7 +213,7 @@ test "of several replacements, the living one with the lowest id is shown" {
 test "two pieces that are asked for, received and rooted at once leave the lower id shown" {
   with_server(() => {
     Losses { rossi, conti, galli, a, d, g, .. } = Losses()
-    partner = scenes.join_household("Aldo", rossi.household_id)
+    partner = join_household("Aldo", rossi.household_id)
     pieces = tasks.map_index(2, at => {
       if at == 0 { rossi.make_good(d, conti, a) } else { partner.make_good(d, galli, g) }
     })
@@ -232,7 +227,7 @@ test "a request goes on if the death is undone, and its piece is shown if the pl
     Losses { rossi, conti, a, d, .. } = Losses()
     asked = rossi.request_to_replace(a, d)
     id = asked.int_at("id")
-    rossi.revive(d)
+    _ = rossi.revive(d)
     expect look_up("/requests/{id}").body == asked.body and asked.text_at("status") == "asked"
     expect conti.answer(id, "promised").status() == 200
     n = rossi.receive(id)
@@ -274,7 +269,7 @@ test "a piece isn't shown while a correction makes it a different plant from the
 test "a promised piece is still received after a correction has parted it from the lost plant" {
   with_server(() => {
     Losses { rossi, galli, a, d, g, .. } = Losses()
-    id = rossi.get_promise_for(d, galli, g)
+    id = rossi.get_promise(galli, g, to_replace: d)
     _ = galli.correct(g, "sowing", a)
     n = rossi.receive(id)
     expect rossi.root(n).int_at("parent_id") == g

@@ -1,7 +1,9 @@
 import keys
 import server/scenarios { anonymous }
 import server/two_worlds
-import ./scenes { join, join_household, organizer, with_server, with_token }
+import ./scenes {
+  bad_field_in, join, join_household, organizer, overtaken, spare, with_server, with_token,
+}
 
 with scenarios
 with Keys, keys.KeyChecks = scenes.fake_keys()
@@ -26,7 +28,7 @@ test "a token that's revoked while its request is arriving changes nothing" {
     path = "/households/{anna.household_id}"
     stolen = anna.client.new_request("PATCH", path, `{"contact":"a thief"}`)
     revocation = organizer().new_request("DELETE", "/members/{anna.id}/token", "")
-    expect scenes.overtaken(stolen, by: revocation).status() == 401
+    expect overtaken(stolen, by: revocation).status() == 401
     expect organizer().get(path).text_at("contact") == "anna@example.org"
   })
 }
@@ -44,7 +46,7 @@ test "only the organizer makes someone an expert" {
 test "a member needs a household, and the organizer isn't a member" {
   with_server(() => {
     refused = organizer().post("/members", `{"household_id":7,"name":"anna"}`)
-    expect refused.status() == 400 and refused.text_at("field") == "household_id"
+    expect bad_field_in(refused) == "household_id"
     expect organizer().get("/me").status() == 403
   })
 }
@@ -54,7 +56,7 @@ test "nothing that others are sent depends on a member's token" {
   two_worlds.run(with_server, worlds => {
     (anna, bruno) = (join("anna", is_expert: true), join("bruno", has_room: true, is_expert: true))
     partner = join_household("aldo", anna.household_id)
-    mother = anna.grow("acquired", more: scenes.spare)
+    mother = anna.grow("acquired", more: spare)
     _ = anna.identify(mother, "Arp")
     bruno.lose(bruno.grow("cutting", mother))
     _ = bruno.unroot(bruno.grow("cutting", mother))

@@ -3,7 +3,7 @@
 import json { Json }
 import keys
 import server/scenarios
-import ./scenes { Person, correct_as, join, join_household, organizer, with_server }
+import ./scenes { Person, correct_as, join, join_household, organizer, rooting, with_server }
 
 with scenarios
 with keys.Keys, KeyChecks = scenes.fake_keys()
@@ -277,7 +277,7 @@ fn Model.admit(edit self, name: Str, place: Place, has_room: Bool) {
 
 fn Model.add(edit self, pot: Pot) {
   more = "\"variety\":{variety_json(pot.variety)},\"can_spare\":{pot.can_spare}"
-    + if pot.has_roots { "" } else { ",{scenes.rooting}" }
+    + if pot.has_roots { "" } else { ",{rooting}" }
   reply = @homes[pot.home].person.record(pot.origin, pot.parent.map(at => at + 1), more)
   usual = if pot.has_roots {
     201
@@ -459,14 +459,13 @@ fn Model.withdraw(edit self, home: Int, at: Int) {
 }
 
 fn Model.leave_or_return(edit self, home: Int) {
-  path = "/households/{home + 1}/departure"
   if @homes[home].is_away {
-    expect organizer().delete(path).status() == 204
+    @homes[home].person.come_back()
     @homes[home].is_away = false
     return
   }
 
-  expect organizer().put(path, "").status() == 204
+  @homes[home].person.leave()
   @homes[home].is_away = true
   @homes[home].has_room = false
   for edit pot in @pots {

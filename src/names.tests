@@ -1,7 +1,7 @@
 import json
 import keys
 import server/scenarios
-import ./scenes { join, organizer, refusal_of, with_server }
+import ./scenes { Person, bad_field_in, join, organizer, refusal_of, spare, with_server }
 
 // What people put around and between the words of a name, without meaning another plant.
 table Filler   | typed: Str {
@@ -184,7 +184,7 @@ table Entry        | method: Str | path: Str       | field: Str     | rest: Str 
 }
 
 // `more` is further members of the body, each after a comma.
-fn Entry.send(self, member: scenes.Person, more: Str) -> scenarios.Reply {
+fn Entry.send(self, member: Person, more: Str) -> scenarios.Reply {
   is_for_organizer = @path == "/households" or @path.starts_with("/members")
   client = if is_for_organizer { organizer() } else { member.client }
   client.new_request(@method, @path, "\{{@rest}{more}}").send()
@@ -198,7 +198,7 @@ test "every route that takes a short text refuses one that can't be seen, and no
     for entry in Entry.all {
       for blank in ["", " \u{a0}", "\u{200b}", " \u{ad}", "\u{feff}\t\u{3164}", "\u{7}\u{2800}"] {
         refused = entry.send(anna, ",\"{entry.field}\":{json.encode(blank)}")
-        expect refused.status() == 400 and refused.text_at("field") == entry.field
+        expect bad_field_in(refused) == entry.field
 
         // A quotation mark can be seen, though it wouldn't make a variety.
         typed = "{blank}'{blank}"
@@ -207,7 +207,7 @@ test "every route that takes a short text refuses one that can't be seen, and no
       }
 
       missing = entry.send(anna, ",\"{entry.field}\":null")
-      expect missing.status() == 400 and missing.text_at("field") == entry.field
+      expect bad_field_in(missing) == entry.field
     }
   })
 }
@@ -217,8 +217,8 @@ test "invisible text that's already stored fails no read, and blocks no edit of 
   with_server(() => {
     (anna, blank) = (join("anna"), "\u{200b}")
     bruno = join("bruno", has_room: true)
-    _ = anna.grow("cutting", anna.grow("acquired"), scenes.spare)
-    _ = anna.ask(bruno.grow("acquired", more: scenes.spare))
+    _ = anna.grow("cutting", anna.grow("acquired"), spare)
+    _ = anna.ask(bruno.grow("acquired", more: spare))
     for entry in Entry.all.filter(entry => entry.method == "PATCH") {
       for refusal in [
         refusal_of(

@@ -2,7 +2,8 @@ import keys
 import tasks
 import server/scenarios { wait }
 import ./scenes {
-  Person, correct_as, ints_in, join, join_household, organizer, refusal_of, with_server,
+  Person, bad_field_in, conflict_in, correct_as, ints_in, join, join_household, organizer,
+  refusal_of, spare, with_server,
 }
 
 with scenarios
@@ -40,7 +41,7 @@ test "a plant's parent has to fit its origin" {
       anna.record("cutting", 99),
       anna.record("sowing", 99),
     ] {
-      expect refused.status() == 400 and refused.text_at("field") == "parent_id"
+      expect bad_field_in(refused) == "parent_id"
     }
   })
 }
@@ -49,7 +50,7 @@ test "a plant can't start after today, in Milan" {
   with_server(() => {
     anna = join("anna")
     tomorrow = `"started_on":"2027-03-02"`
-    expect anna.record("acquired", more: tomorrow).text_at("field") == "started_on"
+    expect bad_field_in(anna.record("acquired", more: tomorrow)) == "started_on"
     wait(14h + 30m)  // It's now 23:30 in London.
     expect anna.record("acquired", more: tomorrow).text_at("started_on") == "2027-03-02"
   })
@@ -76,7 +77,7 @@ test "an edit keeps a date that it leaves out, and a null clears only what's opt
     anna = join("anna")
     path = "/plants/{anna.grow("acquired", more: `"started_on":"2026-05-10"`)}"
     expect anna.client.patch(path, `{"label":"Menta"}`).text_at("started_on") == "2026-05-10"
-    expect anna.client.patch(path, `{"can_spare":null}`).text_at("field") == "can_spare"
+    expect bad_field_in(anna.client.patch(path, `{"can_spare":null}`)) == "can_spare"
     cleared = anna.client.patch(path, `{"started_on":null}`)
     expect cleared.json_at("started_on") == "null" and cleared.text_at("label") == "Menta"
   })
@@ -96,15 +97,16 @@ test "a plant that was saved with a blank variety can still be edited, and keeps
 test "a dead plant has nothing to spare, and its death can be undone" {
   with_server(() => {
     anna = join("anna")
-    path = "/plants/{anna.grow("acquired", more: scenes.spare)}"
+    id = anna.grow("acquired", more: spare)
+    path = "/plants/{id}"
     dead = anna.client.put("{path}/death", `{}`)
     expect dead.text_at("died_on") == "2027-03-01" and dead.json_at("can_spare") == "false"
-    expect anna.client.patch(path, `{"can_spare":true}`).text_at("code") == "not_alive"
+    expect conflict_in(anna.client.patch(path, `{"can_spare":true}`)) == "not_alive"
     expect anna.client.get("/plants?status=alive").int_at("items.size") == 0
 
     wait(24h)
     expect anna.client.put("{path}/death", `{}`).text_at("died_on") == "2027-03-01"
-    expect anna.client.delete("{path}/death").json_at("died_on") == "null"
+    expect anna.revive(id).json_at("died_on") == "null"
     expect anna.client.get("/plants?status=alive").int_at("items.size") == 1
   })
 }
@@ -114,10 +116,10 @@ test "a plant dies between its start and today" {
     anna = join("anna")
     path = "/plants/{anna.grow("acquired", more: `"started_on":"2026-05-10"`)}"
     expect anna.client.put("{path}/death", `{"died_on":"2027-03-02"}`).status() == 400
-    expect anna.client.put("{path}/death", `{"died_on":"2026-05-09"}`).text_at("code")
+    expect conflict_in(anna.client.put("{path}/death", `{"died_on":"2026-05-09"}`))
       == "dates_out_of_order"
     expect anna.client.put("{path}/death", `{"died_on":"2026-05-10"}`).status() == 200
-    expect anna.client.patch(path, `{"started_on":"2026-05-11"}`).text_at("code")
+    expect conflict_in(anna.client.patch(path, `{"started_on":"2026-05-11"}`))
       == "dates_out_of_order"
     expect anna.client.patch(path, `{"started_on":"2027-03-02"}`).status() == 400
   })
@@ -152,8 +154,8 @@ fn Mistake.left_behind() -> Mistake {
   a = rossi.grow("acquired")
   _ = conti.identify(a, "Arp")
   m = galli.grow("cutting", a)
-  q = conti.grow("cutting", m, scenes.spare)
-  expect organizer().put("/households/{galli.household_id}/departure", "").status() == 204
+  q = conti.grow("cutting", m, spare)
+  galli.leave()
   Mistake { rossi, conti, galli, a, m, q }
 }
 
@@ -181,9 +183,8 @@ test "the organizer's correction has a member's checks, and is all that they may
   with_server(() => {
     Mistake { rossi, conti, galli, a, m, q } = Mistake.left_behind()
     before = rossi.client.get("/plants").body
-    cycle = correct_as(organizer(), m, "cutting", q)
-    expect cycle.status() == 409 and cycle.text_at("code") == "own_ancestor"
-    expect correct_as(organizer(), m, "cutting").text_at("field") == "parent_id"
+    expect conflict_in(correct_as(organizer(), m, "cutting", q)) == "own_ancestor"
+    expect bad_field_in(correct_as(organizer(), m, "cutting")) == "parent_id"
     expect correct_as(organizer(), q, "sowing", m).status() == 403
     expect correct_as(organizer(), q, "grafting", m).status() == 403
     expect correct_as(organizer(), 99, "sowing", a).status() == 404
@@ -193,7 +194,7 @@ test "the organizer's correction has a member's checks, and is all that they may
     expect conti.correct(m, "sowing", a).status() == 404
     expect rossi.client.get("/plants").body == before
 
-    expect organizer().delete("/households/{galli.household_id}/departure").status() == 204
+    galli.come_back()
     expect correct_as(organizer(), m, "sowing", a).status() == 403
     expect rossi.client.get("/plants/{m}").text_at("origin") == "cutting"
   })
@@ -207,7 +208,7 @@ test "a plant can't become its own ancestor, even across a sowing" {
     seedling = anna.grow("sowing", cutting)
     for parent in [mother, cutting, seedling] {
       for origin in ["cutting", "sowing"] {
-        expect anna.correct(mother, origin, parent).text_at("code") == "own_ancestor"
+        expect conflict_in(anna.correct(mother, origin, parent)) == "own_ancestor"
       }
     }
 
@@ -323,7 +324,7 @@ test "a plant that's offered just as it dies isn't left on offer" {
 
     offer = replies[1 - dies_at]
     expect replies[dies_at].status() == 200
-    expect offer.status() == 200 or offer.text_at("code") == "not_alive"
+    expect offer.status() == 200 or conflict_in(offer) == "not_alive"
     after = anna.client.get(path)
     expect after.text_at("status") == "dead" and after.json_at("can_spare") == "false"
   })

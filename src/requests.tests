@@ -321,7 +321,7 @@ test "a death lapses what was only asked for, and a promised piece replaces once
     offers = look_up("/plants/{d}/replacements")
     expect offers.int_at("items.size") == 1 and offers.json_at("items.0.via") == "[{n},{a},{d}]"
 
-    expect conti.client.delete("/plants/{a}/death").status() == 200
+    _ = conti.revive(a)
     for (sender, status) in [
       (conti, "promised"),
       (conti, "declined"),
@@ -350,7 +350,7 @@ test "open requests lapse when either household leaves, and stay so when it retu
 
     galli.lose(n)
     expect conflict_in(galli.root(n)) == "not_alive"
-    expect galli.client.delete("/plants/{n}/death").text_at("status") == "rooting"
+    expect galli.revive(n).text_at("status") == "rooting"
     expect look_up("/lines/{a}").text_at("safety") == "at_risk"
     expect rossi.root(n).status() == 404
 

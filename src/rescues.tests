@@ -90,7 +90,7 @@ test "a rescuer is listed once, and not while it's away or its piece is dead" {
     expect_line(a, "at_risk", [galli])
     galli.lose(n)
     expect_line(a, "at_risk", [])
-    _ = galli.client.delete("/plants/{n}/death")
+    _ = galli.revive(n)
     expect_line(a, "at_risk", [galli])
   })
 }

@@ -8,8 +8,8 @@ import server/test_db
 import ./database
 import ./main as server
 import ./scenes {
-  Trio, bad_field_in, conflict_in, ints_in, look_up, organizer, refusal_of, rooting, spare,
-  with_server,
+  Trio, bad_field_in, conflict_in, ints_in, join_household, look_up, organizer, refusal_of, rooting,
+  spare, with_server,
 }
 
 with scenarios
@@ -56,7 +56,7 @@ test "an edit, a correction, an identification or an offspring doesn't root a pi
     path = "/plants/{piece}"
     expect galli.client.patch(path, `{"label":"Sprig"}`).text_at("status") == "rooting"
     expect galli.client.patch(path, `{"has_rooted":true}`).status() == 400
-    expect galli.client.delete("{path}/death").text_at("status") == "rooting"
+    expect galli.revive(piece).text_at("status") == "rooting"
     expect conti.identify(piece, "Arp").status() == 200
     offspring = rossi.grow("cutting", piece, spare)
     expect look_up("/plants/{d}/replacements").json_at("items.1.via")
@@ -83,7 +83,7 @@ test "undoing a death or a departure brings a piece back with just the roots tha
       galli.leave()
       galli.come_back()
       expect look_up(path).text_at("status") == "dead"
-      expect galli.client.delete("{path}/death").text_at("status") == status
+      expect galli.revive(piece).text_at("status") == status
       expect galli.root(piece).status() == 200
     }
   })
@@ -102,7 +102,7 @@ test "a piece that roots just as it dies has roots exactly if that was accepted"
     rooted = replies[1 - dies_at]
     expect rooted.status() == 200 or conflict_in(rooted) == "not_alive"
     expect look_up("/plants/{piece}").text_at("status") == "dead"
-    expect galli.client.delete(death).text_at("status")
+    expect galli.revive(piece).text_at("status")
       == if rooted.status() == 200 { "alive" } else { "rooting" }
   })
 }
@@ -125,9 +125,7 @@ test "the database refuses a living plant that hasn't rooted, and a rooting one 
 test "a piece that's put back to rooting makes no line safe and no loss good, until it roots" {
   with_server(() => {
     Trio { rossi, conti, galli, a, d } = Trio()
-    received = rossi.request_to_replace(a, d).int_at("id")
-    expect conti.answer(received, "promised").status() == 200
-    n = rossi.receive(received)
+    n = rossi.receive(rossi.get_promise(conti, a, to_replace: d))
     path = "/plants/{n}"
     expect rossi.root(n).status() == 200 and rossi.client.patch(path, "\{{spare}}").status() == 200
     _ = galli.ask(n)
@@ -152,7 +150,7 @@ test "a piece that's put back to rooting makes no line safe and no loss good, un
     }
 
     rossi.lose(n)
-    expect rossi.client.delete("{path}/death").text_at("status") == "rooting"
+    expect rossi.revive(n).text_at("status") == "rooting"
     rossi.leave()
     rossi.come_back()
     expect look_up(path).text_at("status") == "rooting"
@@ -194,7 +192,7 @@ test "a plant that's spared just as it's put back to rooting ends up rooting, an
     Trio { galli, a, d, .. } = Trio()
     piece = galli.grow("cutting", a)
     path = "/plants/{piece}"
-    partner = scenes.join_household("Gina", galli.household_id)
+    partner = join_household("Gina", galli.household_id)
     spares_at = each(0..2)
     replies = tasks.map_index(2, at => {
       if at == spares_at { partner.client.patch(path, "\{{spare}}") } else { galli.unroot(piece) }
@@ -222,9 +220,9 @@ test "plants that were stored before there was rooting have rooted, even the dea
 
   old_steps = database.Migrations.steps[..steps_before_rooting]
   test_db.run(server.main, old_steps, inserts: [old_rows], () => {
-    rossi = scenes.join_household("Rossi", 1)
-    expect rossi.client.delete("/plants/2/death").text_at("status") == "alive"
-    expect organizer().delete("/households/2/departure").status() == 204
+    (rossi, conti) = (join_household("Rossi", 1), join_household("Conti", 2))
+    expect rossi.revive(2).text_at("status") == "alive"
+    conti.come_back()
     expect look_up("/plants/1").text_at("status") == "alive"
   })
 }

@@ -84,21 +84,29 @@ pub fn Person.request(self, plant_id: Int, body: Str = `{"label":"Second try"}`)
   @client.post("/plants/{plant_id}/requests", body)
 }
 
-pub fn Person.request_to_replace(self, plant_id: Int, lost_id: Int?) -> Reply {
+pub fn Person.request_to_replace(self, plant_id: Int, lost_id: Int) -> Reply {
   body = json.object().put("label", "Second try").put("replaces_id", lost_id).finish()
   @request(plant_id, body)
 }
 
-// Asks for a piece, and returns the request's id.
-pub fn Person.ask(self, plant_id: Int) -> Int { @request(plant_id).int_at("id") }
+// Asks for a piece, and returns the request's id. `to_replace` is the lost plant that it names.
+pub fn Person.ask(self, plant_id: Int, to_replace: Int? = none) -> Int {
+  reply = if to_replace is some(lost_id) {
+    @request_to_replace(plant_id, lost_id)
+  } else {
+    @request(plant_id)
+  }
+
+  reply.int_at("id")
+}
 
 pub fn Person.answer(self, request_id: Int, status: Str) -> Reply {
   @client.put("/requests/{request_id}/status", json.object().put("status", status).finish())
 }
 
 // Asks for a piece, which `giver` promises. Returns the request's id.
-pub fn Person.get_promise(self, giver: Person, plant_id: Int) -> Int {
-  id = @ask(plant_id)
+pub fn Person.get_promise(self, giver: Person, plant_id: Int, to_replace: Int? = none) -> Int {
+  id = @ask(plant_id, to_replace)
   expect giver.answer(id, "promised").status() == 200
   id
 }
@@ -122,6 +130,13 @@ pub fn Person.come_back(self) {
 
 pub fn Person.lose(self, id: Int) {
   expect @client.put("/plants/{id}/death", "\{}").status() == 200
+}
+
+// Undoes the plant's death, and returns the plant.
+pub fn Person.revive(self, id: Int) -> Reply {
+  revived = @client.delete("/plants/{id}/death")
+  expect revived.status() == 200
+  revived
 }
 
 pub fn Person.identify(self, id: Int, name: Str) -> Reply {
