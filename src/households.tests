@@ -3,7 +3,7 @@ import tasks
 import server/scenarios { anonymous }
 import ./scenes {
   bad_field_in, conflict_in, household_json, ints_in, join, join_household, organizer, refusal_of,
-  spare, with_server, with_token,
+  seed, spare, with_server, with_token,
 }
 
 with scenarios
@@ -58,7 +58,7 @@ test "a household that was saved with an invisible contact is listed, and can me
   with_server(() => {
     rossi = join("Rossi")
     path = "/households/{rossi.household_id}"
-    expect refusal_of("update household set contact = chr(8203)") is none
+    seed("update household set contact = chr(8203)")
     expect rossi.client.get("/households").text_at("items.0.contact") == "\u{200b}"
     expect rossi.client.patch(path, `{"has_room":true}`).status() == 200
     expect rossi.client.patch(path, `{"contact":"rossi@example.org"}`).status() == 200

@@ -1,7 +1,7 @@
 import keys
 import tasks
 import server/scenarios
-import ./scenes { Person, conflict_in, join, organizer, overtaken, refusal_of, with_server }
+import ./scenes { Person, conflict_in, join, organizer, overtaken, seed, with_server }
 
 with scenarios
 with keys.Keys, KeyChecks = scenes.fake_keys()
@@ -81,7 +81,7 @@ test "an expert whose household leaves while their request is arriving withdraws
 test "an expert's last free place goes to one plant, and they can still change their mind" {
   with_server(() => {
     (elena, enzo) = (join("elena", is_expert: true), join("enzo", is_expert: true))
-    expect refusal_of("""
+    seed("""
       with pot as (
         insert into plant (household_id, label, origin, can_spare)
         select {elena.household_id}, 'rosemary', 'acquired', false from generate_series(1, 4999)
@@ -89,7 +89,6 @@ test "an expert's last free place goes to one plant, and they can still change t
       insert into identification (plant_id, expert_id, name, made_at)
       select id, {elena.id}, 'Arp', now() from pot
       """)
-      is none
 
     ids = List.filled_by(3, _ => enzo.grow("acquired"))
     statuses = tasks.map_index(3, at => elena.identify(ids[at], "Arp").status())

@@ -2,7 +2,7 @@ import json
 import keys
 import server/scenarios
 import ./scenes {
-  Person, bad_field_in, ints_in, join, join_household, look_up, refusal_of, spare, with_server,
+  Person, bad_field_in, ints_in, join, join_household, look_up, seed, spare, with_server,
 }
 
 with scenarios
@@ -167,8 +167,8 @@ test "names that were stored with those characters agree, and a blank one blocks
     _ = (rossi.identify(a, "Arp"), conti.identify(b, "Arp"))
     c = conti.grow("acquired", more: spare)
     (padded, blank) = ("Arp\u{2800}", "'\u{2800}'")
-    expect refusal_of("update identification set name = {padded} where plant_id = {b}") is none
-    expect refusal_of("update plant set variety = {blank} where id = {c}") is none
+    seed("update identification set name = {padded} where plant_id = {b}")
+    seed("update plant set variety = {blank} where id = {c}")
 
     expect_one_name(a, "Arp")
     expect look_up("/plants/{c}").text_at("variety") == blank

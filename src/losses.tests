@@ -2,14 +2,10 @@
 import keys
 import sql
 import tasks
-import server/db { Schema }
 import server/scenarios
-import server/test_db
-import ./database
-import ./main as server
 import ./scenes {
   Person, bad_field_in, conflict_in, ints_in, join, join_household, look_up, overtaken, rooting,
-  spare, with_server,
+  spare, with_server, with_upgraded_server,
 }
 
 with scenarios
@@ -110,9 +106,7 @@ test "a plant can't be named if its death is undone while the request is arrivin
   })
 }
 
-const steps_before_replaces_id = 21
-
-test "a request that was stored before this names no plant, and can be promised and received" {
+test "a request from a database that had no `replaces_id` names no plant, and can be received" {
   old_rows: Sql = """
     insert into household (name, neighborhood, contact, has_room)
     values ('Rossi', 'Isola', 'rossi', true), ('Conti', 'Isola', 'conti', true);
@@ -121,8 +115,7 @@ test "a request that was stored before this names no plant, and can be promised 
     values (1, 2, 1, 'Second try', 'cutting')
     """
 
-  old_steps = database.Migrations.steps[..steps_before_replaces_id]
-  test_db.run(server.main, old_steps, inserts: [old_rows], () => {
+  with_upgraded_server("replaces_id", old_rows, () => {
     (rossi, conti) = (join_household("Rossi", 1), join_household("Conti", 2))
     expect look_up("/requests/1").json_at("replaces_id") == "null"
     expect conti.answer(1, "promised").status() == 200

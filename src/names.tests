@@ -1,7 +1,7 @@
 import json
 import keys
 import server/scenarios
-import ./scenes { Person, bad_field_in, join, organizer, refusal_of, spare, with_server }
+import ./scenes { Person, bad_field_in, join, organizer, seed, spare, with_server }
 
 // What people put around and between the words of a name, without meaning another plant.
 table Filler   | typed: Str {
@@ -220,15 +220,9 @@ test "invisible text that's already stored fails no read, and blocks no edit of 
     _ = anna.grow("cutting", anna.grow("acquired"), spare)
     _ = anna.ask(bruno.grow("acquired", more: spare))
     for entry in Entry.all.filter(entry => entry.method == "PATCH") {
-      for refusal in [
-        refusal_of(
-          "update household set name = {blank}, neighborhood = {blank}, contact = {blank}"
-        ),
-        refusal_of("update member set name = {blank}"),
-        refusal_of("update plant set label = {blank}"),
-      ] {
-        expect refusal is none
-      }
+      seed("update household set name = {blank}, neighborhood = {blank}, contact = {blank}")
+      seed("update member set name = {blank}")
+      seed("update plant set label = {blank}")
 
       for (method, pattern) in scenarios.served_routes() {
         if method == "GET" {
@@ -250,8 +244,8 @@ test "no write changes a stored variety or identification that it wasn't sent, e
     anna = join("anna", is_expert: true)
     id = anna.grow("cutting", anna.grow("acquired"))
     expect anna.identify(id, "Arp").status() == 200
-    expect refusal_of("update plant set variety = {stored}") is none
-    expect refusal_of("update identification set name = {stored}") is none
+    seed("update plant set variety = {stored}")
+    seed("update identification set name = {stored}")
 
     for (method, pattern) in scenarios.served_routes() {
       if not pattern.starts_with("/plants/:id") { continue }

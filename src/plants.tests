@@ -3,7 +3,7 @@ import tasks
 import server/scenarios { wait }
 import ./scenes {
   Person, bad_field_in, conflict_in, correct_as, ints_in, join, join_household, organizer,
-  refusal_of, spare, with_server,
+  refusal_of, seed, spare, with_server,
 }
 
 with scenarios
@@ -87,7 +87,7 @@ test "a plant that was saved with a blank variety can still be edited, and keeps
   with_server(() => {
     anna = join("anna")
     id = anna.grow("acquired")
-    expect refusal_of("update plant set variety = '«»' where id = {id}") is none
+    seed("update plant set variety = '«»' where id = {id}")
     expect anna.client.patch("/plants/{id}", `{"can_spare":true}`).text_at("variety") == "«»"
     expect anna.client.get("/plants/{id}").text_at("variety") == "«»"
     expect anna.client.patch("/plants/{id}", `{"variety":null}`).json_at("variety") == "null"
@@ -298,12 +298,11 @@ test "a household's last free place goes to one plant, even if several are recor
   with_server(() => {
     (anna, bruno) = (join("anna"), join("bruno"))
     partner = join_household("aldo", anna.household_id)
-    expect refusal_of("""
+    seed("""
       insert into plant (household_id, label, origin, can_spare, status, died_on)
       select {anna.household_id}, 'rosemary', 'acquired', false, 'dead', date '2020-01-01'
       from generate_series(1, 4999)
       """)
-      is none
 
     people = [anna, partner, anna, bruno]
     statuses = tasks.map_index(4, at => people[at].record("acquired").status())

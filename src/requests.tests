@@ -3,7 +3,7 @@ import tasks
 import server/scenarios { anonymous, wait }
 import ./scenes {
   Trio, bad_field_in, conflict_in, ints_in, join_household, look_up, organizer, refusal_of, rooting,
-  spare, with_server,
+  seed, spare, with_server,
 }
 
 with scenarios
@@ -90,12 +90,11 @@ test "when members of one household ask for a plant at once, it gets one request
 test "a household's last request goes to one plant, even if several are asked for at once" {
   with_server(() => {
     Trio { rossi, conti, galli, a, .. } = Trio()
-    expect refusal_of("""
+    seed("""
       insert into request (plant_id, giver_id, asker_id, label, origin, status)
       select {a}, {conti.household_id}, {rossi.household_id}, 'rosemary', 'cutting', 'declined'
       from generate_series(1, 4999)
       """)
-      is none
 
     plants = List.filled_by(3, _ => conti.grow("cutting", a, spare))
     replies = tasks.map_index(3, at => rossi.request(plants[at]))
@@ -160,7 +159,7 @@ table Stage | on_promised: Int | on_declined: Int | on_cancelled: Int | on_recei
   received  | 409              | 409              | 409               | 200
 }
 
-test "every status gets the ticket's reply at every stage, from either household" {
+test "each status is accepted just at its own stages, and never from the other household" {
   stage = each(Stage.all)
   with_server(() => {
     Trio { rossi, conti, a, .. } = Trio()
@@ -204,7 +203,7 @@ test "a piece has its parent's variety and line as they are when it's received, 
 test "a piece doesn't inherit a blank variety that was stored" {
   with_server(() => {
     Trio { rossi, conti, a, .. } = Trio()
-    expect refusal_of("update plant set variety = '«»' where id = {a}") is none
+    seed("update plant set variety = '«»' where id = {a}")
     expect look_up("/plants/{rossi.receive(rossi.get_promise(conti, a))}").json_at("variety")
       == "null"
   })
@@ -252,11 +251,10 @@ test "receiving again without a key makes no second plant, even if a reply is lo
 test "a household's last free place goes to one piece, and the other promises stand" {
   with_server(() => {
     Trio { conti, galli, a, .. } = Trio()
-    expect refusal_of("""
+    seed("""
       insert into plant (household_id, label, origin, can_spare)
       select {galli.household_id}, 'rosemary', 'acquired', false from generate_series(1, 4999)
       """)
-      is none
 
     ids = List.filled_by(3, _ => galli.get_promise(conti, conti.grow("cutting", a, spare)))
     replies = tasks.map_index(3, at => galli.answer(ids[at], "received"))

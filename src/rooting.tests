@@ -2,14 +2,10 @@
 import keys
 import sql
 import tasks
-import server/db { Schema }
 import server/scenarios
-import server/test_db
-import ./database
-import ./main as server
 import ./scenes {
   Trio, bad_field_in, conflict_in, ints_in, join_household, look_up, organizer, refusal_of, rooting,
-  spare, with_server,
+  spare, with_server, with_upgraded_server,
 }
 
 with scenarios
@@ -206,9 +202,7 @@ test "a plant that's spared just as it's put back to rooting ends up rooting, an
   })
 }
 
-const steps_before_rooting = 15
-
-test "plants that were stored before there was rooting have rooted, even the dead and departed" {
+test "plants from a database that had no `has_rooted` have rooted, even the dead and departed" {
   old_rows: Sql = """
     insert into household (name, neighborhood, contact, has_room, has_left)
     values ('Rossi', 'Isola', 'rossi', true, false), ('Conti', 'Isola', 'conti', false, true);
@@ -218,8 +212,7 @@ test "plants that were stored before there was rooting have rooted, even the dea
       (1, 'D', 'cutting', 1, 1, false, 'dead', '2026-01-01')
     """
 
-  old_steps = database.Migrations.steps[..steps_before_rooting]
-  test_db.run(server.main, old_steps, inserts: [old_rows], () => {
+  with_upgraded_server("has_rooted", old_rows, () => {
     (rossi, conti) = (join_household("Rossi", 1), join_household("Conti", 2))
     expect rossi.revive(2).text_at("status") == "alive"
     conti.come_back()

@@ -19,6 +19,16 @@ pub fn fake_keys() -> FakeKeys {
 
 pub fn with_server(scene: fn()) { test_db.run(server.main, database.Migrations.steps, scene) }
 
+// Starts the server on an old database that has these rows, so that it has to migrate them. That
+// has had the migrations up to, but not including, the one that adds `missing_column`.
+pub fn with_upgraded_server(missing_column: Str, old_rows: Sql, scene: fn()) {
+  steps = database.Migrations.steps
+  adds_it = steps.find_where(step => step.statement().with_placeholders().contains(missing_column))
+    else panic("a migration adds that column")
+
+  test_db.run(server.main, steps[..adds_it], inserts: [old_rows], scene)
+}
+
 pub fn with_token(name: Str, token: Str) -> TestClient {
   as_user(name).with_header("authorization", "Bearer {token}")
 }
@@ -191,15 +201,19 @@ pub fn ints_in(reply: Reply, list: Str, name: Str) -> List<Int> {
   List.filled_by(reply.int_at("{list}.size"), at => reply.int_at("{list}.{at}.{name}"))
 }
 
-// Sends a statement straight to the scene's database. Returns the rule or constraint that refuses
-// it.
-pub fn refusal_of(statement: sql.Statement) -> Text? {
+// Writes straight to the scene's database, for rows that no route would save, or not so quickly.
+pub fn seed(statement: sql.Statement) {
   with db.Pool = db.new_pool(), db.Db = test_db.of_scene() {
-    db.transaction(tx => tx.execute(statement)) catch e {
-      if e.cause is :rejected { return "{e.log_tag()}" }
-      :constraint(name) | :foreign_key(name) | :duplicate(name) = e.cause else fail e
-      return name
-    }
+    db.transaction(tx => tx.execute(statement))
+  }
+}
+
+// Tries such a write, and returns the rule or constraint that refuses it.
+pub fn refusal_of(statement: sql.Statement) -> Text? {
+  seed(statement) catch e {
+    if e.cause is :rejected { return "{e.log_tag()}" }
+    :constraint(name) | :foreign_key(name) | :duplicate(name) = e.cause else fail e
+    return name
   }
 
   none
