@@ -2,8 +2,8 @@ import keys
 import tasks
 import server/scenarios { anonymous }
 import ./scenes {
-  bad_field_in, conflict_in, household_json, ints_in, join, join_household, organizer, refusal_of,
-  seed, spare, with_server, with_token,
+  bad_field_in, conflict_in, household_json, ids_in, join, join_household, look_up, organizer, race,
+  refusal_of, seed, spare, with_server, with_token,
 }
 
 with scenarios
@@ -81,7 +81,7 @@ test "a household that has left keeps no line safe, but its plants still link th
     expect anna.client.get("/lines?safety=at_risk").int_at("items.0.id") == mother
     expect anna.client.get("/lines/{mother}/new-keepers").int_at("items.size") == 0
     offers = anna.client.get("/plants/{mother}/replacements")
-    expect ints_in(offers, "items", "household.id") == [carla.household_id]
+    expect ids_in(offers, "household.id") == [carla.household_id]
 
     bruno.come_back()
     back = bruno.client.get("/lines/{mother}")
@@ -123,7 +123,7 @@ test "the organizer can erase a household's details while it's away, but can't g
     expect organizer().patch(path, `{"has_left":false}`).status() == 400
     expect bad_field_in(organizer().patch(path, `{"contact":"\u200b"}`)) == "contact"
     expect rossi.client.patch(path, `{"contact":"rossi"}`).status() == 404
-    expect organizer().get(path).body == erased.body and erased.text_at("name") == "galli"
+    expect look_up(path).body == erased.body and erased.text_at("name") == "galli"
     expect organizer().patch(path, `{"name":"-","neighborhood":"?","has_room":false}`).status()
       == 200
 
@@ -156,7 +156,7 @@ test "of two edits by the organizer just as a household returns, each is saved o
       organizer().patch(path, "\{\"{fields[at]}\":\"erased\"}").status()
     })
 
-    after = organizer().get(path)
+    after = look_up(path)
     expect after.json_at("has_left") == "false"
     for at, field in fields {
       expected = if at == returns_at {
@@ -181,11 +181,11 @@ test "a plant that's recorded just as its household leaves doesn't stay alive" {
       organizer().put("/households/{anna.household_id}/departure", "").status()
     })
 
-    departed = organizer().get("/plants?status=departed").int_at("items.size")
+    departed = look_up("/plants?status=departed").int_at("items.size")
     expect statuses[leaves_at] == 204
     expect statuses.count(status => status == 201) == departed
     expect statuses.count(status => status == 401) == 2 - departed
-    expect organizer().get("/plants?status=alive").int_at("items.size") == 0
+    expect look_up("/plants?status=alive").int_at("items.size") == 0
   })
 }
 
@@ -194,15 +194,10 @@ test "a plant whose death is undone just as its household leaves doesn't stay al
     anna = join("anna")
     id = anna.grow("acquired")
     anna.lose(id)
-    leaves_at = each(0..2)
-    statuses = tasks.map_index(2, at => {
-      if at != leaves_at { return anna.client.delete("/plants/{id}/death").status() }
-      organizer().put("/households/{anna.household_id}/departure", "").status()
-    })
+    (revival, _) = race(() => anna.client.delete("/plants/{id}/death"), () => anna.leave())
 
-    status = organizer().get("/plants/{id}").text_at("status")
-    expect statuses[leaves_at] == 204
-    expect statuses[1 - leaves_at] == if status == "departed" { 200 } else { 401 }
+    status = look_up("/plants/{id}").text_at("status")
+    expect revival.status() == if status == "departed" { 200 } else { 401 }
     expect status != "alive"
   })
 }

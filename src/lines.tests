@@ -2,7 +2,7 @@ import json
 import keys
 import server/scenarios
 import ./scenes {
-  Person, bad_field_in, ints_in, join, join_household, look_up, seed, spare, with_server,
+  Person, bad_field_in, ids_in, join, join_household, look_up, seed, spare, with_server,
 }
 
 with scenarios
@@ -39,13 +39,13 @@ test "lines are listed by their safety, a page at a time" {
     _ = bruno.grow("cutting", common)
     anna.lose(gone)
 
-    expect ints_in(anna.client.get("/lines"), "items", "id") == [rare, common, gone, rarer]
-    expect ints_in(anna.client.get("/lines?safety=safe"), "items", "id") == [common]
-    expect ints_in(anna.client.get("/lines?safety=lost"), "items", "id") == [gone]
+    expect ids_in(anna.client.get("/lines")) == [rare, common, gone, rarer]
+    expect ids_in(anna.client.get("/lines?safety=safe")) == [common]
+    expect ids_in(anna.client.get("/lines?safety=lost")) == [gone]
 
     first = anna.client.get("/lines?safety=at_risk&limit=1&after=")
     second = anna.client.get("/lines?safety=at_risk&after={first.text_at("next")}")
-    expect ints_in(first, "items", "id") == [rare] and ints_in(second, "items", "id") == [rarer]
+    expect ids_in(first) == [rare] and ids_in(second) == [rarer]
   })
 }
 
@@ -111,7 +111,7 @@ test "a hybrid is one name, whether it's typed with × or with x" {
       renamed = conti.client.patch("/plants/{cutting}", "\{\"variety\":\"{variety}\"}")
       expect renamed.text_at("variety") == variety
       expect rossi.client.get(path).json_at("has_clash") == "{has_clash}"
-      expect ints_in(rossi.client.get("/lines?has_clash={has_clash}"), "items", "id") == [mint]
+      expect ids_in(rossi.client.get("/lines?has_clash={has_clash}")) == [mint]
     }
   })
 }
@@ -210,9 +210,8 @@ test "a page of clashes skips the lines whose names only differ in spelling" {
 
     first = anna.client.get("/lines?has_clash=true&limit=1")
     second = anna.client.get("/lines?has_clash=true&limit=1&after={first.text_at("next")}")
-    expect ints_in(first, "items", "id") == [founders[1]]
-    expect ints_in(second, "items", "id") == [founders[3]]
-    expect ints_in(anna.client.get("/lines?has_clash=false"), "items", "id")
-      == [founders[0], founders[2]]
+    expect ids_in(first) == [founders[1]]
+    expect ids_in(second) == [founders[3]]
+    expect ids_in(anna.client.get("/lines?has_clash=false")) == [founders[0], founders[2]]
   })
 }

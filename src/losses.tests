@@ -1,11 +1,10 @@
 // A lost plant, from the request that names it to the piece that replaces it.
 import keys
 import sql
-import tasks
 import server/scenarios
 import ./scenes {
-  Person, bad_field_in, conflict_in, ints_in, join, join_household, look_up, overtaken, rooting,
-  spare, with_server, with_upgraded_server,
+  Person, bad_field_in, conflict_in, ids_at, ids_in, join, join_household, look_up, overtaken, race,
+  rooting, spare, with_server, with_upgraded_server,
 }
 
 with scenarios
@@ -25,8 +24,6 @@ fn Losses.new() -> Losses {
   galli.lose(f)
   Losses { rossi, conti, galli, a, d, e, f, g }
 }
-
-fn request_count() -> Int { look_up("/requests").int_at("items.size") }
 
 // ## Naming a lost plant
 
@@ -52,7 +49,7 @@ test "only a dead plant of the asker's can be named, which is checked after the 
     }
 
     expect bad_field_in(rossi.request(a, `{"label":"Sprig","replaces_id":"D"}`)) == "replaces_id"
-    expect request_count() == 0
+    expect ids_at("/requests").is_empty()
     expect conflict_in(conti.request_to_replace(a, d)) == "own_plant"
     expect conflict_in(rossi.request_to_replace(f, l)) == "not_spare"
     expect rossi.request_to_replace(99, l).status() == 404
@@ -71,7 +68,7 @@ test "a piece can't be asked for to replace a plant that it's no copy of" {
     seedling = rossi.grow("sowing", a)
     rossi.lose(seedling)
     expect bad_field_in(rossi.request_to_replace(a, seedling)) == "replaces_id"
-    expect request_count() == 0
+    expect ids_at("/requests").is_empty()
     expect rossi.correct(seedling, "division", d).status() == 200
     expect rossi.request_to_replace(a, seedling).status() == 201
   })
@@ -102,7 +99,7 @@ test "a plant can't be named if its death is undone while the request is arrivin
       by: rossi.client.new_request("DELETE", "/plants/{d}/death", ""),
     )
 
-    expect bad_field_in(reply) == "replaces_id" and request_count() == 0
+    expect bad_field_in(reply) == "replaces_id" and ids_at("/requests").is_empty()
   })
 }
 
@@ -135,7 +132,7 @@ fn Person.make_good(self, lost: Int, giver: Person, source: Int) -> Int {
 // Expects these plants to show these replacements, and every other `null`, listed or read alone.
 fn expect_replaced(pairs: [(Int, Int)]) {
   listed = look_up("/plants")
-  for at, id in ints_in(listed, "items", "id") {
+  for at, id in ids_in(listed) {
     expected = pairs.first_where(pair => pair.0 == id).map(pair => "{pair.1}") else "null"
     expect listed.json_at("items.{at}.replaced_by") == expected
     expect look_up("/plants/{id}").json_at("replaced_by") == expected
@@ -155,7 +152,7 @@ test "a lost plant shows its replacement once that has rooted, and other replies
     expect look_up("/plants?status=dead").int_at("items.0.replaced_by") == n
 
     offers = look_up("/plants/{d}/replacements")
-    expect ints_in(offers, "items", "plant.id") == [a, g]
+    expect ids_in(offers, "plant.id") == [a, g]
     for reply in [
       rooted,
       offers,
@@ -207,11 +204,8 @@ test "two pieces that are asked for, received and rooted at once leave the lower
   with_server(() => {
     Losses { rossi, conti, galli, a, d, g, .. } = Losses()
     partner = join_household("Aldo", rossi.household_id)
-    pieces = tasks.map_index(2, at => {
-      if at == 0 { rossi.make_good(d, conti, a) } else { partner.make_good(d, galli, g) }
-    })
-
-    expect_replaced([(d, min(pieces[0], pieces[1]))])
+    (hers, his) = race(() => rossi.make_good(d, conti, a), () => partner.make_good(d, galli, g))
+    expect_replaced([(d, min(hers, his))])
   })
 }
 

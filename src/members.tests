@@ -2,7 +2,7 @@ import keys
 import server/scenarios { anonymous }
 import server/two_worlds
 import ./scenes {
-  bad_field_in, join, join_household, organizer, overtaken, spare, with_server, with_token,
+  bad_field_in, join, join_household, look_up, organizer, overtaken, spare, with_server, with_token,
 }
 
 with scenarios
@@ -29,7 +29,7 @@ test "a token that's revoked while its request is arriving changes nothing" {
     stolen = anna.client.new_request("PATCH", path, `{"contact":"a thief"}`)
     revocation = organizer().new_request("DELETE", "/members/{anna.id}/token", "")
     expect overtaken(stolen, by: revocation).status() == 401
-    expect organizer().get(path).text_at("contact") == "anna@example.org"
+    expect look_up(path).text_at("contact") == "anna@example.org"
   })
 }
 

@@ -3,7 +3,9 @@
 import json { Json }
 import keys
 import server/scenarios
-import ./scenes { Person, correct_as, join, join_household, organizer, rooting, with_server }
+import ./scenes {
+  Person, correct_as, join, join_household, look_up, organizer, rooting, with_server,
+}
 
 with scenarios
 with keys.Keys, KeyChecks = scenes.fake_keys()
@@ -597,7 +599,7 @@ data Suggestion is Json {
 data NewKeepers is Json { safety: Text, spare_plant_ids: List<Int>, items: List<Suggestion> }
 
 fn items_at<T: Json + Owned>(path: Str) -> List<T> {
-  json.decode<List<T>>(organizer().get(path).json_at("items"))
+  json.decode<List<T>>(look_up(path).json_at("items"))
 }
 
 fn Model.expect_households(self) {
@@ -693,7 +695,7 @@ fn Model.expect_line(self, first: Int, line: Line) {
     names: @names_of(first),
   }
 
-  found = json.decode<NewKeepers>(organizer().get("/lines/{first + 1}/new-keepers").body)
+  found = json.decode<NewKeepers>(look_up("/lines/{first + 1}/new-keepers").body)
   expect found.safety == @safety_of(first) and found.items == @suggestions_for(first)
   expect found.spare_plant_ids.sorted() == @spares_in(first).map(at => at + 1)
 }

@@ -1,7 +1,7 @@
 import json
 import keys
 import server/scenarios
-import ./scenes { Person, ints_in, join, look_up, spare, with_server }
+import ./scenes { Person, ids_at, ids_in, join, look_up, spare, with_server }
 
 with scenarios
 with keys.Keys, KeyChecks = scenes.fake_keys()
@@ -21,7 +21,7 @@ test "households with room are suggested, the likeliest first" {
     idle.lose(idle.grow("acquired"))
 
     found = keeper.client.get("/lines/{mother}/new-keepers")
-    expect ints_in(found, "items", "household.id")
+    expect ids_in(found, "household.id")
       == [idle.household_id, busy.household_id, far.household_id, unlucky.household_id]
     expect found.json_at("spare_plant_ids") == "[{mother}]"
     expect found.json_at("items.3.has_lost_it_before") == "true"
@@ -49,7 +49,7 @@ test "only the ten likeliest are suggested" {
     mother = join("keeper").grow("acquired")
     _ = join("far", "Navigli", has_room: true)
     near = List.filled_by(10, at => join("near{at}", has_room: true))
-    expect ints_in(near[0].client.get("/lines/{mother}/new-keepers"), "items", "household.id")
+    expect ids_in(near[0].client.get("/lines/{mother}/new-keepers"), "household.id")
       == near.map(person => person.household_id)
   })
 }
@@ -67,7 +67,7 @@ test "a neighbor comes first, however the neighborhood's apostrophe and spaces a
     far = List.filled_by(12, at => join("H{at + 1}", "Isola", has_room: true).household_id)
     neri = join("Neri", "Sant’Ambrogio", has_room: true)
     neri_first = [neri.household_id] + far[..9]
-    expect ints_in(look_up(path), "items", "household.id") == neri_first
+    expect ids_at(path, "household.id") == neri_first
 
     for (keepers, typed, is_near) in [
       ("Sant'Ambrogio", "Sant’Ambrogio", true),
@@ -81,7 +81,7 @@ test "a neighbor comes first, however the neighborhood's apostrophe and spaces a
       rossi.move_to(keepers)
       neri.move_to(typed)
       found = look_up(path)
-      expect ints_in(found, "items", "household.id") == if is_near { neri_first } else { far[..10] }
+      expect ids_in(found, "household.id") == if is_near { neri_first } else { far[..10] }
       expect found.json_at("items.0.is_near_keeper") == "{is_near}"
       if is_near {
         expect found.text_at("items.0.household.neighborhood") == typed

@@ -2,7 +2,7 @@ import keys
 import tasks
 import server/scenarios { wait }
 import ./scenes {
-  Person, bad_field_in, conflict_in, correct_as, ints_in, join, join_household, organizer,
+  Person, bad_field_in, conflict_in, correct_as, ids_in, join, join_household, organizer, race,
   refusal_of, seed, spare, with_server,
 }
 
@@ -19,12 +19,11 @@ test "a cutting or a division joins its parent's line, and a seedling founds one
     from_packet = anna.grow("sowing")
     _ = anna.grow("cutting", seedling)
 
-    expect ints_in(anna.client.get("/plants"), "items", "line_id")
+    expect ids_in(anna.client.get("/plants"), "line_id")
       == [mother, mother, mother, seedling, from_packet, seedling]
     listed = anna.client.get("/plants?line_id={mother}&household_id={anna.household_id}")
-    expect ints_in(listed, "items", "id") == [mother, division]
-    expect ints_in(anna.client.get("/plants?parent_id={mother}"), "items", "id")
-      == [cutting, seedling]
+    expect ids_in(listed) == [mother, division]
+    expect ids_in(anna.client.get("/plants?parent_id={mother}")) == [cutting, seedling]
     expect anna.client.get("/plants/{cutting}").int_at("household_id") == bruno.household_id
     expect anna.client.get("/plants/99").status() == 404
   })
@@ -162,7 +161,7 @@ fn Mistake.left_behind() -> Mistake {
 test "the organizer corrects a cutting that was really a seedling, once its household has left" {
   with_server(() => {
     Mistake { rossi, galli, a, m, q, .. } = Mistake.left_behind()
-    expect ints_in(rossi.client.get("/plants/{a}/replacements"), "items", "plant.id") == [q]
+    expect ids_in(rossi.client.get("/plants/{a}/replacements"), "plant.id") == [q]
 
     corrected = correct_as(organizer(), m, "sowing", a)
     expect corrected.status() == 200 and corrected.text_at("status") == "departed"
@@ -232,11 +231,12 @@ test "the database refuses new plants that are each other's ancestors" {
 
 test "when two members each name the other's plant as a parent at once, one is refused" {
   with_server(() => {
-    people = [join("anna"), join("bruno")]
-    ids = people.map(person => person.grow("acquired"))
+    (anna, bruno) = (join("anna"), join("bruno"))
+    (hers, his) = (anna.grow("acquired"), bruno.grow("acquired"))
     origin = each("cutting", "sowing")
-    statuses = tasks.map_index(2, at => people[at].correct(ids[at], origin, ids[1 - at]).status())
-    expect statuses.sorted() == [200, 409]
+    (one, other) =
+      race(() => anna.correct(hers, origin, his), () => bruno.correct(his, origin, hers))
+    expect [one.status(), other.status()].sorted() == [200, 409]
   })
 }
 
@@ -314,15 +314,9 @@ test "a plant that's offered just as it dies isn't left on offer" {
   with_server(() => {
     anna = join("anna")
     partner = join_household("aldo", anna.household_id)
-    path = "/plants/{anna.grow("acquired")}"
-    dies_at = each(0..2)
-    replies = tasks.map_index(2, at => {
-      if at == dies_at { return anna.client.put("{path}/death", `{}`) }
-      partner.client.patch(path, `{"can_spare":true}`)
-    })
-
-    offer = replies[1 - dies_at]
-    expect replies[dies_at].status() == 200
+    id = anna.grow("acquired")
+    path = "/plants/{id}"
+    (offer, _) = race(() => partner.client.patch(path, `{"can_spare":true}`), () => anna.lose(id))
     expect offer.status() == 200 or conflict_in(offer) == "not_alive"
     after = anna.client.get(path)
     expect after.text_at("status") == "dead" and after.json_at("can_spare") == "false"

@@ -1,6 +1,6 @@
 import keys
 import server/scenarios
-import ./scenes { ints_in, join, spare, with_server }
+import ./scenes { ids_in, join, spare, with_server }
 
 with scenarios
 with keys.Keys, KeyChecks = scenes.fake_keys()
@@ -21,7 +21,7 @@ test "a lost rosemary is found again through two dead plants" {
     _ = carla.client.patch("/plants/{niece}", `{"can_spare":true}`)
 
     found = anna.client.get(path)
-    expect ints_in(found, "items", "plant.id") == [niece]
+    expect ids_in(found, "plant.id") == [niece]
     expect found.text_at("items.0.household.contact") == "carla@example.org"
     expect found.json_at("items.0.via") == "[{niece},{sister},{mother},{favorite}]"
   })
@@ -37,8 +37,7 @@ test "a seedling and its parent don't replace each other, whatever they're calle
     cutting = anna.grow("cutting", seedling, named)
 
     expect anna.client.get("/plants/{mother}/replacements").int_at("items.size") == 0
-    expect ints_in(anna.client.get("/plants/{seedling}/replacements"), "items", "plant.id")
-      == [cutting]
+    expect ids_in(anna.client.get("/plants/{seedling}/replacements"), "plant.id") == [cutting]
     expect anna.client.get("/plants/99/replacements").status() == 404
   })
 }

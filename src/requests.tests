@@ -2,8 +2,8 @@ import keys
 import tasks
 import server/scenarios { anonymous, wait }
 import ./scenes {
-  Trio, bad_field_in, conflict_in, ints_in, join_household, look_up, organizer, refusal_of, rooting,
-  seed, spare, with_server,
+  Trio, bad_field_in, conflict_in, ids_at, ids_in, join_household, look_up, organizer, race,
+  refusal_of, rooting, seed, spare, with_server,
 }
 
 with scenarios
@@ -63,18 +63,16 @@ test "requests are listed by giver, asker, plant and status, a page at a time" {
     m = galli.grow("cutting", a, spare)
     expect [rossi.ask(a), rossi.ask(m), galli.ask(a), conti.ask(m)] == [1, 2, 3, 4]
     listed = look_up("/requests?limit=3")
-    expect ints_in(listed, "items", "id") == [1, 2, 3]
-    expect ids_of("after={listed.text_at("next")}") == [4]
-    expect ids_of("giver_id={galli.household_id}") == [2, 4]
-    expect ids_of("asker_id={rossi.household_id}") == [1, 2]
-    expect ids_of("plant_id={a}") == [1, 3]
-    expect ids_of("plant_id={a}&asker_id={galli.household_id}&status=asked") == [3]
-    expect ids_of("status=promised").is_empty()
+    expect ids_in(listed) == [1, 2, 3]
+    expect ids_at("/requests?after={listed.text_at("next")}") == [4]
+    expect ids_at("/requests?giver_id={galli.household_id}") == [2, 4]
+    expect ids_at("/requests?asker_id={rossi.household_id}") == [1, 2]
+    expect ids_at("/requests?plant_id={a}") == [1, 3]
+    expect ids_at("/requests?plant_id={a}&asker_id={galli.household_id}&status=asked") == [3]
+    expect ids_at("/requests?status=promised").is_empty()
     expect look_up("/requests?status=open").status() == 400
   })
 }
-
-fn ids_of(query: Str) -> List<Int> { ints_in(look_up("/requests?{query}"), "items", "id") }
 
 test "when members of one household ask for a plant at once, it gets one request" {
   with_server(() => {
@@ -83,7 +81,7 @@ test "when members of one household ask for a plant at once, it gets one request
     replies = tasks.map_index(4, at => people[at].request(a))
     refused = replies[..3].filter(reply => reply.status() != 201)
     expect refused.map(reply => conflict_in(reply)) == ["already_asked", "already_asked"]
-    expect replies[3].status() == 201 and ids_of("").size == 2
+    expect replies[3].status() == 201 and ids_at("/requests").size == 2
   })
 }
 
@@ -113,15 +111,13 @@ test "a retry with an idempotency key gets the request that it made, even if a r
     var rossi = copy trio.rossi
     rossi.client = rossi.client.with_header("idempotency-key", "k")
     _ = simulate(only: [:lost_reply], () => rossi.request(trio.a))
-    expect rossi.request(trio.a).status() == 201 and ids_of("").size == 1
+    expect rossi.request(trio.a).status() == 201 and ids_at("/requests").size == 1
   })
 }
 
 // ## Answering
 
 fn status_of(id: Int) -> Text { look_up("/requests/{id}").text_at("status") }
-
-fn plant_count() -> Int { look_up("/plants").int_at("items.size") }
 
 test "each household sends only its own statuses, and may ask again after a refusal" {
   with_server(() => {
@@ -145,8 +141,8 @@ test "each household sends only its own statuses, and may ask again after a refu
     expect rossi.answer(id, "declined").status() == 403
     expect conflict_in(conti.answer(id, "promised")) == "wrong_status"
     again = rossi.ask(a)
-    expect again != id and ids_of("giver_id={conti.household_id}&status=asked") == [again]
-    expect plant_count() == 2
+    expect again != id and ids_at("/requests?giver_id={conti.household_id}&status=asked") == [again]
+    expect ids_at("/plants").size == 2
   })
 }
 
@@ -214,11 +210,11 @@ test "two members who receive a piece at once get one plant" {
     Trio { rossi, conti, a, .. } = Trio()
     id = rossi.request(a, as_division).int_at("id")
     _ = conti.answer(id, "promised")
-    people = [rossi, join_household("Aldo", rossi.household_id)]
-    replies = tasks.map_index(2, at => people[at].answer(id, "received"))
-    expect replies.map(reply => reply.status()) == [200, 200] and replies[0].body == replies[1].body
-    expect plant_count() == 3
-    expect look_up("/plants/{replies[0].int_at("new_plant_id")}").text_at("origin") == "division"
+    partner = join_household("Aldo", rossi.household_id)
+    (hers, his) = race(() => rossi.answer(id, "received"), () => partner.answer(id, "received"))
+    expect hers.status() == 200 and his.status() == 200 and hers.body == his.body
+    expect ids_at("/plants").size == 3
+    expect look_up("/plants/{hers.int_at("new_plant_id")}").text_at("origin") == "division"
   })
 }
 
@@ -226,15 +222,13 @@ test "a piece that's received just as it's declined makes a plant exactly if it 
   with_server(() => {
     Trio { conti, galli, a, .. } = Trio()
     id = galli.get_promise(conti, a)
-    receives_at = each(0..2)
-    replies = tasks.map_index(2, at => {
-      if at == receives_at { galli.answer(id, "received") } else { conti.answer(id, "declined") }
-    })
+    (receipt, refusal) =
+      race(() => galli.answer(id, "received"), () => conti.answer(id, "declined"))
 
     is_received = status_of(id) == "received"
-    winner = if is_received { receives_at } else { 1 - receives_at }
-    expect replies[winner].status() == 200 and conflict_in(replies[1 - winner]) == "wrong_status"
-    expect plant_count() == if is_received { 3 } else { 2 }
+    (winner, loser) = if is_received { (receipt, refusal) } else { (refusal, receipt) }
+    expect winner.status() == 200 and conflict_in(loser) == "wrong_status"
+    expect ids_at("/plants").size == if is_received { 3 } else { 2 }
   })
 }
 
@@ -244,7 +238,7 @@ test "receiving again without a key makes no second plant, even if a reply is lo
     id = rossi.get_promise(conti, a)
     _ = simulate(only: [:lost_reply], () => rossi.answer(id, "received"))
     expect look_up("/plants/{rossi.receive(id)}").text_at("status") == "rooting"
-    expect plant_count() == 3
+    expect ids_at("/plants").size == 3
   })
 }
 
@@ -260,8 +254,8 @@ test "a household's last free place goes to one piece, and the other promises st
     replies = tasks.map_index(3, at => galli.answer(ids[at], "received"))
     refused = replies.filter(reply => reply.status() != 200)
     expect refused.map(reply => conflict_in(reply)) == ["too_many_plants", "too_many_plants"]
-    expect ids_of("status=promised").size == 2
-    expect galli.answer(ids_of("status=received")[0], "received").status() == 200
+    expect ids_at("/requests?status=promised").size == 2
+    expect galli.answer(ids_at("/requests?status=received")[0], "received").status() == 200
     expect conflict_in(galli.record("acquired")) == "too_many_plants"
   })
 }
@@ -370,24 +364,11 @@ fn Mishap.befall(self, trio: Trio) {
   }
 }
 
-// Sends a call just as the mishap happens, trying each of the two as the first.
-fn Mishap.race(self, trio: Trio, call: scenarios.Call) -> scenarios.Reply {
-  sent_at = each(0..2)
-  replies = tasks.map_index(2, at => {
-    if at == sent_at { return some(call.send()) }
-    @befall(trio)
-    none
-  })
-
-  replies[sent_at] else panic("it was sent")
-}
-
 test "a request that's made just as its plant dies or a household leaves doesn't stay open" {
   mishap = each(Mishap.all)
   with_server(() => {
     trio = Trio()
-    call = trio.rossi.client.new_request("POST", "/plants/{trio.a}/requests", as_division)
-    reply = mishap.race(trio, call)
+    (reply, _) = race(() => trio.rossi.request(trio.a, as_division), () => mishap.befall(trio))
     if reply.status() == 201 {
       expect status_of(reply.int_at("id")) == "lapsed"
     } else {
@@ -397,7 +378,7 @@ test "a request that's made just as its plant dies or a household leaves doesn't
         conflict_in(reply) == "not_spare"
       }
 
-      expect ids_of("").is_empty()
+      expect ids_at("/requests").is_empty()
     }
   })
 }
@@ -406,8 +387,7 @@ test "a promise that's made just as the plant dies stands exactly if it was acce
   with_server(() => {
     trio = Trio()
     id = trio.rossi.ask(trio.a)
-    call = trio.conti.client.new_request("PUT", "/requests/{id}/status", `{"status":"promised"}`)
-    reply = Mishap.plant_dies.race(trio, call)
+    (reply, _) = race(() => trio.conti.answer(id, "promised"), () => trio.conti.lose(trio.a))
     expect reply.status() == 200 or conflict_in(reply) == "wrong_status"
     expect status_of(id) == if reply.status() == 200 { "promised" } else { "lapsed" }
   })
@@ -418,14 +398,13 @@ test "a piece that's received during a mishap makes a plant exactly if it ends a
   with_server(() => {
     trio = Trio()
     id = trio.rossi.get_promise(trio.conti, trio.a)
-    call = trio.rossi.client.new_request("PUT", "/requests/{id}/status", `{"status":"received"}`)
-    reply = mishap.race(trio, call)
+    (reply, _) = race(() => trio.rossi.answer(id, "received"), () => mishap.befall(trio))
     if reply.status() == 200 {
-      expect status_of(id) == "received" and plant_count() == 3
+      expect status_of(id) == "received" and ids_at("/plants").size == 3
       expect look_up("/plants/{reply.int_at("new_plant_id")}").text_at("status")
         == if mishap is :asker_leaves { "departed" } else { "rooting" }
     } else {
-      expect mishap is not :plant_dies and status_of(id) == "lapsed" and plant_count() == 2
+      expect mishap is not :plant_dies and status_of(id) == "lapsed" and ids_at("/plants").size == 2
       expect if mishap is :asker_leaves {
         reply.status() == 401
       } else {

@@ -1,24 +1,20 @@
 // Who is saving a line, as requests are made and pieces root.
 import keys
 import server/scenarios
-import ./scenes { Person, Trio, ints_in, join, look_up, rooting, spare, with_server }
+import ./scenes { Person, Trio, ids_at, join, look_up, rooting, spare, with_server }
 
 with scenarios
 with keys.Keys, KeyChecks = scenes.fake_keys()
 
-fn lines_where(query: Str) -> List<Int> { ints_in(look_up("/lines?{query}"), "items", "id") }
-
-fn new_keepers_of(id: Int) -> List<Int> {
-  ints_in(look_up("/lines/{id}/new-keepers"), "items", "household.id")
-}
+fn new_keepers_of(id: Int) -> List<Int> { ids_at("/lines/{id}/new-keepers", "household.id") }
 
 // Checks the line's report, and that the filter agrees with it.
 fn expect_line(id: Int, safety: Str, rescuers: [Person]) {
   report = look_up("/lines/{id}")
   expect report.text_at("safety") == safety
   expect report.json_at("rescuers") == "[{rescuers.map(one => "{one.household_id}").join(",")}]"
-  expect lines_where("has_rescuers=true").has(id) == (rescuers.size > 0)
-  expect lines_where("has_rescuers=false").has(id) == (rescuers.size == 0)
+  expect ids_at("/lines?has_rescuers=true").has(id) == (rescuers.size > 0)
+  expect ids_at("/lines?has_rescuers=false").has(id) == (rescuers.size == 0)
 }
 
 test "a household is a rescuer from its request until its piece has rooted" {
@@ -106,7 +102,7 @@ test "a rescue follows its plant into another line" {
     expect look_up("/requests/{id}").text_at("status") == "promised"
     expect_line(m, "at_risk", [rossi])
     expect_line(a, "at_risk", [])
-    expect lines_where("safety=at_risk&has_rescuers=false") == [a]
+    expect ids_at("/lines?safety=at_risk&has_rescuers=false") == [a]
 
     n = rossi.receive(id)
     piece = look_up("/plants/{n}")
@@ -114,7 +110,7 @@ test "a rescue follows its plant into another line" {
     expect piece.json_at("line.identified_as") == "null"
     _ = rossi.root(n)
     expect rossi.client.patch("/plants/{n}", `{"can_spare":true}`).status() == 200
-    expect ints_in(look_up("/plants/{d}/replacements"), "items", "plant.id") == [a]
+    expect ids_at("/plants/{d}/replacements", "plant.id") == [a]
   })
 }
 

@@ -1,11 +1,10 @@
 // A piece that has no roots yet, through all the routes that it meets.
 import keys
 import sql
-import tasks
 import server/scenarios
 import ./scenes {
-  Trio, bad_field_in, conflict_in, ints_in, join_household, look_up, organizer, refusal_of, rooting,
-  spare, with_server, with_upgraded_server,
+  Trio, bad_field_in, conflict_in, ids_at, join_household, look_up, organizer, race, refusal_of,
+  rooting, spare, with_server, with_upgraded_server,
 }
 
 with scenarios
@@ -17,7 +16,7 @@ test "a rooting plant makes no keeper and no clash, until its household says tha
     own = conti.record("cutting", a, rooting)
     expect own.status() == 201 and own.text_at("status") == "rooting"
     other = galli.grow("cutting", a, `"variety":"Gorizia",` + rooting)
-    expect ints_in(look_up("/plants?status=rooting"), "items", "id") == [own.int_at("id"), other]
+    expect ids_at("/plants?status=rooting") == [own.int_at("id"), other]
     expect look_up("/plants/{other}").json_at("line")
       == `{"safety":"at_risk","identified_as":"Arp","has_clash":false}`
     expect look_up("/lines/{a}").int_at("living_plants") == 1
@@ -89,13 +88,7 @@ test "a piece that roots just as it dies has roots exactly if that was accepted"
   with_server(() => {
     Trio { galli, a, .. } = Trio()
     piece = galli.grow("cutting", a, rooting)
-    death = "/plants/{piece}/death"
-    dies_at = each(0..2)
-    replies = tasks.map_index(2, at => {
-      if at == dies_at { galli.client.put(death, `{}`) } else { galli.root(piece) }
-    })
-
-    rooted = replies[1 - dies_at]
+    (rooted, _) = race(() => galli.root(piece), () => galli.lose(piece))
     expect rooted.status() == 200 or conflict_in(rooted) == "not_alive"
     expect look_up("/plants/{piece}").text_at("status") == "dead"
     expect galli.revive(piece).text_at("status")
@@ -140,7 +133,7 @@ test "a piece that's put back to rooting makes no line safe and no loss good, un
       expect line.json_at("keepers") == "[{conti.household_id}]"
       expect line.json_at("rescuers") == "[{rossi.household_id},{galli.household_id}]"
       expect look_up("/plants/{d}").json_at("replaced_by") == "null"
-      expect ints_in(look_up("/plants/{d}/replacements"), "items", "plant.id") == [a]
+      expect ids_at("/plants/{d}/replacements", "plant.id") == [a]
       expect look_up("/requests").body == requests.body
       expect rossi.unroot(n).body == undone.body
     }
@@ -189,16 +182,13 @@ test "a plant that's spared just as it's put back to rooting ends up rooting, an
     piece = galli.grow("cutting", a)
     path = "/plants/{piece}"
     partner = join_household("Gina", galli.household_id)
-    spares_at = each(0..2)
-    replies = tasks.map_index(2, at => {
-      if at == spares_at { partner.client.patch(path, "\{{spare}}") } else { galli.unroot(piece) }
-    })
-
-    expect replies[1 - spares_at].status() == 200
-    expect replies[spares_at].status() == 200 or conflict_in(replies[spares_at]) == "not_alive"
+    (offer, undone) =
+      race(() => partner.client.patch(path, "\{{spare}}"), () => galli.unroot(piece))
+    expect undone.status() == 200
+    expect offer.status() == 200 or conflict_in(offer) == "not_alive"
     after = look_up(path)
     expect after.text_at("status") == "rooting" and after.json_at("can_spare") == "false"
-    expect ints_in(look_up("/plants/{d}/replacements"), "items", "plant.id") == [a]
+    expect ids_at("/plants/{d}/replacements", "plant.id") == [a]
   })
 }
 

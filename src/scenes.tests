@@ -170,6 +170,13 @@ pub fn Trio.new() -> Trio {
 
 pub fn look_up(path: Str) -> Reply { organizer().get(path) }
 
+// The id of each of a reply's `items`, or another of their fields, such as "household.id".
+pub fn ids_in(reply: Reply, field: Str = "id") -> List<Int> {
+  List.filled_by(reply.int_at("items.size"), at => reply.int_at("items.{at}.{field}"))
+}
+
+pub fn ids_at(path: Str, field: Str = "id") -> List<Int> { ids_in(look_up(path), field) }
+
 // The code of a 409.
 pub fn conflict_in(reply: Reply) -> Text {
   expect reply.status() == 409
@@ -180,6 +187,13 @@ pub fn conflict_in(reply: Reply) -> Text {
 pub fn bad_field_in(reply: Reply) -> Text {
   expect reply.status() == 400
   reply.text_at("field")
+}
+
+// Does both at once, and returns their results. The test is run twice, with each starting first.
+pub fn race<A: Owned, B: Owned>(one: concurrent fn() -> A, other: concurrent fn() -> B) -> (A, B) {
+  if each(false, true) { return tasks.all(one, other) }
+  (b, a) = tasks.all(other, one)
+  (a, b)
 }
 
 // Sends a request whose body is slow to arrive, and another while the server waits for that.
@@ -194,11 +208,6 @@ pub fn overtaken(take slow: Call, by: Call) -> Reply {
 
   expect replies[1].status() < 300
   replies[0]
-}
-
-// The field `name` of each item of a list in a reply.
-pub fn ints_in(reply: Reply, list: Str, name: Str) -> List<Int> {
-  List.filled_by(reply.int_at("{list}.size"), at => reply.int_at("{list}.{at}.{name}"))
 }
 
 // Writes straight to the scene's database, for rows that no route would save, or not so quickly.
