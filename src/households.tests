@@ -2,8 +2,8 @@ import keys
 import tasks
 import server/scenarios { anonymous }
 import ./scenes {
-  bad_field_in, conflict_in, household_json, ids_in, join, join_household, look_up, organizer, race,
-  refusal_of, seed, spare, with_server, with_token,
+  Pair, bad_field_in, conflict_in, household_json, ids_in, join, join_household, look_up, organizer,
+  race, refusal_of, seed, spare, with_server, with_token,
 }
 
 with scenarios
@@ -86,6 +86,24 @@ test "a household that has left keeps no line safe, but its plants still link th
     bruno.come_back()
     back = bruno.client.get("/lines/{mother}")
     expect back.text_at("safety") == "safe" and back.int_at("living_plants") == 2
+  })
+}
+
+test "a return without a departure changes nothing, and a departure can be repeated" {
+  with_server(() => {
+    Pair { rossi, conti, b, .. } = Pair()
+    path = "/households/{conti.household_id}"
+    expect conti.client.patch(path, `{"has_room":true}`).status() == 200
+    request = rossi.ask(b)
+    conti.come_back()
+    expect look_up(path).json_at("has_room") == "true"
+    expect look_up("/plants/{b}").json_at("can_spare") == "true"
+    expect look_up("/requests/{request}").text_at("status") == "asked"
+
+    conti.leave()
+    conti.leave()
+    expect organizer().put("/households/99/departure", "").status() == 404
+    expect organizer().delete("/households/99/departure").status() == 404
   })
 }
 

@@ -1,7 +1,10 @@
+import json
 import keys
 import tasks
 import server/scenarios
-import ./scenes { Person, conflict_in, join, organizer, overtaken, seed, with_server }
+import ./scenes {
+  Pair, Person, bad_field_in, conflict_in, join, look_up, organizer, overtaken, seed, with_server,
+}
 
 with scenarios
 with keys.Keys, KeyChecks = scenes.fake_keys()
@@ -9,6 +12,11 @@ with keys.Keys, KeyChecks = scenes.fake_keys()
 // The line's identification, as JSON.
 fn Person.name_of(self, plant_id: Int) -> Text {
   @client.get("/plants/{plant_id}").json_at("line.identified_as")
+}
+
+fn Person.identify_with_note(self, id: Int, name: Str, note: Str) -> scenarios.Reply {
+  body = json.object().put("name", name).put("note", note).finish()
+  @client.put("/plants/{id}/identification", body)
 }
 
 test "an identification reaches every copy, past or future, and crosses no sowing" {
@@ -43,6 +51,23 @@ test "while experts disagree, a line has no name" {
     _ = enzo.identify(cutting, "'tuscan blue'")
     expect elena.name_of(cutting) == `"Tuscan Blue"`
     expect elena.client.get("/lines/{mother}").int_at("identifications.size") == 2
+  })
+}
+
+test "a note has up to 2,000 characters, and identifying the plant again replaces it" {
+  with_server(() => {
+    Pair { rossi, conti, a, b } = Pair()
+    note = "é".repeat(2000)
+    first = rossi.identify_with_note(a, "Arp", note)
+    expect first.status() == 200 and first.text_at("note") == note
+    expect bad_field_in(rossi.identify_with_note(a, "Arp", note + "é")) == "note"
+
+    expect conti.identify(b, "ARP").status() == 200
+    again = rossi.identify(a, "'arp'")
+    expect again.int_at("id") == first.int_at("id") and again.json_at("note") == "null"
+    line = look_up("/lines/{a}")
+    expect line.text_at("identified_as") == "'arp'" and line.int_at("names.size") == 1
+    expect line.json_at("names.0.expert_ids") == "[{rossi.id},{conti.id}]"
   })
 }
 

@@ -2,7 +2,7 @@ import json
 import keys
 import server/scenarios
 import ./scenes {
-  Person, bad_field_in, ids_in, join, join_household, look_up, seed, spare, with_server,
+  Pair, bad_field_in, ids_in, join, join_household, look_up, seed, spare, with_server,
 }
 
 with scenarios
@@ -127,15 +127,6 @@ test "a blank name neither names a line nor flags it, however it's typed" {
   })
 }
 
-// Rossi has A, and Conti has B, a cutting of it. Both are experts.
-data Pair { rossi: Person, conti: Person, a: Int, b: Int }
-
-fn Pair.new() -> Pair {
-  (rossi, conti) = (join("Rossi", is_expert: true), join("Conti", is_expert: true))
-  a = rossi.grow("acquired")
-  Pair { rossi, conti, a, b: conti.grow("cutting", a) }
-}
-
 fn expect_one_name(line_id: Int, name: Str) {
   report = look_up("/lines/{line_id}")
   expect report.text_at("identified_as") == name and report.int_at("names.size") == 1
@@ -213,5 +204,25 @@ test "a page of clashes skips the lines whose names only differ in spelling" {
     expect ids_in(first) == [founders[1]]
     expect ids_in(second) == [founders[3]]
     expect ids_in(anna.client.get("/lines?has_clash=false")) == [founders[0], founders[2]]
+  })
+}
+
+test "a page of clashes looks past more than a hundred lines that only seem to clash" {
+  with_server(() => {
+    Pair { rossi, .. } = Pair()
+    founders = List.filled_by(122, at => {
+      mother = rossi.grow("acquired", more: `"variety":"Arp"`)
+      _ = rossi.grow(
+        "cutting",
+        mother,
+        if at < 120 { `"variety":"ARP"` } else { `"variety":"Gorizia"` },
+      )
+      mother
+    })
+
+    first = look_up("/lines?has_clash=true&limit=1")
+    second = look_up("/lines?has_clash=true&limit=1&after={first.text_at("next")}")
+    expect ids_in(first) == [founders[120]] and ids_in(second) == [founders[121]]
+    expect not second.body.contains(`"next":`)
   })
 }

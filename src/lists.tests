@@ -2,7 +2,7 @@
 import keys
 import url
 import server/scenarios { anonymous }
-import ./scenes { Person, Trio, bad_field_in, look_up, with_server }
+import ./scenes { Pair, Person, Trio, bad_field_in, look_up, with_server }
 
 with scenarios
 with keys.Keys, KeyChecks = scenes.fake_keys()
@@ -118,6 +118,29 @@ test "every list takes all of its own filters together, and its own cursor" {
         > look_up(path).int_at("items.0.id")
       expect look_up("{path}&{listing.filters}").int_at("items.size") == 1
       expect look_up("{path}&{listing.filters}&&%61fter={after}").status() == 200
+    }
+  })
+}
+
+test "every list takes a limit of up to 100, and refuses a cursor that can't be its own" {
+  with_server(() => {
+    _ = Pair()
+    for listing in Listing.all {
+      path = "/{listing.name}"
+      expect look_up("{path}?limit=100").status() == 200
+        and look_up("{path}?after=").status() == 200
+      for limit in ["0", "101", "x", ""] {
+        expect bad_field_in(look_up("{path}?limit={limit}")) == "limit"
+      }
+
+      // A line's cursor is its id, while the other lists have the library's.
+      (word, number) = (look_up("{path}?after=x"), look_up("{path}?after=1"))
+      if listing is :lines {
+        expect bad_field_in(word) == "after" and number.status() == 200
+      } else {
+        expect word.status() == 400 and not word.body.contains(`"field":`)
+        expect number.status() == 400
+      }
     }
   })
 }

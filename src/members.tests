@@ -2,7 +2,8 @@ import keys
 import server/scenarios { anonymous }
 import server/two_worlds
 import ./scenes {
-  bad_field_in, join, join_household, look_up, organizer, overtaken, spare, with_server, with_token,
+  Pair, bad_field_in, join, join_household, look_up, organizer, overtaken, spare, with_server,
+  with_token,
 }
 
 with scenarios
@@ -19,6 +20,23 @@ test "only the organizer hands out tokens, and a replaced or revoked one stops w
     expect anna.client.get("/me").status() == 401 and renewed.get("/me").status() == 200
     expect organizer().delete(path).status() == 204
     expect renewed.get("/me").status() == 401
+  })
+}
+
+test "a token that's issued while its household is away works once that returns, and no other" {
+  with_server(() => {
+    Pair { conti, .. } = Pair()
+    partner = join_household("Carla", conti.household_id)
+    conti.leave()
+    expect organizer().delete("/members/{conti.id}/token").status() == 204
+    issued = organizer().post("/members/{partner.id}/token", "")
+    expect issued.status() == 201
+    renewed = with_token("Carla again", issued.text_at("token"))
+    expect renewed.get("/me").status() == 401
+
+    conti.come_back()
+    expect renewed.get("/me").status() == 200
+    expect conti.client.get("/me").status() == 401 and partner.client.get("/me").status() == 401
   })
 }
 

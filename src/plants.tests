@@ -2,8 +2,8 @@ import keys
 import tasks
 import server/scenarios { wait }
 import ./scenes {
-  Person, bad_field_in, conflict_in, correct_as, ids_in, join, join_household, organizer, race,
-  refusal_of, seed, spare, with_server,
+  Pair, Person, bad_field_in, conflict_in, correct_as, ids_in, join, join_household, look_up,
+  organizer, race, refusal_of, rooting, seed, spare, with_server,
 }
 
 with scenarios
@@ -55,6 +55,20 @@ test "a plant can't start after today, in Milan" {
   })
 }
 
+test "a new plant is refused for its date, then rooting, then its parent, then being spared" {
+  with_server(() => {
+    Pair { rossi, a, .. } = Pair()
+    both = "{rooting},{spare}"
+    expect bad_field_in(rossi.record("sowing", 99, `"started_on":"2999-01-01",` + both))
+      == "started_on"
+    expect bad_field_in(rossi.record("sowing", 99, both)) == "is_rooting"
+    expect bad_field_in(rossi.record("cutting", 99, both)) == "parent_id"
+    expect conflict_in(rossi.record("cutting", a, both)) == "not_alive"
+    accepted = rossi.record("cutting", a, rooting)
+    expect accepted.status() == 201 and accepted.text_at("status") == "rooting"
+  })
+}
+
 test "only its own household changes a plant" {
   with_server(() => {
     (anna, bruno) = (join("anna"), join("bruno"))
@@ -68,6 +82,19 @@ test "only its own household changes a plant" {
     expect partner.client.patch(path, `{"variety":null}`).json_at("variety") == "null"
     expect bruno.client.get("/plants?can_spare=true").int_at("items.size") == 1
     expect bruno.client.get("/plants?can_spare=false").int_at("items.size") == 0
+  })
+}
+
+test "another household's edit gets 404 first, but its death or correction may get 400 first" {
+  with_server(() => {
+    Pair { conti, a, .. } = Pair()
+    path = "/plants/{a}"
+    before = look_up(path).body
+    expect conti.client.patch(path, `{"label":""}`).status() == 404
+    expect bad_field_in(conti.client.put("{path}/death", `{"died_on":"2999-01-01"}`)) == "died_on"
+    expect bad_field_in(conti.correct(a, "grafting")) == "origin"
+    expect conti.correct(a, "cutting").status() == 404
+    expect look_up(path).body == before
   })
 }
 
@@ -121,6 +148,31 @@ test "a plant dies between its start and today" {
     expect conflict_in(anna.client.patch(path, `{"started_on":"2026-05-11"}`))
       == "dates_out_of_order"
     expect anna.client.patch(path, `{"started_on":"2027-03-02"}`).status() == 400
+  })
+}
+
+test "a dead plant keeps the last day that it was given, and stays dead when it's edited" {
+  with_server(() => {
+    Pair { rossi, a, .. } = Pair()
+    path = "/plants/{a}"
+    for death in [`{"died_on":"2026-06-01"}`, `{"died_on":"2026-05-20"}`, `{}`] {
+      expect rossi.client.put("{path}/death", death).status() == 200
+    }
+
+    expect look_up(path).text_at("died_on") == "2026-05-20"
+    expect rossi.client.patch(path, `{"label":"Nonna's","variety":"Gorizia"}`).status() == 200
+    expect look_up(path).text_at("status") == "dead"
+    line = look_up("/lines/{a}")
+    expect line.text_at("label") == "Nonna's" and line.json_at("names") == "[]"
+  })
+}
+
+test "undoing the death of a plant that never died leaves it alive and spare" {
+  with_server(() => {
+    Pair { conti, b, .. } = Pair()
+    for plant in [conti.revive(b), look_up("/plants/{b}")] {
+      expect plant.text_at("status") == "alive" and plant.json_at("can_spare") == "true"
+    }
   })
 }
 

@@ -153,6 +153,15 @@ pub fn Person.identify(self, id: Int, name: Str) -> Reply {
   @client.put("/plants/{id}/identification", json.object().put("name", name).finish())
 }
 
+// Rossi has A, and Conti can spare B, a cutting of it. Both are experts.
+pub data Pair { rossi: Person, conti: Person, a: Int, b: Int }
+
+pub fn Pair.new() -> Pair {
+  (rossi, conti) = (join("Rossi", is_expert: true), join("Conti", is_expert: true))
+  a = rossi.grow("acquired")
+  Pair { rossi, conti, a, b: conti.grow("cutting", a, spare) }
+}
+
 // The households that most cases of requests and rooting start with. All are neighbors, and have
 // room. Conti can spare A, which is "Arp", and Rossi has D, a dead cutting of it.
 pub data Trio { rossi: Person, conti: Person, galli: Person, a: Int, d: Int }
