@@ -8,7 +8,7 @@ import server/row
 import server/verbs { Verbs }
 import ./access { Household, HouseholdId, MemberOrOrganizer, Organizer, Reader }
 import ./lists { NoFilter, Only }
-import ./names { Name }
+import ./spelling { Name }
 
 pub fn add_routes(edit router: http.Router<access.Bearer>) {
   router.change("POST /households", add_household)

@@ -6,8 +6,8 @@ import server/http
 import server/row
 import server/verbs { Verbs }
 import ./access { IdentificationId, Member, MemberOrOrganizer, PlantId }
-import ./names { Variety }
-import ./naming { Identification }
+import ./spelling { Variety }
+import ./line_names { Identification }
 import ./plant { Plant }
 
 pub fn add_routes(edit router: http.Router<access.Bearer>) {

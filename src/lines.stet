@@ -7,7 +7,7 @@ import server/verbs { Verbs }
 import ./access { HouseholdId, PlantId, Reader }
 import ./lineage { Line }
 import ./lists { Only }
-import ./naming { Identification }
+import ./line_names { Identification }
 import ./plant { Plant }
 import ./reports { Report, report_on }
 import ./safety { Safety }

@@ -1,11 +1,20 @@
 // The exchange's server. Any number of copies can share the database.
 //
-// database.stet has the tables, access.stet says who may do what, and each module that
-// `add_routes` names has one group of routes. The rules about plants are pure functions, with their
-// claims: lineage.stet finds the copies, and offers.stet, naming.stet, safety.stet and
-// suggestions.stet each answer one question about them. reports.stet puts a line's answers
-// together, request.stet says how a request for a piece may be answered, and successors.stet says
-// which piece has replaced a lost plant.
+// What everything builds on:
+// - database.stet has the tables, and access.stet says who may reach which rows.
+// - lists.stet pages the lists, and refuses a query parameter that one doesn't have.
+// - spelling.stet says which typed texts are blank, and which two are one name.
+// - plant.stet and request.stet each have one record, and how it may change.
+//
+// Each module that `add_routes` names has one group of routes.
+//
+// The answers about lines are pure functions, with their claims:
+// - lineage.stet finds a plant's copies.
+// - safety.stet says who keeps a line and who is rescuing it, and line_names.stet what it's called.
+// - reports.stet puts those answers together.
+// - offers.stet chooses the copies to offer for a lost plant.
+// - successors.stet says which piece has made a loss good.
+// - suggestions.stet chooses new keepers for a line at risk.
 
 import cores
 import keys

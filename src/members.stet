@@ -9,7 +9,7 @@ import server/row
 import server/verbs { Verbs }
 import ./access { Household, HouseholdId, Member, MemberId, Organizer, Profile, Reader }
 import ./lists { NoFilter, Only }
-import ./names { Name }
+import ./spelling { Name }
 
 pub fn add_routes(edit router: http.Router<access.Bearer>) {
   router.change("POST /members", add_member)

@@ -12,7 +12,7 @@ import server/verbs { Verbs }
 import ./access { HouseholdId, Member, MemberOrOrganizer, PlantId, Reader }
 import ./lines
 import ./lists { Only }
-import ./names { Name, Variety }
+import ./spelling { Name, Variety }
 import ./plant { Origin, Plant, Status, growing_status }
 import ./reports { Report }
 import ./request { Request }

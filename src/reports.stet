@@ -2,8 +2,8 @@
 import json { Json }
 import ./access { HouseholdId, PlantId }
 import ./lineage { Line, crosses_no_sowing, has_unique_ids, is_chain, is_family_tree, is_sown_from }
-import ./names { key_of }
-import ./naming {
+import ./spelling { key_of }
+import ./line_names {
   Identification, Usage, agreed_name, carried_across, has_clash, lists_the_names, usages_of,
 }
 import ./plant { Plant }
@@ -114,7 +114,7 @@ pub fn report_on(line: Line, made: [Identification], askers: [HouseholdId]) -> R
   founder = line.copies[0]
   identifications = carried_across(line.copies, made)
   names = usages_of(line.copies, identifications)
-  proof naming.two_names_clash(names, line.copies, identifications)
+  proof line_names.two_names_clash(names, line.copies, identifications)
   Report {
     id: founder.id,
     label: founder.label,

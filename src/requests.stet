@@ -8,7 +8,7 @@ import server/row
 import server/verbs { Verbs }
 import ./access { HouseholdId, Member, PlantId, Reader, RequestId }
 import ./lists { Only }
-import ./names { Name }
+import ./spelling { Name }
 import ./plant { Origin, Plant }
 import ./plants
 import ./request { Answer, Request, Status }

@@ -2,7 +2,7 @@
 import json { Json }
 import sql { Row }
 import ./access { Household, HouseholdId }
-import ./names { key_of }
+import ./spelling { key_of }
 import ./plant { Plant }
 import ./safety { keepers_of, rescuers_of, safety_of }
 

@@ -1,4 +1,4 @@
-// The short texts that people type.
+// The short texts that people type: which are blank, and which two are spellings of one name.
 import unicode
 
 // It's for what a request sends. Read a row's as a Text, since an old one may be blank.

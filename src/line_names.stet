@@ -1,8 +1,8 @@
-// What a line is called.
+// What a line is called by its experts and its keepers.
 import json { Json }
 import sql { Row }
 import ./access { IdentificationId, MemberId, PlantId }
-import ./names { key_of }
+import ./spelling as names { key_of }
 import ./plant { Plant }
 
 // An expert's word on the one plant that they examined.
