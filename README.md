@@ -119,7 +119,7 @@ The numbers are those of the rules in NOTES.md.
 - src/model.tests compares the whole server with a plain model, on fixed and generated histories of plants, requests, rooting and its undoing, losses made good, identifications, experts, departures and the organizer's corrections. They have up to 25 households, which overflow the lists of 20 and 10. A plain `stet test` generates only a few, so run it with `--thorough` after a change to the SQL.
 - src/access.tests tries every route, including new ones, as each kind of caller and as people who have left, or who lose access while their request is arriving.
 - src/lists.tests sends stray query parameters to every route that reads, including new ones.
-- src/spelling.tests checks which characters a name ignores, and each letter's other cases, against the whole of Unicode.
+- src/spelling.tests checks which characters a name ignores, and each letter's other cases, against the whole of Unicode. src/spelling_routes.tests tries spellings and blank text on the routes.
 - test/large_exchange.py runs the built program on 100,000 plants. With all of them in one line, a read takes about a second, even once an expert has stored all that they can, and a correction that moves them all takes 8 to 15 seconds.
 - test/departures.py has the organizer make that correction, and shows that a household's return waits for one that's under way.
 - test/rescues.py runs it on 100,000 open requests. Reads take under a second, and a departure that lapses them all about 3 seconds.

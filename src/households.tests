@@ -3,7 +3,7 @@ import tasks
 import server/scenarios { anonymous }
 import ./scenes {
   Pair, bad_field_in, conflict_in, household_json, ids_in, join, join_household, look_up, organizer,
-  race, refusal_of, seed, spare, with_server, with_token,
+  race, refusal_of, spare, with_server, with_token,
 }
 
 with scenarios
@@ -33,36 +33,6 @@ test "every member sees a household, and only its own members edit it" {
     expect seen.json_at("has_room") == "true" and seen.text_at("contact") == "anna@example.org"
     expect bruno.client.get("/households").int_at("items.size") == 2
     expect anonymous().get(path).status() == 401
-  })
-}
-
-test "a contact, a label or a member's name can't be invisible" {
-  with_server(() => {
-    rossi = join("Rossi")
-    path = "/households/{rossi.household_id}"
-    for (field, refused) in [
-      ("contact", rossi.client.patch(path, `{"contact":"\u200b"}`)),
-      ("label", rossi.client.post("/plants", `{"label":" \u00ad","origin":"acquired"}`)),
-      ("name", organizer().post("/members", `{"household_id":1,"name":"\u200b"}`)),
-    ] {
-      expect bad_field_in(refused) == field
-    }
-
-    expect rossi.client.get(path).text_at("contact") == "Rossi@example.org"
-    accepted = rossi.client.post("/plants", `{"label":"Menta\u200b","origin":"acquired"}`)
-    expect accepted.status() == 201 and accepted.text_at("label") == "Menta\u{200b}"
-  })
-}
-
-test "a household that was saved with an invisible contact is listed, and can mend it" {
-  with_server(() => {
-    rossi = join("Rossi")
-    path = "/households/{rossi.household_id}"
-    seed("update household set contact = chr(8203)")
-    expect rossi.client.get("/households").text_at("items.0.contact") == "\u{200b}"
-    expect rossi.client.patch(path, `{"has_room":true}`).status() == 200
-    expect rossi.client.patch(path, `{"contact":"rossi@example.org"}`).status() == 200
-    expect rossi.client.get(path).text_at("contact") == "rossi@example.org"
   })
 }
 

@@ -1,9 +1,6 @@
-import json
 import keys
 import server/scenarios
-import ./scenes {
-  Pair, bad_field_in, ids_in, join, join_household, look_up, seed, spare, with_server,
-}
+import ./scenes { Pair, ids_in, join, join_household, look_up, with_server }
 
 with scenarios
 with keys.Keys, KeyChecks = scenes.fake_keys()
@@ -70,123 +67,6 @@ test "copies that go by different names are flagged, until they agree" {
     expect anna.client.get("/plants/{unnamed}").json_at(flag) == "true"
     anna.lose(respelled)
     expect anna.client.get("/plants/{unnamed}").json_at(flag) == "false"
-  })
-}
-
-test "a name that was pasted with an unseen mark, or in other quotes, isn't a clash" {
-  with_server(() => {
-    (anna, elena) = (join("anna", is_expert: true), join("elena", is_expert: true))
-    mother = anna.grow("acquired")
-    _ = anna.identify(mother, "Tuscan Blue")
-    for pasted in [
-      "\u{200e}Tuscan Blue",
-      "Tus\u{ad}can\u{200b}Blue",
-      "`Tuscan Blue´",
-      "\u{ff02}Tuscan Blue\u{ff02}",
-    ] {
-      expect elena.identify(mother, pasted).status() == 200
-      expect anna.client.get("/plants/{mother}").json_at("line")
-        == `{"safety":"at_risk","identified_as":"Tuscan Blue","has_clash":false}`
-    }
-  })
-}
-
-test "a hybrid is one name, whether it's typed with × or with x" {
-  with_server(() => {
-    (rossi, conti, galli) =
-      (join("Rossi"), join("Conti", is_expert: true), join("Galli", is_expert: true))
-    mint = rossi.grow("acquired", more: `"variety":"MENTHA X PIPERITA"`)
-    cutting = conti.grow("cutting", mint)
-    _ = conti.identify(mint, "Mentha × piperita")
-    _ = galli.identify(cutting, "Mentha x piperita")
-    path = "/lines/{mint}"
-
-    report = rossi.client.get(path)
-    expect report.json_at("has_clash") == "false" and report.int_at("names.size") == 1
-    expect report.text_at("identified_as") == "Mentha × piperita"
-    expect report.text_at("identifications.0.name") == "Mentha × piperita"
-    expect report.text_at("identifications.1.name") == "Mentha x piperita"
-
-    for (variety, has_clash) in [("Mentha ×piperita", false), ("Mentha piperita", true)] {
-      renamed = conti.client.patch("/plants/{cutting}", "\{\"variety\":\"{variety}\"}")
-      expect renamed.text_at("variety") == variety
-      expect rossi.client.get(path).json_at("has_clash") == "{has_clash}"
-      expect ids_in(rossi.client.get("/lines?has_clash={has_clash}")) == [mint]
-    }
-  })
-}
-
-test "a blank name neither names a line nor flags it, however it's typed" {
-  with_server(() => {
-    anna = join("anna", is_expert: true)
-    mother = anna.grow("acquired", more: `"variety":"Arp"`)
-    expect anna.identify(mother, `""`).status() == 400
-    expect anna.record("cutting", mother, `"variety":"\u200b"`).status() == 400
-    expect anna.client.get("/plants/{mother}").json_at("line")
-      == `{"safety":"at_risk","identified_as":null,"has_clash":false}`
-  })
-}
-
-fn expect_one_name(line_id: Int, name: Str) {
-  report = look_up("/lines/{line_id}")
-  expect report.text_at("identified_as") == name and report.int_at("names.size") == 1
-  expect report.json_at("has_clash") == "false"
-  expect look_up("/lines?has_clash=true").json_at("items") == "[]"
-}
-
-test "an empty Braille cell or a control character makes no second name, and no name by itself" {
-  with_server(() => {
-    Pair { rossi, conti, a, b } = Pair()
-    expect rossi.identify(a, "Arp").status() == 200
-    for unseen in ["\u{2800}", "\u{1a}", "\u{1f}", "\u{7f}", "\u{92}"] {
-      expect conti.identify(b, "Arp{unseen}").text_at("name") == "Arp{unseen}"
-      expect_one_name(a, "Arp")
-    }
-
-    for blank in ["'\u{2800}'", "'\u{7}'"] {
-      variety = "\"variety\":{json.encode(blank)}"
-      expect bad_field_in(conti.identify(b, blank)) == "name"
-      expect bad_field_in(conti.record("acquired", more: variety)) == "variety"
-      expect bad_field_in(conti.client.patch("/plants/{b}", "\{{variety}}")) == "variety"
-    }
-  })
-}
-
-test "names that were stored with those characters agree, and a blank one blocks nothing" {
-  with_server(() => {
-    Pair { rossi, conti, a, b } = Pair()
-    _ = (rossi.identify(a, "Arp"), conti.identify(b, "Arp"))
-    c = conti.grow("acquired", more: spare)
-    (padded, blank) = ("Arp\u{2800}", "'\u{2800}'")
-    seed("update identification set name = {padded} where plant_id = {b}")
-    seed("update plant set variety = {blank} where id = {c}")
-
-    expect_one_name(a, "Arp")
-    expect look_up("/plants/{c}").text_at("variety") == blank
-    edited = conti.client.patch("/plants/{c}", `{"label":"Sprig"}`)
-    expect edited.text_at("label") == "Sprig" and edited.text_at("variety") == blank
-    piece = rossi.receive(rossi.get_promise(conti, c))
-    expect look_up("/plants/{piece}").json_at("variety") == "null"
-  })
-}
-
-test "a Turkish name agrees with itself in capitals, but not without its other accents" {
-  with_server(() => {
-    Pair { rossi, conti, a, b } = Pair()
-    for (name, other) in [
-      ("Kırmızı reyhan", "KIRMIZI REYHAN"),
-      ("Kırmızı reyhan", "Kirmizi reyhan"),
-      ("İzmir kekiği", "izmir kekiği"),
-      ("İzmir kekiği", "İZMİR KEKİĞİ"),
-      ("İzmir kekiği", "i\u{307}zmir kekiği"),
-    ] {
-      expect rossi.identify(a, name).status() == 200 and conti.identify(b, other).status() == 200
-      expect_one_name(a, name)
-    }
-
-    expect conti.identify(b, "izmir kekigi").status() == 200
-    expect look_up("/plants/{a}").json_at("line")
-      == `{"safety":"safe","identified_as":null,"has_clash":true}`
   })
 }
 

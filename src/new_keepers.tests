@@ -1,7 +1,6 @@
-import json
 import keys
 import server/scenarios
-import ./scenes { Person, ids_at, ids_in, join, look_up, spare, with_server }
+import ./scenes { ids_in, join, spare, with_server }
 
 with scenarios
 with keys.Keys, KeyChecks = scenes.fake_keys()
@@ -51,41 +50,5 @@ test "only the ten likeliest are suggested" {
     near = List.filled_by(10, at => join("near{at}", has_room: true))
     expect ids_in(near[0].client.get("/lines/{mother}/new-keepers"), "household.id")
       == near.map(person => person.household_id)
-  })
-}
-
-fn Person.move_to(self, neighborhood: Str) {
-  body = json.object().put("neighborhood", neighborhood).finish()
-  expect @client.patch("/households/{@household_id}", body).status() == 200
-}
-
-test "a neighbor comes first, however the neighborhood's apostrophe and spaces are typed" {
-  with_server(() => {
-    rossi = join("Rossi", "Sant'Ambrogio", is_expert: true)
-    _ = (join("Conti", is_expert: true), join("Galli"))
-    path = "/lines/{rossi.grow("acquired")}/new-keepers"
-    far = List.filled_by(12, at => join("H{at + 1}", "Isola", has_room: true).household_id)
-    neri = join("Neri", "Sant’Ambrogio", has_room: true)
-    neri_first = [neri.household_id] + far[..9]
-    expect ids_at(path, "household.id") == neri_first
-
-    for (keepers, typed, is_near) in [
-      ("Sant'Ambrogio", "Sant’Ambrogio", true),
-      ("Sant'Ambrogio", "sant' ambrogio", true),
-      ("Sant'Ambrogio", "Sant'Ambrogio\u{200b}", true),
-      ("Sant'Ambrogio", "San Ambrogio", false),
-      ("Città Studi", "Città  Studi", true),
-      ("Città Studi", "Città\u{a0}Studi", true),
-      ("Città Studi", "Citta Studi", false),
-    ] {
-      rossi.move_to(keepers)
-      neri.move_to(typed)
-      found = look_up(path)
-      expect ids_in(found, "household.id") == if is_near { neri_first } else { far[..10] }
-      expect found.json_at("items.0.is_near_keeper") == "{is_near}"
-      if is_near {
-        expect found.text_at("items.0.household.neighborhood") == typed
-      }
-    }
   })
 }

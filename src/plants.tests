@@ -109,17 +109,6 @@ test "an edit keeps a date that it leaves out, and a null clears only what's opt
   })
 }
 
-test "a plant that was saved with a blank variety can still be edited, and keeps it" {
-  with_server(() => {
-    anna = join("anna")
-    id = anna.grow("acquired")
-    seed("update plant set variety = '«»' where id = {id}")
-    expect anna.client.patch("/plants/{id}", `{"can_spare":true}`).text_at("variety") == "«»"
-    expect anna.client.get("/plants/{id}").text_at("variety") == "«»"
-    expect anna.client.patch("/plants/{id}", `{"variety":null}`).json_at("variety") == "null"
-  })
-}
-
 test "a dead plant has nothing to spare, and its death can be undone" {
   with_server(() => {
     anna = join("anna")

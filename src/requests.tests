@@ -196,15 +196,6 @@ test "a piece has its parent's variety and line as they are when it's received, 
   })
 }
 
-test "a piece doesn't inherit a blank variety that was stored" {
-  with_server(() => {
-    Trio { rossi, conti, a, .. } = Trio()
-    seed("update plant set variety = '«»' where id = {a}")
-    expect look_up("/plants/{rossi.receive(rossi.get_promise(conti, a))}").json_at("variety")
-      == "null"
-  })
-}
-
 test "two members who receive a piece at once get one plant" {
   with_server(() => {
     Trio { rossi, conti, a, .. } = Trio()

@@ -1,28 +1,25 @@
-import json
-import keys
-import server/scenarios
-import ./scenes { Person, bad_field_in, join, organizer, seed, spare, with_server }
+// Which texts are blank, and which are one name. spelling_routes.tests tries that on the server.
 
 // What people put around and between the words of a name, without meaning another plant.
-table Filler   | typed: Str {
-  nothing      | ""
-  space        | " "
-  tab          | "\t"
-  no_break     | "\u{a0}"
-  single       | "'"
-  double       | "\""
-  left_single  | "‘"
-  right_single | "’"
-  low_single   | "\u{201a}"
-  left_double  | "“"
-  right_double | "”"
-  low_double   | "„"
-  left_angle   | "‹"
-  right_angle  | "›"
-  left_angles  | "«"
-  right_angles | "»"
-  backtick     | "`"
-  acute        | "´"
+pub table Filler | typed: Str {
+  nothing        | ""
+  space          | " "
+  tab            | "\t"
+  no_break       | "\u{a0}"
+  single         | "'"
+  double         | "\""
+  left_single    | "‘"
+  right_single   | "’"
+  low_single     | "\u{201a}"
+  left_double    | "“"
+  right_double   | "”"
+  low_double     | "„"
+  left_angle     | "‹"
+  right_angle    | "›"
+  left_angles    | "«"
+  right_angles   | "»"
+  backtick       | "`"
+  acute          | "´"
 }
 
 table Piece | lower: Str | upper: Str {
@@ -121,27 +118,6 @@ test "what Unicode takes as the same text, in any case, is one name" {
   }
 }
 
-test "every route that takes a variety refuses one that's only filler, and no other"
-    with scenarios, keys.Keys, KeyChecks = scenes.fake_keys() {
-  with_server(() => {
-    anna = join("anna", is_expert: true)
-    id = anna.grow("acquired")
-    for filler in Filler.all.map(one => copy one.typed) + ["\u{200b}", "\u{ad}"] {
-      for piece in ["", "7"] {
-        name = filler + piece + filler
-        variety = "\"variety\":{json.encode(name)}"
-        statuses = [
-          anna.record("acquired", more: variety).status(),
-          anna.client.patch("/plants/{id}", "\{{variety}}").status(),
-          anna.identify(id, name).status(),
-        ]
-
-        expect statuses == if piece == "" { [400, 400, 400] } else { [201, 200, 200] }
-      }
-    }
-  })
-}
-
 // Unicode calls a Braille cell with no dots a symbol.
 fn unseen_characters() -> List<Char> {
   ["White_Space", "Default_Ignorable_Code_Point", "Control"].flat_map(name => characters_with(name))
@@ -167,96 +143,4 @@ test "a name ignores just quotation marks and what's blank by itself, in all of 
     expect (key_of("Pepe{c}\u{300}") == "pepè") == is_ignored
     expect (Variety.of("'{c}'") is none) == is_ignored
   }
-}
-
-// Each route that saves a short text, with the rest of a body that it accepts.
-table Entry        | method: Str | path: Str       | field: Str     | rest: Str {
-  new_name         | "POST"      | "/households"   | "name"         | `"neighborhood":"a","contact":"a"`
-  new_neighborhood | "POST"      | "/households"   | "neighborhood" | `"name":"a","contact":"a"`
-  new_contact      | "POST"      | "/households"   | "contact"      | `"name":"a","neighborhood":"a"`
-  new_member       | "POST"      | "/members"      | "name"         | `"household_id":1`
-  new_label        | "POST"      | "/plants"       | "label"        | `"origin":"acquired"`
-  own_name         | "PATCH"     | "/households/1" | "name"         | `"has_room":true`
-  neighborhood     | "PATCH"     | "/households/1" | "neighborhood" | `"has_room":true`
-  contact          | "PATCH"     | "/households/1" | "contact"      | `"has_room":true`
-  member           | "PATCH"     | "/members/1"    | "name"         | `"is_expert":true`
-  label            | "PATCH"     | "/plants/1"     | "label"        | `"can_spare":true`
-}
-
-// `more` is further members of the body, each after a comma.
-fn Entry.send(self, member: Person, more: Str) -> scenarios.Reply {
-  is_for_organizer = @path == "/households" or @path.starts_with("/members")
-  client = if is_for_organizer { organizer() } else { member.client }
-  client.new_request(@method, @path, "\{{@rest}{more}}").send()
-}
-
-test "every route that takes a short text refuses one that can't be seen, and no other"
-    with scenarios, keys.Keys, KeyChecks = scenes.fake_keys() {
-  with_server(() => {
-    anna = join("anna")
-    _ = anna.grow("acquired")
-    for entry in Entry.all {
-      for blank in ["", " \u{a0}", "\u{200b}", " \u{ad}", "\u{feff}\t\u{3164}", "\u{7}\u{2800}"] {
-        refused = entry.send(anna, ",\"{entry.field}\":{json.encode(blank)}")
-        expect bad_field_in(refused) == entry.field
-
-        // A quotation mark can be seen, though it wouldn't make a variety.
-        typed = "{blank}'{blank}"
-        expect entry.send(anna, ",\"{entry.field}\":{json.encode(typed)}").text_at(entry.field)
-          == typed
-      }
-
-      missing = entry.send(anna, ",\"{entry.field}\":null")
-      expect bad_field_in(missing) == entry.field
-    }
-  })
-}
-
-test "invisible text that's already stored fails no read, and blocks no edit of another field"
-    with scenarios, keys.Keys, KeyChecks = scenes.fake_keys() {
-  with_server(() => {
-    (anna, blank) = (join("anna"), "\u{200b}")
-    bruno = join("bruno", has_room: true)
-    _ = anna.grow("cutting", anna.grow("acquired"), spare)
-    _ = anna.ask(bruno.grow("acquired", more: spare))
-    for entry in Entry.all.filter(entry => entry.method == "PATCH") {
-      seed("update household set name = {blank}, neighborhood = {blank}, contact = {blank}")
-      seed("update member set name = {blank}")
-      seed("update plant set label = {blank}")
-
-      for (method, pattern) in scenarios.served_routes() {
-        if method == "GET" {
-          expect anna.client.get(pattern.replace(":id", "1")).status() == 200
-        }
-      }
-
-      expect entry.send(anna, "").text_at(entry.field) == blank
-      expect entry.send(anna, ",\"{entry.field}\":{json.encode(blank)}").status() == 400
-      expect entry.send(anna, ",\"{entry.field}\":\"seen\"").text_at(entry.field) == "seen"
-    }
-  })
-}
-
-test "no write changes a stored variety or identification that it wasn't sent, even a blank one"
-    with scenarios, keys.Keys, KeyChecks = scenes.fake_keys() {
-  stored = each(" ARP ", "«»", "\u{200b}", "'\u{2800}'", "'\u{7}'")
-  with_server(() => {
-    anna = join("anna", is_expert: true)
-    id = anna.grow("cutting", anna.grow("acquired"))
-    expect anna.identify(id, "Arp").status() == 200
-    seed("update plant set variety = {stored}")
-    seed("update identification set name = {stored}")
-
-    for (method, pattern) in scenarios.served_routes() {
-      if not pattern.starts_with("/plants/:id") { continue }
-      for body in ["", `{}`, `{"label":"Sprig"}`, `{"origin":"division","parent_id":1}`] {
-        _ = anna.client.new_request(method, pattern.replace(":id", "{id}"), body).send()
-        expect anna.client.get("/plants/{id}").text_at("variety") == stored
-        expect anna.client.get("/lines/1").text_at("identifications.0.name") == stored
-      }
-    }
-
-    edited = anna.client.get("/plants/{id}")
-    expect edited.text_at("label") == "Sprig" and edited.text_at("origin") == "division"
-  })
 }
