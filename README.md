@@ -116,7 +116,7 @@ The numbers are those of the rules in NOTES.md.
 - A household has at most one open request for a plant.
 
 **Only tested:** loading the rows and sending the replies, which spellings are one name (17), what each write saves, when asking is refused, that a request keeps its `replaces_id`, that naming a lost plant changes no parent and no line (15), what a death lapses, the lists' filters and their refusal of any other (16), who may change what (7) and until when (9), who sees a contact (10), which texts are blank, the limits on what one member can store, that no reply depends on another member's token, and calls that race or repeat.
-- src/model.tests compares the whole server with a plain model, on fixed and generated histories of plants, requests, rooting and its undoing, losses made good, identifications, experts, departures and the organizer's corrections. They have up to 25 households, which overflow the lists of 20 and 10. A plain `stet test` generates only a few, so run it with `--thorough` after a change to the SQL.
+- src/model/ compares the whole server with a plain model, on fixed and generated histories of plants, requests, rooting and its undoing, losses made good, identifications, experts, departures and the organizer's corrections. They have up to 25 households, which overflow the lists of 20 and 10. A plain `stet test` generates only a few, so run it with `--thorough` after a change to the SQL.
 - src/access.tests tries every route, including new ones, as each kind of caller and as people who have left, or who lose access while their request is arriving.
 - src/lists.tests sends stray query parameters to every route that reads, including new ones.
 - src/spelling.tests checks which characters a name ignores, and each letter's other cases, against the whole of Unicode. src/spelling_routes.tests tries spellings and blank text on the routes.
