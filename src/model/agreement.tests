@@ -7,14 +7,14 @@ import ../scenes { with_server }
 import ./comparison {
   Replacement, expect_lines, expect_plants, expect_replacements, expect_same, items_at,
 }
-import ./driver { act, start, welcome }
+import ./driver { act, aim_and_act, start, welcome }
 import ./histories { Action, NewPot, Newcomer, Story, Wish }
 import ./model { Suggestion }
 
 with scenarios
 with keys.Keys, KeyChecks = scenes.fake_keys()
 
-test "the server agrees with a plain list of pots" (story: Story) {
+test "the server and the model agree after any history" (story: Story) {
   set_time_limit(5m)
   with_server(() => {
     var model = start()
@@ -27,140 +27,21 @@ test "the server agrees with a plain list of pots" (story: Story) {
     for wish in story.first_wishes { act(edit model, :ask(Wish { ..wish, replaces: none })) }
     for action in story.then {
       expect_plants(model)
-      act(edit model, action)
+      aim_and_act(edit model, action)
     }
 
     expect_same(model)
   })
 }
 
-// A plain `stet test` generates only a few histories, so these four have every kind of action.
-const eventful: List<Action> = [
-  :grow(NewPot { by: :bruno, link: :cutting, parent: 0, variety: :arp, can_spare: true }),
-  :grow(NewPot { by: :carla, link: :division, parent: 1, variety: :quoted_arp, can_spare: true }),
-  :grow(NewPot { by: :carla, link: :sowing, parent: 2, variety: :gorizia, can_spare: true }),
-  :grow(NewPot { by: :anna, link: :cutting, parent: 3, variety: none, can_spare: false }),
-  :identify(:bruno, 2, :quoted_arp),
-  :identify(:carla, 0, :gorizia),
-  :identify(:anna, 4, :arp),
-  :change(1, :lose),
-  :change(1, :spare(true)),
-  :meddle(:anna, 1, :revive),
-  :change(0, :revive),
-  :change(4, :spare(true)),
-  :change(2, :rename(:gorizia)),
-  :identify(:carla, 0, :arp),
-  :change(2, :rename(none)),
-  :name_or_dismiss_expert(:bruno),
-  :identify(:bruno, 2, :gorizia),
-  :withdraw(0, :carla),
-  :withdraw(0, none),
-  :change(0, :correct(:cutting, 4)),
-  :change(1, :detach(:acquired)),
-  :change(3, :correct(:division, 0)),
-  :bring(:bruno, :sowing, :arp),
-  :make_or_fill_room(:carla),
-  :leave_or_return(:carla),
-  :grow(NewPot { by: :carla, link: :cutting, parent: 0, variety: none, can_spare: true }),
-  :change(1, :lose),
-  :step_in(3, :correct(:sowing, 0)),
-  :step_in(3, :correct(:cutting, 4)),
-  :step_in(3, :rename(:hybrid)),
-  :step_in(4, :detach(:acquired)),
-  :erase_contact(:carla),
-  :erase_contact(:anna),
-  :leave_or_return(:carla),
-  :change(3, :rename(:hybrid_with_x)),
-  :identify(:anna, 4, :hybrid),
-  :leave_or_return(:bruno),
-  :step_in(1, :correct(:cutting, 3)),
-  :step_in(1, :revive),
-]
+// ## Scripts
+// A plain `stet test` generates only a few histories, so between them these have every kind of
+// action. Each begins by naming its pots and requests, in the order that they're made.
 
-const rescues: List<Action> = [
-  :change(0, :rename(:arp)),
-  :ask(Wish { by: :anna, pot: 0, piece: :cutting, gets_to: :asked }),
-  :ask(Wish { by: :bruno, pot: 0, piece: :division, gets_to: :asked }),
-  :ask(Wish { by: :bruno, pot: 0, piece: :cutting, gets_to: :asked }),
-  :answer(0, :promised, :bruno),
-  :answer(0, :cancelled, :carla),
-  :answer(0, :received, none),
-  :answer(0, :promised, none),
-  :ask(Wish { by: :carla, pot: 0, piece: :cutting, gets_to: :asked }),
-  :change(0, :lose),
-  :answer(0, :received, none),
-  :answer(0, :received, none),
-  :change(0, :revive),
-  :change(1, :rename(:gorizia)),
-  :change(1, :spare(true)),
-  :ask(Wish { by: :carla, pot: 1, piece: :cutting, gets_to: :asked }),
-  :step_in(1, :root),
-  :leave_or_return(:bruno),
-  :leave_or_return(:bruno),
-  :change(0, :root),
-  :change(1, :spare(true)),
-  :ask(Wish { by: :anna, pot: 1, piece: :cutting, gets_to: :promised }),
-  :change(1, :correct(:sowing, 0)),
-  :answer(2, :declined, none),
-  :ask(Wish { by: :carla, pot: 1, piece: :cutting, gets_to: :received }),
-  :ask(Wish { by: :anna, pot: 1, piece: :cutting, gets_to: :promised }),
-  :change(2, :lose),
-  :change(0, :root),
-  :leave_or_return(:bruno),
-  :strike(NewPot { by: :carla, link: :sowing, parent: 0, variety: none, can_spare: false }),
-  :strike(NewPot { by: :carla, link: :cutting, parent: 0, variety: none, can_spare: true }),
-  :strike(NewPot { by: :carla, link: :cutting, parent: 0, variety: :hybrid, can_spare: false }),
-  :change(3, :detach(:acquired)),
-]
+// Anna's, which every history starts with.
+const mother = 0
 
-const losses: List<Action> = [
-  :change(0, :rename(:arp)),
-  :grow(NewPot { by: :bruno, link: :cutting, parent: 0, variety: :gorizia, can_spare: false }),
-  :grow(NewPot { by: :carla, link: :cutting, parent: 0, variety: none, can_spare: true }),
-  :grow(NewPot { by: :anna, link: :sowing, parent: 0, variety: none, can_spare: true }),
-  :ask(Wish { by: :bruno, pot: 0, piece: :cutting, gets_to: :asked, replaces: 1 }),
-  :change(1, :lose),
-  :ask(Wish { by: :carla, pot: 0, piece: :cutting, gets_to: :asked, replaces: 1 }),
-  :ask(Wish { by: :bruno, pot: 3, piece: :cutting, gets_to: :asked, replaces: 1 }),
-  :ask(Wish { by: :bruno, pot: 2, piece: :division, gets_to: :received, replaces: 1 }),
-  :make_good(1, 0),
-  :change(0, :root),
-  :change(2, :correct(:sowing, 0)),
-  :change(2, :correct(:cutting, 0)),
-  :make_good(4, 0),
-  :leave_or_return(:bruno),
-  :step_in(1, :detach(:acquired)),
-  :leave_or_return(:bruno),
-  :change(1, :correct(:cutting, 2)),
-  :change(0, :revive),
-]
-
-const mistakes: List<Action> = [
-  :grow(NewPot { by: :bruno, link: :division, parent: 0, variety: :gorizia, can_spare: true }),
-  :grow(NewPot { by: :carla, link: :cutting, parent: 1, variety: :arp, can_spare: true }),
-  :make_good(2, 0),
-  :ask(Wish { by: :anna, pot: 1, piece: :cutting, gets_to: :promised }),
-  :ask(Wish { by: :carla, pot: 1, piece: :cutting, gets_to: :asked }),
-  :change(0, :unroot),
-  :change(2, :unroot),
-  :meddle(:anna, 1, :unroot),
-  :change(1, :unroot),
-  :change(3, :unroot),
-  :answer(1, :received, none),
-  :answer(2, :promised, none),
-  :change(1, :spare(true)),
-  :leave_or_return(:bruno),
-  :step_in(1, :unroot),
-  :leave_or_return(:bruno),
-  :change(1, :detach(:sowing)),
-  :change(1, :unroot),
-  :change(0, :root),
-  :change(1, :unroot),
-]
-
-test "the server agrees with it after each kind of action" {
-  set_time_limit(5m)
-  actions = [eventful, rescues, losses, mistakes][each(0..4)]
+fn expect_agreement_after_each(actions: [Action]) {
   with_server(() => {
     var model = start()
     for action in actions {
@@ -170,20 +51,232 @@ test "the server agrees with it after each kind of action" {
   })
 }
 
-test "the server agrees with it as a crowd fills the lists, and then overflows them" {
+test "they agree on names and lines, as experts differ, origins are corrected and households leave" {
   set_time_limit(5m)
+  (cutting, division, seedling, seedlings_cutting) = (1, 2, 3, 4)
+  brunos_identification = 0
+  expect_agreement_after_each([
+    :grow(NewPot { by: :bruno, link: :cutting, parent: mother, variety: :arp, can_spare: true }),
+    :grow(NewPot {
+      by: :carla,
+      link: :division,
+      parent: cutting,
+      variety: :quoted_arp,
+      can_spare: true,
+    }),
+    :grow(NewPot {
+      by: :carla,
+      link: :sowing,
+      parent: division,
+      variety: :gorizia,
+      can_spare: true,
+    }),
+    :grow(NewPot { by: :anna, link: :cutting, parent: seedling, variety: none, can_spare: false }),
+
+    // The experts disagree, and a pot dies between the two that they examined.
+    :identify(:bruno, division, :quoted_arp),
+    :identify(:carla, mother, :gorizia),
+    :identify(:anna, seedlings_cutting, :arp),
+    :change(cutting, :lose),
+    :change(cutting, :spare(true)),
+    :meddle(:anna, cutting, :revive),
+    :change(cutting, :revive),
+    :change(seedlings_cutting, :spare(true)),
+
+    // The clash is cleared up. Bruno is no longer an expert, and can only withdraw what he said.
+    :change(division, :rename(:gorizia)),
+    :identify(:carla, mother, :arp),
+    :change(division, :rename(none)),
+    :name_or_dismiss_expert(:bruno),
+    :identify(:bruno, division, :gorizia),
+    :withdraw(brunos_identification, :carla),
+    :withdraw(brunos_identification, none),
+
+    // One correction would make a cycle, one splits a line, and one joins two.
+    :change(mother, :correct(:cutting, seedlings_cutting)),
+    :change(cutting, :detach(:acquired)),
+    :change(seedling, :correct(:division, mother)),
+    :bring(:bruno, :sowing, :arp),
+
+    // While Carla is away, the organizer may correct her origins and her contact, and no more.
+    :make_or_fill_room(:carla),
+    :leave_or_return(:carla),
+    :grow(NewPot { by: :carla, link: :cutting, parent: mother, variety: none, can_spare: true }),
+    :change(cutting, :lose),
+    :step_in(seedling, :correct(:sowing, mother)),
+    :step_in(seedling, :correct(:cutting, seedlings_cutting)),
+    :step_in(seedling, :rename(:hybrid)),
+    :step_in(seedlings_cutting, :detach(:acquired)),
+    :erase_contact(:carla),
+    :erase_contact(:anna),
+    :leave_or_return(:carla),
+
+    // A hybrid gets two spellings. Bruno leaves a dead pot, which can be corrected but not revived.
+    :change(seedling, :rename(:hybrid_with_x)),
+    :identify(:anna, seedlings_cutting, :hybrid),
+    :leave_or_return(:bruno),
+    :step_in(cutting, :correct(:cutting, seedling)),
+    :step_in(cutting, :revive),
+  ])
+}
+
+test "they agree on requests and rescuers, from asking for a piece until it roots or dies" {
+  set_time_limit(5m)
+  (brunos_piece, carlas_piece, unrequested_piece) = (1, 2, 3)
+  (brunos_request, annas_request) = (0, 2)  // Carla's comes between them.
+  expect_agreement_after_each([
+    // Nobody can ask for their own pot, ask twice, or answer out of turn.
+    :change(mother, :rename(:arp)),
+    :ask(Wish { by: :anna, pot: mother, piece: :cutting, gets_to: :asked }),
+    :ask(Wish { by: :bruno, pot: mother, piece: :division, gets_to: :asked }),
+    :ask(Wish { by: :bruno, pot: mother, piece: :cutting, gets_to: :asked }),
+    :answer(brunos_request, :promised, :bruno),
+    :answer(brunos_request, :cancelled, :carla),
+    :answer(brunos_request, :received, none),
+    :answer(brunos_request, :promised, none),
+
+    // A death lapses Carla's request, but Bruno still receives what he was promised, once.
+    :ask(Wish { by: :carla, pot: mother, piece: :cutting, gets_to: :asked }),
+    :change(mother, :lose),
+    :answer(brunos_request, :received, none),
+    :answer(brunos_request, :received, none),
+    :change(mother, :revive),
+
+    // His piece makes no clash and can't be spared, until he says that it has rooted.
+    :change(brunos_piece, :rename(:gorizia)),
+    :change(brunos_piece, :spare(true)),
+    :ask(Wish { by: :carla, pot: brunos_piece, piece: :cutting, gets_to: :asked }),
+    :step_in(brunos_piece, :root),
+    :leave_or_return(:bruno),
+    :leave_or_return(:bruno),
+    :change(brunos_piece, :root),
+    :change(brunos_piece, :spare(true)),
+
+    // Requests follow it into another line. Carla's piece dies unrooted, and Bruno leaves.
+    :ask(Wish { by: :anna, pot: brunos_piece, piece: :cutting, gets_to: :promised }),
+    :change(brunos_piece, :correct(:sowing, mother)),
+    :answer(annas_request, :declined, none),
+    :ask(Wish { by: :carla, pot: brunos_piece, piece: :cutting, gets_to: :received }),
+    :ask(Wish { by: :anna, pot: brunos_piece, piece: :cutting, gets_to: :promised }),
+    :change(carlas_piece, :lose),
+    :change(carlas_piece, :root),
+    :leave_or_return(:bruno),
+
+    // A rooting pot can be recorded without a request, unless it's a seedling or is spare.
+    :strike(NewPot { by: :carla, link: :sowing, parent: mother, variety: none, can_spare: false }),
+    :strike(NewPot { by: :carla, link: :cutting, parent: mother, variety: none, can_spare: true }),
+    :strike(NewPot {
+      by: :carla,
+      link: :cutting,
+      parent: mother,
+      variety: :hybrid,
+      can_spare: false,
+    }),
+    :change(unrequested_piece, :detach(:acquired)),
+  ])
+}
+
+test "they agree on which piece has made a loss good, through deaths, corrections and a departure" {
+  set_time_limit(5m)
+  (favorite, carlas_cutting, seedling, first_piece) = (1, 2, 3, 4)
+  expect_agreement_after_each([
+    :change(mother, :rename(:arp)),
+    :grow(NewPot {
+      by: :bruno,
+      link: :cutting,
+      parent: mother,
+      variety: :gorizia,
+      can_spare: false,
+    }),
+    :grow(NewPot { by: :carla, link: :cutting, parent: mother, variety: none, can_spare: true }),
+    :grow(NewPot { by: :anna, link: :sowing, parent: mother, variety: none, can_spare: true }),
+
+    // Bruno's favorite can't be named while it's alive, by Carla, or for a piece of another line.
+    :ask(Wish { by: :bruno, pot: mother, piece: :cutting, gets_to: :asked, replaces: favorite }),
+    :change(favorite, :lose),
+    :ask(Wish { by: :carla, pot: mother, piece: :cutting, gets_to: :asked, replaces: favorite }),
+    :ask(Wish { by: :bruno, pot: seedling, piece: :cutting, gets_to: :asked, replaces: favorite }),
+
+    // He gets two pieces. The second roots sooner, and is shown until the first has too.
+    :ask(Wish {
+      by: :bruno,
+      pot: carlas_cutting,
+      piece: :division,
+      gets_to: :received,
+      replaces: favorite,
+    }),
+    :make_good(favorite, mother),
+    :change(first_piece, :root),
+
+    // The first is in another line for a while, and then dies and is made good itself.
+    :change(carlas_cutting, :correct(:sowing, mother)),
+    :change(carlas_cutting, :correct(:cutting, mother)),
+    :make_good(first_piece, mother),
+
+    // The favorite shows no piece while he's away, while it's in another line, or once it revives.
+    :leave_or_return(:bruno),
+    :step_in(favorite, :detach(:acquired)),
+    :leave_or_return(:bruno),
+    :change(favorite, :correct(:cutting, carlas_cutting)),
+    :change(favorite, :revive),
+  ])
+}
+
+test "they agree on which pots can be put back to rooting, and that requests for them stand" {
+  set_time_limit(5m)
+  (division, lost_cutting, carlas_piece) = (1, 2, 3)
+  (annas_request, carlas_request) = (1, 2)  // The first is the one that makes the loss good.
+  expect_agreement_after_each([
+    :grow(NewPot {
+      by: :bruno,
+      link: :division,
+      parent: mother,
+      variety: :gorizia,
+      can_spare: true,
+    }),
+    :grow(NewPot { by: :carla, link: :cutting, parent: division, variety: :arp, can_spare: true }),
+    :make_good(lost_cutting, mother),
+    :ask(Wish { by: :anna, pot: division, piece: :cutting, gets_to: :promised }),
+    :ask(Wish { by: :carla, pot: division, piece: :cutting, gets_to: :asked }),
+
+    // An acquired pot can't go back, nor a dead one or someone else's. The other two can.
+    :change(mother, :unroot),
+    :change(lost_cutting, :unroot),
+    :meddle(:anna, division, :unroot),
+    :change(division, :unroot),
+    :change(carlas_piece, :unroot),
+
+    // Its requests go on, but it can't be spared, and it's still rooting after a departure.
+    :answer(annas_request, :received, none),
+    :answer(carlas_request, :promised, none),
+    :change(division, :spare(true)),
+    :leave_or_return(:bruno),
+    :step_in(division, :unroot),
+    :leave_or_return(:bruno),
+
+    // Corrected to a sowing, it stays rooting. Once it has rooted it can't go back.
+    :change(division, :detach(:sowing)),
+    :change(division, :unroot),
+    :change(division, :root),
+    :change(division, :unroot),
+  ])
+}
+
+test "they agree as a crowd fills the lists, and then overflows them" {
+  set_time_limit(5m)
+  (carlas_plant, brunos_cutting) = (1, 2)
   with_server(() => {
     var model = start()
     act(edit model, :bring(:carla, :acquired, none))
     act(edit model, :grow(NewPot {
       by: :bruno,
       link: :cutting,
-      parent: 1,
+      parent: carlas_plant,
       variety: none,
       can_spare: true,
     }))
 
-    act(edit model, :change(2, :lose))
+    act(edit model, :change(brunos_cutting, :lose))
 
     // The first are a long chain, far from Carla. So the nearest, and the likeliest, come last.
     for at in 0..22 {
@@ -192,12 +285,12 @@ test "the server agrees with it as a crowd fills the lists, and then overflows t
         parent: if at < 15 { at } else { at % 3 },
       })
 
-      expect_replacements(model, 0)
+      expect_replacements(model, mother)
       expect_lines(model)
     }
 
     expect_same(model)
-    expect items_at<Replacement>("/plants/1/replacements").size == 20
-    expect items_at<Suggestion>("/lines/2/new-keepers").size == 10
+    expect items_at<Replacement>("/plants/{mother + 1}/replacements").size == 20
+    expect items_at<Suggestion>("/lines/{carlas_plant + 1}/new-keepers").size == 10
   })
 }

@@ -3,7 +3,7 @@
 import json
 import server/scenarios
 import ../scenes { correct_as, join, join_household, organizer, rooting }
-import ./histories { Action, Answer, Change, NewPot, Newcomer, Pick, Piece, Place, Regular, Word }
+import ./histories { Action, Answer, Change, NewPot, Newcomer, Piece, Place, Regular, Word }
 import ./model { Ask, Home, Model, Opinion, Pot, positions }
 
 // The three regulars, who are all experts, and one plant of Anna's.
@@ -46,19 +46,13 @@ pub fn act(edit model: Model, action: Action) {
       if wish.gets_to is not :asked { model.answer(model.asks.size - 1, :promised) }
       if wish.gets_to is :received { model.answer(model.asks.size - 1, :received) }
     }
-    :make_good(lost, pick) => model.make_good(lost % model.pots.size, pick)
+    :make_good(lost, source) => model.make_good(lost % model.pots.size, source % model.pots.size)
     :answer(pick, answer, by) => if model.asks.size > 0 {
       model.answer(pick % model.asks.size, answer, by.map(regular => Int(regular)))
     }
     :bring(by, origin, variety) => model.add(Pot { home: Int(by), origin: origin.name, variety })
     :change(pick, change) => {
-      // By chance alone, few revivals would find a dead pot, and few rootings one without roots.
-      fitting = positions(model.pots.size).filter(at => {
-        (change is :revive and model.pots[at].is_dead)
-          or (change is :root and not model.pots[at].has_roots)
-      })
-
-      at = if fitting.size > 0 { fitting[pick % fitting.size] } else { pick % model.pots.size }
+      at = pick % model.pots.size
       model.change(model.pots[at].home, at, change)
     }
     :meddle(by, pick, change) => model.change(Int(by), pick % model.pots.size, change)
@@ -90,6 +84,30 @@ pub fn act(edit model: Model, action: Action) {
       if model.expect_status(home, reply, 200) { model.homes[home].has_room = has_room }
     }
     :leave_or_return(who) => model.leave_or_return(Int(who))
+  }
+}
+
+// For a generated action. By chance alone, few revivals would find a dead pot, few rootings one
+// without roots, and few losses a spare copy. So here those picks count among the pots that fit.
+pub fn aim_and_act(edit model: Model, action: Action) {
+  match action {
+    :change(pick, change) => {
+      fitting = positions(model.pots.size).filter(at => {
+        (change is :revive and model.pots[at].is_dead)
+          or (change is :root and not model.pots[at].has_roots)
+      })
+
+      if fitting.is_empty() { return act(edit model, action) }
+      at = fitting[pick % fitting.size]
+      model.change(model.pots[at].home, at, change)
+    }
+    :make_good(lost_pick, pick) => {
+      lost = lost_pick % model.pots.size
+      fitting = model.spares_in(lost).filter(at => model.pots[at].home != model.pots[lost].home)
+      if fitting.is_empty() { return act(edit model, :change(lost_pick, :lose)) }
+      model.make_good(lost, fitting[pick % fitting.size])
+    }
+    else => act(edit model, action)
   }
 }
 
@@ -260,12 +278,10 @@ fn Model.answer(edit self, at: Int, answer: Answer, by: Int? = none) {
   })
 }
 
-// By chance alone, few requests would name a pot that they can replace.
-fn Model.make_good(edit self, lost: Int, pick: Pick) {
+fn Model.make_good(edit self, lost: Int, source: Int) {
   home = @pots[lost].home
   @change(home, lost, :lose)
-  spares = @spares_in(lost).filter(at => @pots[at].home != home)
-  if spares.is_empty() or not @ask(home, spares[pick % spares.size], :cutting, lost) { return }
+  if not @ask(home, source, :cutting, lost) { return }
   @answer(@asks.size - 1, :promised)
   @answer(@asks.size - 1, :received)
   @change(home, @pots.size - 1, :root)

@@ -25,7 +25,8 @@ pub table Word  | typed: Str          | meant: Str {
   hybrid_with_x | "MENTHA X PIPERITA" | "peppermint"
 }
 
-// This stands for one of the pots, identifications or requests so far, counting around.
+// One of the pots, requests or standing identifications, in the order that they were made. The
+// first is 0, and past the last it counts around.
 pub type Pick = Int where 0 <= it < 36
 
 pub type Link = cutting | division | sowing
@@ -54,7 +55,7 @@ pub type Action =
   | grow(NewPot)
   | strike(NewPot)  // It's recorded as rooting.
   | ask(Wish)
-  | make_good(Pick, Pick)  // A pot dies, and a piece of a spare copy replaces it and roots.
+  | make_good(Pick, Pick)  // The first pot dies, and a piece of the second replaces it and roots.
   | answer(Pick, Answer, Regular?)  // With nobody named, the right household sends it.
   | bring(Regular, Outside, Word?)
   | change(Pick, Change)
@@ -68,6 +69,7 @@ pub type Action =
   | leave_or_return(Regular)
 
 // A household that has room, and can spare a cutting of one of the copies of Anna's first plant.
+// `parent` counts among those copies.
 pub data Newcomer { place: Place, parent: Pick }
 
 // With a crowd, there are more households than fit in a list of replacements or of suggestions.
