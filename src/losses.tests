@@ -120,7 +120,7 @@ test "a request from a database that had no `replaces_id` names no plant, and ca
   })
 }
 
-// ## Showing its replacement
+// ## Showing its successor
 
 // Asks for a piece of `source` to replace `lost`, and receives and roots it. Returns its id.
 fn Person.make_good(self, lost: Int, giver: Person, source: Int) -> Int {
@@ -129,8 +129,8 @@ fn Person.make_good(self, lost: Int, giver: Person, source: Int) -> Int {
   piece
 }
 
-// Expects these plants to show these replacements, and every other `null`, listed or read alone.
-fn expect_replaced(pairs: [(Int, Int)]) {
+// Expects these plants to show these successors, and every other `null`, listed or read alone.
+fn expect_successors(pairs: [(Int, Int)]) {
   listed = look_up("/plants")
   for at, id in ids_in(listed) {
     expected = pairs.first_where(pair => pair.0 == id).map(pair => "{pair.1}") else "null"
@@ -139,15 +139,15 @@ fn expect_replaced(pairs: [(Int, Int)]) {
   }
 }
 
-test "a lost plant shows its replacement once that has rooted, and other replies don't" {
+test "a lost plant shows its successor once that has rooted, and other replies don't" {
   with_server(() => {
     Losses { rossi, conti, galli, a, d, g, .. } = Losses()
-    expect_replaced([])
+    expect_successors([])
     n = rossi.receive(rossi.get_promise(conti, a, to_replace: d))
     expect look_up("/plants/{n}").int_at("parent_id") == a
-    expect_replaced([])
+    expect_successors([])
     rooted = rossi.root(n)
-    expect_replaced([(d, n)])
+    expect_successors([(d, n)])
     expect galli.client.get("/plants/{d}").int_at("replaced_by") == n
     expect look_up("/plants?status=dead").int_at("items.0.replaced_by") == n
 
@@ -177,26 +177,26 @@ test "a piece replaces nothing if its request named nothing" {
       expect rossi.root(rossi.receive(asked.int_at("id"))).status() == 200
     }
 
-    expect_replaced([])
+    expect_successors([])
   })
 }
 
-test "of several replacements, the living one with the lowest id is shown" {
+test "of several successors, the living one with the lowest id is shown" {
   with_server(() => {
     Losses { rossi, conti, galli, a, d, g, .. } = Losses()
     (from_g, from_a) =
       (rossi.get_promise(galli, g, to_replace: d), rossi.get_promise(conti, a, to_replace: d))
     (n1, n2) = (rossi.receive(from_a), rossi.receive(from_g))
     _ = rossi.root(n2)
-    expect_replaced([(d, n2)])
+    expect_successors([(d, n2)])
     _ = rossi.root(n1)
-    expect_replaced([(d, n1)])
+    expect_successors([(d, n1)])
     rossi.lose(n1)
-    expect_replaced([(d, n2)])
+    expect_successors([(d, n2)])
     rossi.lose(n2)
-    expect_replaced([])
+    expect_successors([])
     _ = rossi.revive(n2)
-    expect_replaced([(d, n2)])
+    expect_successors([(d, n2)])
   })
 }
 
@@ -205,7 +205,7 @@ test "two pieces that are asked for, received and rooted at once leave the lower
     Losses { rossi, conti, galli, a, d, g, .. } = Losses()
     partner = join_household("Aldo", rossi.household_id)
     (hers, his) = race(() => rossi.make_good(d, conti, a), () => partner.make_good(d, galli, g))
-    expect_replaced([(d, min(hers, his))])
+    expect_successors([(d, min(hers, his))])
   })
 }
 
@@ -219,23 +219,23 @@ test "a request goes on if the death is undone, and its piece is shown if the pl
     expect conti.answer(id, "promised").status() == 200
     n = rossi.receive(id)
     expect rossi.root(n).status() == 200
-    expect_replaced([])
+    expect_successors([])
     rossi.lose(d)
-    expect_replaced([(d, n)])
+    expect_successors([(d, n)])
   })
 }
 
-test "a replacement isn't shown while its household is away, and its own isn't passed back" {
+test "a successor isn't shown while its household is away, and its own isn't passed back" {
   with_server(() => {
     Losses { rossi, conti, galli, a, d, g, .. } = Losses()
     n = rossi.make_good(d, conti, a)
     rossi.leave()
-    expect_replaced([])
+    expect_successors([])
     rossi.come_back()
-    expect_replaced([(d, n)])
+    expect_successors([(d, n)])
     rossi.lose(n)
     m = rossi.make_good(n, galli, g)
-    expect_replaced([(n, m)])
+    expect_successors([(n, m)])
   })
 }
 
@@ -245,11 +245,11 @@ test "a piece isn't shown while a correction makes it a different plant from the
     n1 = rossi.make_good(d, galli, g)
     n2 = rossi.make_good(d, conti, a)
     _ = galli.correct(g, "sowing", a)
-    expect_replaced([(d, n2)])
+    expect_successors([(d, n2)])
     _ = rossi.correct(n2, "acquired")
-    expect_replaced([])
+    expect_successors([])
     _ = rossi.correct(d, "cutting", g)
-    expect_replaced([(d, n1)])
+    expect_successors([(d, n1)])
   })
 }
 
@@ -260,8 +260,8 @@ test "a promised piece is still received after a correction has parted it from t
     _ = galli.correct(g, "sowing", a)
     n = rossi.receive(id)
     expect rossi.root(n).int_at("parent_id") == g
-    expect_replaced([])
+    expect_successors([])
     _ = galli.correct(g, "cutting", a)
-    expect_replaced([(d, n)])
+    expect_successors([(d, n)])
   })
 }

@@ -31,14 +31,14 @@ import ./lines
 import ./members
 import ./new_keepers
 import ./plants
-import ./replacements
+import ./offer_routes
 import ./requests
 
 fn add_routes(edit router: http.Router<access.Bearer>) {
   households.add_routes(edit router)
   members.add_routes(edit router)
   plants.add_routes(edit router)
-  replacements.add_routes(edit router)
+  offer_routes.add_routes(edit router)
   requests.add_routes(edit router)
   lines.add_routes(edit router)
   identifications.add_routes(edit router)

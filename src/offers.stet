@@ -9,7 +9,7 @@ const max_offers = 20
 // `via` leads from this plant back to the lost one.
 pub data Offer { plant: Plant, via: Chain }
 
-spec fn could_replace(candidate: Plant, lost: Plant) -> Bool {
+spec fn may_be_offered(candidate: Plant, lost: Plant) -> Bool {
   candidate.status is :alive and candidate.can_spare and candidate.id != lost.id
 }
 
@@ -22,7 +22,7 @@ spec fn leads_to_a_spare(chain: [Plant], lost: Plant, plants: [Plant]) -> Bool {
     and (every link in chain { plants.has(link) })
     and chain.first() == lost
     and chain.last() is some(found)
-    and could_replace(found, lost)
+    and may_be_offered(found, lost)
 }
 
 // No offer was chosen over `candidate` though it takes a chain of more than `size` plants.
@@ -39,7 +39,7 @@ pub fn offers_for(lost: Plant, plants: [Plant]) -> List<Offer> {
   require plants.has(lost)
 
   claim every offer in result {
-    could_replace(offer.plant, lost)
+    may_be_offered(offer.plant, lost)
       and is_chain(offer.via.plants)
       and offer.via.plants.first() == offer.plant
       and offer.via.plants.last() == lost
@@ -97,7 +97,7 @@ pub fn offers_for(lost: Plant, plants: [Plant]) -> List<Offer> {
   var offers = List<Offer>()
   for at, candidate in line.copies {
     invariant every i in 0..at {
-      if could_replace(line.copies[i], lost) {
+      if may_be_offered(line.copies[i], lost) {
         is_offered(offers, line.copies[i])
           and has_none_farther(offers, line.copies[i], line.distance(i) + 1)
       }

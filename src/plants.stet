@@ -17,7 +17,7 @@ import ./plant { Origin, Plant, Status, growing_status }
 import ./reports { Report }
 import ./request { Request }
 import ./safety { Safety }
-import ./successors { Successor, replacement_of }
+import ./successors { Successor, successor_of }
 
 pub fn add_routes(edit router: http.Router<access.Bearer>) {
   router.change("POST /plants", add_plant)
@@ -145,7 +145,7 @@ fn views_from(plants: [Plant], reports: [Report], successors: [Successor]) -> Li
     }
   }
 
-  claim every at, view in result { view.replaced_by == replacement_of(plants[at], successors) }
+  claim every at, view in result { view.replaced_by == successor_of(plants[at], successors) }
 
   summaries = Map.of(reports, report => {
     Report { id, safety, identified_as, has_clash, .. } = report
@@ -155,11 +155,11 @@ fn views_from(plants: [Plant], reports: [Report], successors: [Successor]) -> Li
   plants.map(plant => PlantView {
     plant: Flat(plant),
     line: summaries[plant.line_id],
-    replaced_by: replacement_of(plant, successors),
+    replaced_by: successor_of(plant, successors),
   })
 }
 
-fn successors_of(edit tx: Tx, ids: [PlantId]) -> List<Successor> {
+fn load_successors(edit tx: Tx, ids: [PlantId]) -> List<Successor> {
   tx.all<Successor>("""
     select plant.id, household_id, line_id, plant.status, replaces_id
     from {access.requests()} join {access.plants()} on plant.id = request.new_plant_id
@@ -170,7 +170,7 @@ fn successors_of(edit tx: Tx, ids: [PlantId]) -> List<Successor> {
 fn views_of(edit tx: Tx, plants: [Plant]) -> List<PlantView> {
   line_ids = Set.of(plants.map(plant => plant.line_id)).keys()
   reports = lines.reports_on(edit tx, line_ids)
-  views_from(plants, reports, successors_of(edit tx, plants.map(plant => plant.id)))
+  views_from(plants, reports, load_successors(edit tx, plants.map(plant => plant.id)))
 }
 
 data Filter is http.Query {

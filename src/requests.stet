@@ -15,7 +15,7 @@ import ./request { Answer, Request, Status }
 
 pub fn add_routes(edit router: http.Router<access.Bearer>) {
   router.change("POST /plants/:id/requests", ask)
-  router.change("PUT /requests/:id/status", answer)
+  router.change("PUT /requests/:id/status", answer_request)
   router.read("GET /requests", list_requests)
   router.query("GET /requests/:id", show_request)
 }
@@ -26,7 +26,7 @@ const max_requests_per_household = 5000
 type Piece = Origin where it.makes_a_copy, "must be cutting or division"
 data NewRequest is Json { label: Name, origin: Piece = :cutting, replaces_id: PlantId? = none }
 
-// A replacement is the same plant as the one that was lost, so the piece has to come from its line.
+// A successor is the same plant as the one that was lost, so the piece has to come from its line.
 fn check_can_replace(member: Member, edit tx: Tx, lost_id: PlantId, source: Plant) {
   lost = error.check_field(
     "replaces_id",
@@ -74,30 +74,31 @@ fn ask(member: Member, edit tx: Tx, id: PlantId, new: NewRequest) -> Created<Req
     """)))
 }
 
-data NewStatus is Json { status: Answer }
+data AnswerBody { answer: Answer }
+AnswerBody is Json { answer as "status" }
 
-fn answer(member: Member, edit tx: Tx, id: RequestId, new: NewStatus) -> Request {
+fn answer_request(member: Member, edit tx: Tx, id: RequestId, body: AnswerBody) -> Request {
   // A call makes at most one plant, for the asker of a request that it found promised.
   claim plants.add_piece.calls.size <= 1
   claim before plants.add_piece(by, _, found) {
-    new.status is :received and found.status is :promised and found.asker_id == by.household_id
+    body.answer is :received and found.status is :promised and found.asker_id == by.household_id
   }
 
   claim if succeeds {
-    result.status == new.status.status
+    result.status == body.answer.status
       and every plants.add_piece(_, _, _) returned piece { result.new_plant_id == some(piece) }
   }
 
   rows = access.requests_involving(member)
   before = error.found(tx.find<Request>(rows, id))
-  match before.verdict_on(new.status, member.household_id) {
+  match before.verdict_on(body.answer, member.household_id) {
     :wrong_household => fail error.forbidden("Only the other household can send that status.")
     :wrong_status => fail error.conflict("That can't follow its status.", code: "wrong_status")
     :repeated => return before
     :accepted => {}
   }
 
-  var after = Request { ..before, status: new.status.status }
+  var after = Request { ..before, status: body.answer.status }
   if after.status is :received {
     after.new_plant_id = plants.add_piece(member, edit tx, before)
   }

@@ -1,5 +1,5 @@
-// Which plant has replaced a lost one. It isn't stored, so it follows every death, departure and
-// correction.
+// Which piece has made a loss good, which the API shows as `replaced_by`. It isn't stored, so it
+// follows every death, departure and correction.
 import sql { Row }
 import ./access { HouseholdId, PlantId }
 import ./plant { Plant, Status }
@@ -20,8 +20,8 @@ spec fn makes_good(one: Successor, lost: Plant) -> Bool {
     and one.line_id == lost.line_id
 }
 
-// `successors` may have those of any plants, in any order.
-pub fn replacement_of(lost: Plant, successors: [Successor]) -> PlantId? {
+// The one that makes the loss good today. `successors` may have those of any plants, in any order.
+pub fn successor_of(lost: Plant, successors: [Successor]) -> PlantId? {
   claim (result is not none)
     == (lost.status is :dead and any one in successors { makes_good(one, lost) })
   claim if result is some(id) {

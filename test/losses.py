@@ -32,14 +32,14 @@ def fill_losses():
         """)
 
 
-def replacements_at(path):
+def successors_at(path):
     return [plant["replaced_by"] for plant in call(ORGANIZER, "GET", path)["items"]]
 
 
 def reads():
     lowest = list(range(PAGE + 1, 2 * PAGE + 1))
-    assert replacements_at("/plants") == replacements_at("/plants?status=dead") == lowest
-    assert replacements_at("/plants?status=alive") == [None] * PAGE
+    assert successors_at("/plants") == successors_at("/plants?status=dead") == lowest
+    assert successors_at("/plants?status=alive") == [None] * PAGE
     assert call(ORGANIZER, "GET", "/plants/1")["replaced_by"] == PAGE + 1
     requests = call(ORGANIZER, "GET", "/requests")["items"]
     assert [request["replaces_id"] for request in requests] == list(range(1, PAGE + 1))
@@ -65,7 +65,7 @@ def last_piece(giver, asker):
 
 def departure():
     call(ORGANIZER, "PUT", "/households/1/departure", status=204)
-    assert replacements_at("/plants?household_id=1&status=dead") == [None] * (PAGE // HOUSEHOLDS)
+    assert successors_at("/plants?household_id=1&status=dead") == [None] * (PAGE // HOUSEHOLDS)
 
 
 with running() as tokens:

@@ -4,9 +4,7 @@
 import keys
 import server/scenarios
 import ../scenes { with_server }
-import ./comparison {
-  Replacement, expect_lines, expect_plants, expect_replacements, expect_same, items_at,
-}
+import ./comparison { Offer, expect_lines, expect_plants, expect_offers, expect_same, items_at }
 import ./driver { act, aim_and_act, start, welcome }
 import ./histories { Action, NewPot, Newcomer, Story, Wish }
 import ./model { Suggestion }
@@ -285,12 +283,12 @@ test "they agree as a crowd fills the lists, and then overflows them" {
         parent: if at < 15 { at } else { at % 3 },
       })
 
-      expect_replacements(model, mother)
+      expect_offers(model, mother)
       expect_lines(model)
     }
 
     expect_same(model)
-    expect items_at<Replacement>("/plants/{mother + 1}/replacements").size == 20
+    expect items_at<Offer>("/plants/{mother + 1}/replacements").size == 20
     expect items_at<Suggestion>("/lines/{carlas_plant + 1}/new-keepers").size == 10
   })
 }

@@ -9,7 +9,7 @@ import ./model { Model, Suggestion, Usage, WithId, positions }
 data Household is Json { contact: Text?, has_room: Bool, has_left: Bool }
 data Summary is Json { safety: Text, identified_as: Text?, has_clash: Bool }
 data Identification is Json { id: Int, plant_id: Int, expert_id: Int, name: Text }
-pub data Replacement is Json { plant: WithId, household: WithId, via: List<Int> }
+pub data Offer is Json { plant: WithId, household: WithId, via: List<Int> }
 
 data Plant is Json {
   id: Int,
@@ -82,7 +82,7 @@ pub fn expect_plants(model: Model) {
         identified_as: model.identified_as(at),
         has_clash: model.has_clash(at),
       },
-      replaced_by: model.replacement_of(at).map(piece => piece + 1),
+      replaced_by: model.successor_of(at).map(piece => piece + 1),
     }
   }
 }
@@ -104,14 +104,14 @@ fn expect_requests(model: Model) {
 }
 
 // Nothing says which of two equally near copies comes first, so either will do.
-pub fn expect_replacements(model: Model, lost: Int) {
+pub fn expect_offers(model: Model, lost: Int) {
   ways = model.spares_in(lost).filter(spare => spare != lost).map(spare => model.way(spare, lost))
   var nearest = Map<Int, Int>()  // The size of the shortest way, by household.
   for way in ways.sorted_by(way => way.size) {
     _ = nearest.get_or_insert(model.pots[way[0]].home, way.size)
   }
 
-  offers = items_at<Replacement>("/plants/{lost + 1}/replacements")
+  offers = items_at<Offer>("/plants/{lost + 1}/replacements")
   expect offers.map(offer => offer.via.size) == nearest.values().first_items(20)
   for offer in offers {
     way = offer.via.map(id => id - 1)
@@ -175,6 +175,6 @@ pub fn expect_same(model: Model) {
   expect_households(model)
   expect_plants(model)
   expect_requests(model)
-  for at in 0..model.pots.size { expect_replacements(model, at) }
+  for at in 0..model.pots.size { expect_offers(model, at) }
   expect_lines(model)
 }

@@ -72,7 +72,7 @@ pub type Action =
 // `parent` counts among those copies.
 pub data Newcomer { place: Place, parent: Pick }
 
-// With a crowd, there are more households than fit in a list of replacements or of suggestions.
+// With a crowd, there are more households than fit in a list of offers or of suggestions.
 pub data Story {
   first_pots: [NewPot; 5],
   crowd: [Newcomer; 21]?,

@@ -107,7 +107,7 @@ pub fn Model.spares_in(self, at: Int) -> List<Int> {
   @copies_of(at).filter(other => @is_kept(other) and @pots[other].can_spare)
 }
 
-pub fn Model.replacement_of(self, lost: Int) -> Int? {
+pub fn Model.successor_of(self, lost: Int) -> Int? {
   if not @pots[lost].is_dead { return none }
   @copies_of(lost)
     .filter(at => @is_kept(at) and @asks.any(ask => ask.new_pot == at and ask.replaces == lost))

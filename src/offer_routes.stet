@@ -1,4 +1,5 @@
-// The route that finds a living copy of a lost plant.
+// The route that lists the copies on offer in place of a lost plant. The API calls those its
+// "replacements".
 import error
 import json { Json }
 import server/db { Tx }
@@ -10,14 +11,14 @@ import ./offers { offers_for }
 import ./plant { Plant }
 
 pub fn add_routes(edit router: http.Router<access.Bearer>) {
-  router.query("GET /plants/:id/replacements", list_replacements)
+  router.query("GET /plants/:id/replacements", list_offers)
 }
 
-data Replacement is Json { plant: Plant, household: Household, via: List<PlantId> }
-data Replacements is Json { items: List<Replacement> }
+data OfferView is Json { plant: Plant, household: Household, via: List<PlantId> }
+data OfferViews is Json { items: List<OfferView> }
 
 // The plant needn't be dead yet, since its owner may want a spare while it's ailing.
-fn list_replacements(reader: Reader, edit tx: Tx, id: PlantId) -> Replacements {
+fn list_offers(reader: Reader, edit tx: Tx, id: PlantId) -> OfferViews {
   // The reply is just what `offers_for` chose, so its claims hold of what's sent.
   claim if succeeds {
     any offers_for(_, _) returned offers {
@@ -36,8 +37,8 @@ fn list_replacements(reader: Reader, edit tx: Tx, id: PlantId) -> Replacements {
     """)
 
   lost = error.found(plants.first_where(plant => plant.id == id))
-  Replacements {
-    items: offers_for(lost, plants).map(offer => Replacement {
+  OfferViews {
+    items: offers_for(lost, plants).map(offer => OfferView {
       plant: offer.plant,
       household: row.required(
         tx.find<Household>(access.households(reader), offer.plant.household_id)
