@@ -52,3 +52,22 @@ pub fn growing_status(has_rooted: Bool) -> Status {
 }
 
 pub fn Plant.is_on_offer(self) -> Bool { @status is :alive and @can_spare }
+
+// These two keep `status` and `can_spare` in step with what a household says of its plant. It has
+// to be in the exchange to say anything, so the plant is never a departed one.
+
+pub fn Plant.set_has_rooted(edit self, has_rooted: Bool) {
+  @has_rooted = has_rooted
+  @update_status()
+}
+
+// With none, it isn't dead.
+pub fn Plant.set_died_on(edit self, day: Date?) {
+  @died_on = day
+  @update_status()
+}
+
+fn Plant.update_status(edit self) {
+  @status = if @died_on is none { growing_status(@has_rooted) } else { :dead }
+  if @status is not :alive { @can_spare = false }
+}

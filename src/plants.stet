@@ -24,8 +24,8 @@ pub fn add_routes(edit router: http.Router<access.Bearer>) {
   router.query("GET /plants", list_plants)
   router.query("GET /plants/:id", show_plant)
   router.change("PATCH /plants/:id", edit_plant)
-  router.change("PUT /plants/:id/rooted", record_rooting)
-  router.change("DELETE /plants/:id/rooted", undo_rooting)
+  router.change("PUT /plants/:id/rooted", record_rooted)
+  router.change("DELETE /plants/:id/rooted", undo_rooted)
   router.change("PUT /plants/:id/death", record_death)
   router.change("DELETE /plants/:id/death", undo_death)
 
@@ -249,21 +249,20 @@ fn edit_plant(member: Member, edit tx: Tx, id: PlantId, body: http.Later<Changes
   })
 }
 
-fn record_rooting(member: Member, edit tx: Tx, id: PlantId) -> Plant {
+fn record_rooted(member: Member, edit tx: Tx, id: PlantId) -> Plant {
   change_plant(member, edit tx, id, plant => {
-    if plant.status is not :rooting | :alive {
+    if plant.status is :dead {
       fail error.conflict("A dead plant can't root.", code: "not_alive")
     }
 
-    plant.status = :alive
-    plant.has_rooted = true
+    plant.set_has_rooted(true)
   })
 }
 
 // For a mistake. Requests for the plant stand, as they do whenever `can_spare` is cleared.
-fn undo_rooting(member: Member, edit tx: Tx, id: PlantId) -> Plant {
+fn undo_rooted(member: Member, edit tx: Tx, id: PlantId) -> Plant {
   change_plant(member, edit tx, id, plant => {
-    if plant.status is not :rooting | :alive {
+    if plant.status is :dead {
       fail error.conflict("A dead plant can't go back to rooting.", code: "not_alive")
     }
 
@@ -274,9 +273,7 @@ fn undo_rooting(member: Member, edit tx: Tx, id: PlantId) -> Plant {
       )
     }
 
-    plant.status = :rooting
-    plant.has_rooted = false
-    plant.can_spare = false
+    plant.set_has_rooted(false)
   })
 }
 
@@ -285,9 +282,7 @@ data Death is Json { died_on: Date? = none }
 fn record_death(member: Member, edit tx: Tx, id: PlantId, death: Death) -> Plant {
   check_not_future("died_on", death.died_on)
   dead = change_plant(member, edit tx, id, plant => {
-    plant.status = :dead
-    plant.died_on = death.died_on else plant.died_on else today()
-    plant.can_spare = false
+    plant.set_died_on(death.died_on else plant.died_on else today())
   })
 
   // Promises stand, since the piece may already be cut.
@@ -301,10 +296,7 @@ fn record_death(member: Member, edit tx: Tx, id: PlantId, death: Death) -> Plant
 
 // For a mistake, or a plant that comes back from its roots.
 fn undo_death(member: Member, edit tx: Tx, id: PlantId) -> Plant {
-  change_plant(member, edit tx, id, plant => {
-    plant.status = growing_status(plant.has_rooted)
-    plant.died_on = none
-  })
+  change_plant(member, edit tx, id, plant => plant.set_died_on(none))
 }
 
 // Whether `id` is `ancestor_id` or comes from it, by links of any kind.
