@@ -77,6 +77,33 @@ fn check_is_under_limit(member: Member, edit tx: Tx) {
   }
 }
 
+// A plant that's about to be recorded. Its label isn't a `Name`, since a piece gets the one that's
+// stored in its request.
+data Planting {
+  label: Text,
+  variety: Text?,
+  origin: Origin,
+  parent_id: PlantId?,
+  inherited_line_id: PlantId?,
+  started_on: Date?,
+  can_spare: Bool,
+  has_rooted: Bool,
+}
+
+fn record(member: Member, edit tx: Tx, new: Planting) -> Plant {
+  status = growing_status(new.has_rooted)
+  check_is_alive_if_spared(status, new.can_spare)
+  check_is_under_limit(member, edit tx)
+  row.required(tx.execute_one<Plant>("""
+    insert into {access.own_plants(member)}
+      (household_id, label, variety, origin, parent_id, inherited_line_id, started_on, can_spare,
+        status, has_rooted)
+    values ({member.household_id}, {new.label}, {new.variety}, {new.origin}, {new.parent_id},
+      {new.inherited_line_id}, {new.started_on}, {new.can_spare}, {status}, {new.has_rooted})
+    returning *
+    """))
+}
+
 data NewPlant is Json {
   label: Name,
   variety: Variety? = none,
@@ -88,39 +115,44 @@ data NewPlant is Json {
 }
 
 fn add_plant(member: Member, edit tx: Tx, new: NewPlant) -> Created<Plant> {
-  check_not_future("started_on", new.started_on)
-  if new.is_rooting and not new.origin.makes_a_copy {
+  NewPlant { label, variety, origin, parent_id, started_on, can_spare, is_rooting } = new
+  check_not_future("started_on", started_on)
+  if is_rooting and not origin.makes_a_copy {
     fail error.with_field(error.bad_request("is only for a cutting or a division"), "is_rooting")
   }
 
-  line_id = inherited_line(edit tx, new.origin, new.parent_id)
-  has_rooted = not new.is_rooting
-  status = growing_status(has_rooted)
-  check_is_alive_if_spared(status, new.can_spare)
-  check_is_under_limit(member, edit tx)
-  Created(row.required(tx.execute_one<Plant>("""
-    insert into {access.own_plants(member)}
-      (household_id, label, variety, origin, parent_id, inherited_line_id, started_on, can_spare,
-        status, has_rooted)
-    values ({member.household_id}, {new.label}, {new.variety}, {new.origin}, {new.parent_id},
-      {line_id}, {new.started_on}, {new.can_spare}, {status}, {has_rooted})
-    returning *
-    """)))
+  inherited_line_id = inherited_line(edit tx, origin, parent_id)
+  Created(record(member, edit tx, Planting {
+    label,
+    variety,
+    origin,
+    parent_id,
+    inherited_line_id,
+    started_on,
+    can_spare,
+    has_rooted: not is_rooting,
+  }))
 }
 
 // Records the piece that the member's household has received.
 pub fn add_piece(member: Member, edit tx: Tx, request: Request) -> PlantId {
-  check_is_under_limit(member, edit tx)
   parent = row.required(tx.find<Plant>(access.plants(), request.plant_id))
-  variety = Variety.of(parent.variety else "")  // An old row's may be blank, which is none.
-  row.required(tx.execute_one<PlantId>("""
-    insert into {access.own_plants(member)}
-      (household_id, label, variety, origin, parent_id, inherited_line_id, started_on, can_spare,
-        status, has_rooted)
-    values ({member.household_id}, {request.label}, {variety}, {request.origin}, {parent.id},
-      {parent.line_id}, {today()}, false, 'rooting', false)
-    returning id
-    """))
+
+  // Earlier versions saved some varieties that are now refused as blank, such as "«»". If the
+  // parent has one of those, `Variety.of` gives none, so that it isn't copied to a new plant.
+  variety = Variety.of(parent.variety else "")
+  piece = Planting {
+    label: request.label,
+    variety,
+    origin: request.origin,
+    parent_id: parent.id,
+    inherited_line_id: parent.line_id,
+    started_on: today(),
+    can_spare: false,
+    has_rooted: false,
+  }
+
+  record(member, edit tx, piece).id
 }
 
 // What's true of all of a line's plants. Only reads show it, so that a write needn't load the line.

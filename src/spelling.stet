@@ -1,7 +1,8 @@
 // The short texts that people type: which are blank, and which two are spellings of one name.
 import unicode
 
-// It's for what a request sends. Read a row's as a Text, since an old one may be blank.
+// It's for what a caller sends. Read a stored one as a Text, since earlier versions saved some that
+// are now refused as blank.
 pub type Name = Text
   where it.char_count() <= 200, "must have at most 200 characters",
     it.chars.any(c => can_be_seen(c)), "can't be blank"

@@ -311,6 +311,15 @@ test "a piece doesn't inherit a blank variety that was stored" {
   })
 }
 
+test "a request that was stored with a blank label is received, and its piece has that label" {
+  with_server(() => {
+    Trio { rossi, a, .. } = Trio()
+    (id, blank) = (rossi.ask(a), "\u{200b}")
+    seed("update request set status = 'promised', label = {blank} where id = {id}")
+    expect look_up("/plants/{rossi.receive(id)}").text_at("label") == blank
+  })
+}
+
 test "names that were stored with those characters agree, and a blank one blocks nothing" {
   with_server(() => {
     Pair { rossi, conti, a, b } = Pair()
