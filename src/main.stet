@@ -6,12 +6,17 @@
 // - spelling.stet says which typed texts are blank, and which two are one name.
 // - plant.stet and request.stet each have one record, and how it may change.
 //
-// Each module that `add_routes` names has one group of routes.
+// Each module that `add_routes` names has one group of routes:
+// - households.stet and members.stet keep the directory.
+// - new_plants.stet records plants, plant_changes.stet edits them, and corrections.stet changes
+//   their origins. plant_checks.stet has what those three share, and plants.stet reads plants.
+// - requests.stet follows a request for a piece, and identifications.stet has what experts say.
+// - lines.stet, offer_routes.stet and new_keepers.stet send the answers below.
 //
 // The answers about lines are pure functions, with their claims:
 // - lineage.stet finds a plant's copies.
 // - safety.stet says who keeps a line and who is rescuing it, and line_names.stet what it's called.
-// - reports.stet puts those answers together.
+// - reports.stet puts those answers together, and plant_views.stet shows them with each plant.
 // - offers.stet chooses the copies to offer for a lost plant.
 // - successors.stet says which piece has made a loss good.
 // - suggestions.stet chooses new keepers for a line at risk.
@@ -24,20 +29,26 @@ import server/config
 import server/db { Db, Tx }
 import server/http
 import ./access
+import ./corrections
 import ./database
 import ./households
 import ./identifications
 import ./lines
 import ./members
 import ./new_keepers
-import ./plants
+import ./new_plants
 import ./offer_routes
+import ./plant_changes
+import ./plants
 import ./requests
 
 fn add_routes(edit router: http.Router<access.Bearer>) {
   households.add_routes(edit router)
   members.add_routes(edit router)
+  new_plants.add_routes(edit router)
   plants.add_routes(edit router)
+  plant_changes.add_routes(edit router)
+  corrections.add_routes(edit router)
   offer_routes.add_routes(edit router)
   requests.add_routes(edit router)
   lines.add_routes(edit router)

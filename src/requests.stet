@@ -9,8 +9,8 @@ import server/verbs { Verbs }
 import ./access { HouseholdId, Member, PlantId, Reader, RequestId }
 import ./lists { Only }
 import ./spelling { Name }
+import ./new_plants
 import ./plant { Origin, Plant }
-import ./plants
 import ./request { Answer, Request, Status }
 
 pub fn add_routes(edit router: http.Router<access.Bearer>) {
@@ -79,14 +79,14 @@ AnswerBody is Json { answer as "status" }
 
 fn answer_request(member: Member, edit tx: Tx, id: RequestId, body: AnswerBody) -> Request {
   // A call makes at most one plant, for the asker of a request that it found promised.
-  claim plants.add_piece.calls.size <= 1
-  claim before plants.add_piece(by, _, found) {
+  claim new_plants.add_piece.calls.size <= 1
+  claim before new_plants.add_piece(by, _, found) {
     body.answer is :received and found.status is :promised and found.asker_id == by.household_id
   }
 
   claim if succeeds {
     result.status == body.answer.status
-      and every plants.add_piece(_, _, _) returned piece { result.new_plant_id == some(piece) }
+      and every new_plants.add_piece(_, _, _) returned piece { result.new_plant_id == some(piece) }
   }
 
   rows = access.requests_involving(member)
@@ -100,7 +100,7 @@ fn answer_request(member: Member, edit tx: Tx, id: RequestId, body: AnswerBody) 
 
   var after = Request { ..before, status: body.answer.status }
   if after.status is :received {
-    after.new_plant_id = plants.add_piece(member, edit tx, before)
+    after.new_plant_id = new_plants.add_piece(member, edit tx, before)
   }
 
   tx.save(rows, before, after)
