@@ -6,9 +6,9 @@ import server/http
 import server/row
 import server/verbs { Verbs }
 import ./access { IdentificationId, Member, MemberOrOrganizer, PlantId }
-import ./spelling { Variety }
 import ./line_names { Identification }
 import ./plant { Plant }
+import ./spelling { Variety }
 
 pub fn add_routes(edit router: http.Router<access.Bearer>) {
   router.change("PUT /plants/:id/identification", identify)

@@ -3,6 +3,7 @@
 // What everything builds on:
 // - database.stet has the tables, and access.stet says who may reach which rows.
 // - lists.stet pages the lists, and refuses a query parameter that one doesn't have.
+// - stored_lines.stet loads whole lines, for the routes that answer from them.
 // - spelling.stet says which typed texts are blank, and which two are one name.
 // - plant.stet and request.stet each have one record, and how it may change.
 //

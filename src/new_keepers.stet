@@ -5,9 +5,9 @@ import server/db { Tx }
 import server/http
 import server/verbs { Verbs }
 import ./access { HouseholdId, PlantId, Reader }
-import ./lines
 import ./plant { Plant }
 import ./safety { Safety, safety_of }
+import ./stored_lines
 import ./suggestions { Balcony, Suggestion, suggestions_for }
 
 pub fn add_routes(edit router: http.Router<access.Bearer>) {
@@ -36,7 +36,7 @@ fn new_keepers_for(copies: [Plant], askers: [HouseholdId], balconies: [Balcony])
 }
 
 fn list_new_keepers(reader: Reader, edit tx: Tx, id: PlantId) -> NewKeepers {
-  [line] = lines.load(edit tx, [id]) else fail error.not_found()
+  [line] = stored_lines.load(edit tx, [id]) else fail error.not_found()
   balconies = tx.all<Balcony>("""
     select household.*, (
       select count(*) from {access.plants()}
@@ -44,6 +44,6 @@ fn list_new_keepers(reader: Reader, edit tx: Tx, id: PlantId) -> NewKeepers {
     from {access.households(reader)}
     """)
 
-  askers = lines.askers_by_line(edit tx, [id])
+  askers = stored_lines.askers_by_line(edit tx, [id])
   new_keepers_for(line.copies, askers.get(id) else [], balconies)
 }

@@ -5,10 +5,10 @@ import server/http
 import server/owned
 import server/verbs { Verbs }
 import ./access { HouseholdId, PlantId, Reader }
-import ./lines
 import ./lists { Only }
 import ./plant { Plant, Status }
 import ./plant_views { PlantView, views_from }
+import ./stored_lines
 import ./successors { Successor }
 
 pub fn add_routes(edit router: http.Router<access.Bearer>) {
@@ -26,7 +26,7 @@ fn load_successors(edit tx: Tx, ids: [PlantId]) -> List<Successor> {
 
 fn views_of(edit tx: Tx, plants: [Plant]) -> List<PlantView> {
   line_ids = Set.of(plants.map(plant => plant.line_id)).keys()
-  reports = lines.reports_on(edit tx, line_ids)
+  reports = stored_lines.reports_on(edit tx, line_ids)
   views_from(plants, reports, load_successors(edit tx, plants.map(plant => plant.id)))
 }
 

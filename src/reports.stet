@@ -1,13 +1,13 @@
 // All that's said of a line: how safe it is, what it's called, and whether its names clash.
 import json { Json }
 import ./access { HouseholdId, PlantId }
-import ./lineage { Line, crosses_no_sowing, has_unique_ids, is_chain, is_family_tree, is_sown_from }
-import ./spelling { key_of }
 import ./line_names {
   Identification, Usage, agreed_name, carried_across, has_clash, lists_the_names, usages_of,
 }
+import ./lineage { Line, crosses_no_sowing, has_unique_ids, is_chain, is_family_tree, is_sown_from }
 import ./plant { Plant }
 import ./safety { Safety, is_rescuer, keepers_of, rescuers_of, safety_of }
+import ./spelling { key_of }
 
 pub data Report {
   id: PlantId,

@@ -8,10 +8,10 @@ import server/row
 import server/verbs { Verbs }
 import ./access { HouseholdId, Member, PlantId, Reader, RequestId }
 import ./lists { Only }
-import ./spelling { Name }
 import ./new_plants
 import ./plant { Origin, Plant }
 import ./request { Answer, Request, Status }
+import ./spelling { Name }
 
 pub fn add_routes(edit router: http.Router<access.Bearer>) {
   router.change("POST /plants/:id/requests", ask)

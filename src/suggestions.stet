@@ -2,9 +2,9 @@
 import json { Json }
 import sql { Row }
 import ./access { Household, HouseholdId }
-import ./spelling { key_of }
 import ./plant { Plant }
 import ./safety { keepers_of, rescuers_of, safety_of }
+import ./spelling { key_of }
 
 const max_suggestions = 10
 
