@@ -3,16 +3,15 @@ import error
 import json { Json }
 import server/db { Page, Tx }
 import server/http { Created }
-import server/owned
 import server/row
 import server/verbs { Verbs }
 import ./access { Household, HouseholdId, MemberOrOrganizer, Organizer, Reader }
-import ./lists { NoFilter, Only }
+import ./lists
 import ./spelling { Name }
 
 pub fn add_routes(edit router: http.Router<access.Bearer>) {
   router.change("POST /households", add_household)
-  router.read("GET /households", list_households)
+  lists.add_read(edit router, "GET /households", list_households)
   router.query("GET /households/:id", show_household)
   router.change("PATCH /households/:id", edit_household)
   router.change("PUT /households/:id/departure", record_departure)
@@ -29,12 +28,8 @@ fn add_household(organizer: Organizer, edit tx: Tx, new: Details) -> Created<Hou
     """)))
 }
 
-fn list_households(
-  reader: Reader,
-  _query: Only<NoFilter, owned.Wanted<100>>,
-  paging: owned.Wanted<100>,
-) -> Page<Household> {
-  db.page<Household>(access.households(reader), "id", paging.page())
+fn list_households(reader: Reader, query: lists.Query) -> Page<Household> {
+  db.page<Household>(access.households(reader), "id", query.paging.page())
 }
 
 fn show_household(reader: Reader, edit tx: Tx, id: HouseholdId) -> Household {

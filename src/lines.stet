@@ -5,13 +5,13 @@ import server/db { Page, Tx }
 import server/http
 import server/verbs { Verbs }
 import ./access { PlantId, Reader }
-import ./lists { Only }
+import ./lists { page_size }
 import ./reports { Report }
 import ./safety { Safety }
 import ./stored_lines { open_requests, reports_on }
 
 pub fn add_routes(edit router: http.Router<access.Bearer>) {
-  router.query("GET /lines", list_lines)
+  lists.add_query(edit router, "GET /lines", list_lines)
   router.query("GET /lines/:id", show_line)
 }
 
@@ -78,21 +78,16 @@ fn Filter.candidates(self) -> sql.Rows<Candidate> {
     """)
 }
 
-type PageSize = Int where 1 <= it <= 100
-data Paging is http.Query { after: Int? = none, limit: PageSize = 100 }
+type Limit = Int where 1 <= it <= page_size
+data Paging is http.Query { after: Int? = none, limit: Limit = page_size }
 
 // This pages by hand, since it can't tell how many of the candidates it will take to fill a page.
-fn list_lines(
-  _: Reader,
-  edit tx: Tx,
-  _query: Only<Filter, Paging>,
-  filter: Filter,
-  paging: Paging,
-) -> Page<Report> {
+fn list_lines(_: Reader, edit tx: Tx, query: lists.Query<Filter, Paging>) -> Page<Report> {
+  lists.Query { filter, paging, .. } = query
   after = paging.after else 0
   ids = tx.all<PlantId>("select id from {filter.candidates()} where id > {after} order by id")
   var items = List<Report>()
-  for batch in ids.chunks(100) {
+  for batch in ids.chunks(page_size) {
     for report in reports_on(edit tx, batch) {
       if not filter.admits(report) { continue }
       if items.size == paging.limit { return Page { next: "{items[items.size - 1].id}", items } }

@@ -4,16 +4,15 @@ import json { Json }
 import server/auth
 import server/db { Page, Tx }
 import server/http { Created }
-import server/owned
 import server/row
 import server/verbs { Verbs }
 import ./access { Household, HouseholdId, Member, MemberId, Organizer, Profile, Reader }
-import ./lists { NoFilter, Only }
+import ./lists
 import ./spelling { Name }
 
 pub fn add_routes(edit router: http.Router<access.Bearer>) {
   router.change("POST /members", add_member)
-  router.read("GET /members", list_members)
+  lists.add_read(edit router, "GET /members", list_members)
   router.query("GET /me", show_caller)
   router.change("PATCH /members/:id", edit_member)
   router.change("DELETE /members/:id/token", revoke_token)
@@ -38,12 +37,8 @@ fn add_member(organizer: Organizer, edit tx: Tx, new: NewMember) -> Created<Prof
     """)))
 }
 
-fn list_members(
-  _: Reader,
-  _query: Only<NoFilter, owned.Wanted<100>>,
-  paging: owned.Wanted<100>,
-) -> Page<Profile> {
-  db.page<Profile>(access.profiles(), "id", paging.page())
+fn list_members(_: Reader, query: lists.Query) -> Page<Profile> {
+  db.page<Profile>(access.profiles(), "id", query.paging.page())
 }
 
 fn show_caller(member: Member, edit tx: Tx) -> Profile {

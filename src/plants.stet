@@ -2,17 +2,16 @@
 import error
 import server/db { Page, Tx }
 import server/http
-import server/owned
 import server/verbs { Verbs }
 import ./access { HouseholdId, PlantId, Reader }
-import ./lists { Only }
+import ./lists
 import ./plant { Plant, Status }
 import ./plant_views { PlantView, views_from }
 import ./stored_lines
 import ./successors { Successor }
 
 pub fn add_routes(edit router: http.Router<access.Bearer>) {
-  router.query("GET /plants", list_plants)
+  lists.add_query(edit router, "GET /plants", list_plants)
   router.query("GET /plants/:id", show_plant)
 }
 
@@ -38,20 +37,15 @@ data Filter is http.Query {
   can_spare: Bool? = none,
 }
 
-fn list_plants(
-  _: Reader,
-  edit tx: Tx,
-  _query: Only<Filter, owned.Wanted<100>>,
-  filter: Filter,
-  paging: owned.Wanted<100>,
-) -> Page<PlantView> {
+fn list_plants(_: Reader, edit tx: Tx, query: lists.Query<Filter>) -> Page<PlantView> {
+  filter = query.filter
   var rows = access.plants()
   if filter.household_id is some(id) { rows = rows.where("household_id = {id}") }
   if filter.line_id is some(id) { rows = rows.where("line_id = {id}") }
   if filter.parent_id is some(id) { rows = rows.where("parent_id = {id}") }
   if filter.status is some(status) { rows = rows.where("status = {status}") }
   if filter.can_spare is some(can_spare) { rows = rows.where("can_spare = {can_spare}") }
-  page = tx.page<Plant>(rows, "id", paging.page())
+  page = tx.page<Plant>(rows, "id", query.paging.page())
   Page { items: views_of(edit tx, page.items), next: page.next }
 }
 

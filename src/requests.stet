@@ -3,11 +3,10 @@ import error
 import json { Json }
 import server/db { Page, Tx }
 import server/http { Created }
-import server/owned
 import server/row
 import server/verbs { Verbs }
 import ./access { HouseholdId, Member, PlantId, Reader, RequestId }
-import ./lists { Only }
+import ./lists
 import ./new_plants
 import ./plant { Origin, Plant }
 import ./request { Answer, Request, Status }
@@ -16,7 +15,7 @@ import ./spelling { Name }
 pub fn add_routes(edit router: http.Router<access.Bearer>) {
   router.change("POST /plants/:id/requests", ask)
   router.change("PUT /requests/:id/status", answer_request)
-  router.read("GET /requests", list_requests)
+  lists.add_read(edit router, "GET /requests", list_requests)
   router.query("GET /requests/:id", show_request)
 }
 
@@ -114,18 +113,14 @@ data Filter is http.Query {
   status: Status? = none,
 }
 
-fn list_requests(
-  _: Reader,
-  _query: Only<Filter, owned.Wanted<100>>,
-  filter: Filter,
-  paging: owned.Wanted<100>,
-) -> Page<Request> {
+fn list_requests(_: Reader, query: lists.Query<Filter>) -> Page<Request> {
+  filter = query.filter
   var rows = access.requests()
   if filter.giver_id is some(id) { rows = rows.where("giver_id = {id}") }
   if filter.asker_id is some(id) { rows = rows.where("asker_id = {id}") }
   if filter.plant_id is some(id) { rows = rows.where("plant_id = {id}") }
   if filter.status is some(status) { rows = rows.where("status = {status}") }
-  db.page<Request>(rows, "id", paging.page())
+  db.page<Request>(rows, "id", query.paging.page())
 }
 
 fn show_request(_: Reader, edit tx: Tx, id: RequestId) -> Request {
