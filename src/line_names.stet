@@ -43,7 +43,7 @@ pub fn agreed_name(identifications: [Identification]) -> Text? {
   if identifications.all(one => key_of(one.name) == key) { first.name } else { none }
 }
 
-// ## Clashes
+// ## The names in use
 
 // A dead plant's variety doesn't count, but what an expert said of it does.
 spec fn goes_by(copies: [Plant], identifications: [Identification], name: Text) -> Bool {
@@ -89,28 +89,6 @@ fn mentions_in(copies: [Plant], identifications: [Identification]) -> List<Menti
   })
 
   by_experts + by_keepers
-}
-
-fn spellings_in(mentions: [Mention]) -> List<Text> {
-  Set.of(mentions.map(mention => mention.name)).keys()
-}
-
-pub spec fn names_differ(copies: [Plant], identifications: [Identification]) -> Bool {
-  any a: Text {
-    any b: Text {
-      goes_by(copies, identifications, a)
-        and goes_by(copies, identifications, b)
-        and key_of(a) != key_of(b)
-    }
-  }
-}
-
-pub fn has_clash(copies: [Plant], identifications: [Identification]) -> Bool {
-  claim result == names_differ(copies, identifications)
-
-  spellings = spellings_in(mentions_in(copies, identifications))
-  key = key_of(spellings.first() else return false)
-  spellings.any(spelling => key_of(spelling) != key)
 }
 
 // A name, with the experts who gave it and the living plants whose households use it.
@@ -181,7 +159,8 @@ fn group_by_name(mentions: [Mention]) -> List<List<Mention>> {
   }
 
   // A key is slow to work out, and most mentions share a spelling.
-  keys = Map.of(spellings_in(mentions), spelling => (spelling, key_of(spelling)))
+  spellings = Set.of(mentions.map(mention => mention.name)).keys()
+  keys = Map.of(spellings, spelling => (spelling, key_of(spelling)))
   prove every mention in mentions { keys.get(mention.name) == some(key_of(mention.name)) }
   groups = mentions.group_by(mention => keys[mention.name])
   prove every _, same in groups {
@@ -247,6 +226,18 @@ pub fn usages_of(copies: [Plant], identifications: [Identification]) -> List<Usa
   prove every usage in usages { goes_by(copies, identifications, usage.name) }
   prove every usage in usages { sums_up(usage, mentions) }
   usages
+}
+
+// ## Clashes
+
+pub spec fn names_differ(copies: [Plant], identifications: [Identification]) -> Bool {
+  any a: Text {
+    any b: Text {
+      goes_by(copies, identifications, a)
+        and goes_by(copies, identifications, b)
+        and key_of(a) != key_of(b)
+    }
+  }
 }
 
 pub proof fn two_names_clash(usages: [Usage], copies: [Plant], identifications: [Identification]) {

@@ -2,7 +2,7 @@
 import json { Json }
 import ./access { HouseholdId, PlantId }
 import ./line_names {
-  Identification, Usage, agreed_name, carried_across, has_clash, lists_the_names, usages_of,
+  Identification, Usage, agreed_name, carried_across, lists_the_names, names_differ, usages_of,
 }
 import ./lineage { Line, crosses_no_sowing, has_unique_ids, is_chain, is_family_tree, is_sown_from }
 import ./plant { Plant }
@@ -96,6 +96,7 @@ pub fn report_on(line: Line, made: [Identification], askers: [HouseholdId]) -> R
   // silently.
   claim lists_the_names(result.names, line.copies, result.identifications)
   claim result.has_clash == (result.names.size >= 2)
+  claim result.has_clash == names_differ(line.copies, result.identifications)
   claim result.has_clash or are_agreed(result.identifications)
   claim if result.identified_as is some(name) and not result.has_clash {
     every pot in line.copies {
@@ -124,7 +125,7 @@ pub fn report_on(line: Line, made: [Identification], askers: [HouseholdId]) -> R
     living_plants: line.copies.count(plant => plant.status is :alive),
     identified_as: agreed_name(identifications),
     identifications,
-    has_clash: has_clash(line.copies, identifications),
+    has_clash: names.size >= 2,
     names,
   }
 }
